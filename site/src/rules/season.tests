@@ -1,0 +1,46 @@
+import json
+
+fn job_on(id: Int, day: Day) -> Job { Job { id, day, customer: :dairy, kind: :gates, minutes: 60 } }
+
+fn with_full_day(day: Day) -> Season {
+  var season = Season()
+  for id in 1..=5 { season.put(job_on(id, day)) }
+  season
+}
+
+test "a job has a stop for its supplies, its work and its return visit" {
+  job = Job { ..job_on(1, 3), supplier: :gas, return_visit: ReturnVisit { day: 9, minutes: 30 } }
+  dairy = Customer.dairy.place()
+  expect job.stop_on(2) == Stop { purpose: :supplies, place: Supplier.gas.place(), minutes: 20 }
+  expect job.stop_on(3) == Stop { purpose: :work, place: dairy, minutes: 60 }
+  expect job.stop_on(9) == Stop { purpose: :return_visit, place: dairy, minutes: 30 }
+  expect job.stop_on(4) is none
+}
+
+test "a sixth stop is refused, whatever it's for" {
+  var season = with_full_day(3)
+  expect season.put(job_on(6, 3)) fails DayIsFull { day: 3 }
+  expect season.put(Job { ..job_on(6, 4), supplier: :steel }) fails DayIsFull { day: 3 }
+  visit = ReturnVisit { day: 3, minutes: 15 }
+  expect season.put(Job { ..job_on(6, 0), return_visit: visit }) fails DayIsFull { day: 3 }
+  expect season.jobs.size == 5
+}
+
+test "a job on a full day can still be changed" {
+  var season = with_full_day(3)
+  season.put(Job { ..job_on(2, 3), minutes: 90 })
+  expect season.job(2)?.minutes == 90 and season.jobs.size == 5
+}
+
+test "removing a job makes room for another" {
+  var season = with_full_day(3)
+  season.remove(2)
+  season.put(job_on(season.free_id(), 3))
+  expect season.jobs.map(job => job.id) == [1, 3, 4, 5, 6]
+}
+
+test "a saved season is refused if it repeats an id" {
+  text = json.encode(with_full_day(3))
+  expect json.try_decode<Season>(text) == with_full_day(3)
+  expect json.try_decode<Season>(text.replace(`"id":2`, `"id":1`)) is none
+}
