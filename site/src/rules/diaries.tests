@@ -1,0 +1,36 @@
+// Seasons for the tests to share.
+import ./season { Job, ReturnVisit, Season }
+
+// Leaves out any job that wouldn't fit its day.
+pub fn season_of(jobs: [Job]) -> Season {
+  var season = Season()
+  for job in jobs {
+    _ = season.put(job) catch _ { continue }
+  }
+
+  season
+}
+
+// Five jobs that are small enough to work out by hand. Each day's miles are shared like this:
+//
+//     Day 0  The dairy twice, 18 miles out.                  36 = 18 + 18
+//     Day 1  The diner (8 alone) and the gas depot (26).     26 = 4 + 22
+//     Day 2  The marina (54 alone) and the school (22).      54 = 43 + 11
+//     Day 3  Back to the marina, alone.                      54
+pub fn five_jobs() -> Season {
+  season_of([
+    Job { id: 1, day: 0, customer: :dairy, kind: :stainless, minutes: 120 },
+    Job { id: 2, day: 0, customer: :dairy, kind: :gates, minutes: 60 },
+    Job { id: 3, day: 1, customer: :diner, kind: :stainless, minutes: 30 },
+    Job {
+      id: 4,
+      day: 2,
+      customer: :marina,
+      kind: :aluminum,
+      minutes: 90,
+      supplier: :gas,
+      return_visit: ReturnVisit { day: 3, minutes: 45 },
+    },
+    Job { id: 5, day: 2, customer: :school, kind: :gates, minutes: 240 },
+  ])
+}

@@ -1,0 +1,35 @@
+import ./diaries { five_jobs, season_of }
+import ./season { ReturnVisit }
+
+fn miles_borne(account: Account) -> (Int, Int, Int) {
+  (account.travel / 120, account.supply_run / 120, account.return_trip / 120)
+}
+
+expect accounts(Season()) == []
+
+test "each job bears its own travel, supply run and return trip" {
+  expected = [(18, 0, 0), (18, 0, 0), (4, 0, 0), (43, 22, 54), (11, 0, 0)]
+  expect accounts(five_jobs()).map(miles_borne) == expected
+}
+
+test "a return visit counts against the old job, and not the one that he's paid for that day" {
+  visit = ReturnVisit { day: 7, minutes: 30 }
+  found = accounts(season_of([
+    Job { id: 1, day: 0, customer: :dairy, kind: :gates, minutes: 60, return_visit: visit },
+    Job { id: 2, day: 7, customer: :dairy, kind: :gates, minutes: 60 },
+  ]))
+  expect found.map(miles_borne) == [(36, 0, 18), (18, 0, 0)]
+}
+
+test "a supply run for one of two jobs at an address leaves their travel equal" {
+  found = accounts(season_of([
+    Job { id: 1, day: 1, customer: :dairy, kind: :gates, minutes: 240, supplier: :steel },
+    Job { id: 2, day: 1, customer: :dairy, kind: :heavy, minutes: 15 },
+  ]))
+  expect found.map(miles_borne) == [(18, 22, 0), (18, 0, 0)]
+}
+
+test "the order in which jobs were written down makes no difference" (jobs: List<Job>) {
+  season = season_of(jobs)
+  expect accounts(season_of(season.jobs.reversed())) == accounts(season).reversed()
+}
