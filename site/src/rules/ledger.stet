@@ -15,6 +15,20 @@ pub data Account { job: Job, travel: Ticks, supply_run: Ticks, return_trip: Tick
 
 pub fn Account.ticks(self) -> Int { @travel + @supply_run + @return_trip }
 
+// A tick takes a second to drive, so ticks can be added to seconds.
+pub fn Account.supply_seconds(self) -> Int {
+  @supply_run + (@job.supplier?.counter_minutes else 0) * 60
+}
+
+pub fn Account.return_seconds(self) -> Int {
+  @return_trip + (@job.return_visit?.minutes else 0) * 60
+}
+
+// All the time that the job took.
+pub fn Account.seconds(self) -> Int {
+  @job.minutes * 60 + @travel + @supply_seconds() + @return_seconds()
+}
+
 // What this job bears of one day's round trip.
 pub fn Account.ticks_on(self, day: Int) -> Ticks {
   stop = @job.stop_on(day) else return 0

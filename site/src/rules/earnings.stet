@@ -1,0 +1,110 @@
+// What jobs paid for each hour that they really took, and the callout fee that would mend it.
+import ./ledger { Account }
+import ./shares { ticks_per_mile }
+
+// Money is counted in bits. A tick's driving at a cent a mile costs one bit, so a share of a day's
+// cost is a whole number of them, and is never rounded.
+pub const bits_per_cent = ticks_per_mile
+pub const bits_per_dollar = 100 * bits_per_cent
+
+pub type HourlyDollars = Int where 1 <= it <= 500, "Use whole dollars, from 1 to 500."
+pub type CentsPerMile = Int where 0 <= it <= 500, "Use whole cents, from 0 to 500."
+
+pub data Prices {
+  torch_rate: HourlyDollars = 110,
+  truck_cost: CentsPerMile = 70,
+  target: HourlyDollars = 70,
+}
+
+// These two are in bits.
+pub fn Prices.bill_for(self, minutes: Int) -> Int {
+  claim result * 60 == minutes * @torch_rate * bits_per_dollar
+
+  minutes * @torch_rate * (bits_per_dollar / 60)
+}
+
+pub fn Prices.cost_of(self, ticks: Int) -> Int {
+  claim result * ticks_per_mile == ticks * @truck_cost * bits_per_cent
+
+  ticks * @truck_cost
+}
+
+// The totals for some jobs. Time is in seconds, and money is in bits.
+pub data Earnings {
+  jobs: Size,
+  seconds: Int,
+  torch_seconds: Int,
+  travel_seconds: Int,
+  supply_seconds: Int,
+  return_seconds: Int,
+  billed: Int,
+  truck_cost: Int,
+}
+
+// What's left of the bills, with a fee in dollars added to each, once the truck has been paid for.
+pub spec fn take_home(accounts: [Account], prices: Prices, fee: Int) -> Int {
+  accounts.sum(account => account.job.minutes) * prices.torch_rate * (bits_per_dollar / 60)
+    + fee * bits_per_dollar * accounts.size
+    - accounts.sum(account => account.ticks()) * prices.truck_cost
+}
+
+pub spec fn seconds_spent(accounts: [Account]) -> Int { accounts.sum(account => account.seconds()) }
+
+pub spec fn reaches_target(accounts: [Account], prices: Prices, fee: Int) -> Bool {
+  take_home(accounts, prices, fee) * 3600
+    >= prices.target * bits_per_dollar * seconds_spent(accounts)
+}
+
+pub fn tally(accounts: [Account], prices: Prices) -> Earnings {
+  claim result.jobs == accounts.size and result.seconds == seconds_spent(accounts)
+  claim result.billed - result.truck_cost == take_home(accounts, prices, 0)
+  claim result.seconds
+    == result.torch_seconds + result.travel_seconds + result.supply_seconds + result.return_seconds
+
+  torch_minutes = accounts.sum(account => account.job.minutes)
+  Earnings {
+    jobs: accounts.size,
+    seconds: accounts.sum(account => account.seconds()),
+    torch_seconds: torch_minutes * 60,
+    travel_seconds: accounts.sum(account => account.travel),
+    supply_seconds: accounts.sum(account => account.supply_seconds()),
+    return_seconds: accounts.sum(account => account.return_seconds()),
+    billed: prices.bill_for(torch_minutes),
+    truck_cost: prices.cost_of(accounts.sum(account => account.ticks())),
+  }
+}
+
+// The cents earned for each hour spent, or none if there are no jobs. It's rounded down, so that it
+// never shows the target as met when it isn't.
+pub fn hourly_cents(accounts: [Account], prices: Prices, fee: Int = 0) -> Int? {
+  spec hour_bits = take_home(accounts, prices, fee) * 3600
+  spec cent = seconds_spent(accounts) * bits_per_cent
+  claim (result is none) == accounts.is_empty()
+  claim if result is some(cents) { cents * cent <= hour_bits < (cents + 1) * cent }
+  claim if result is some(cents) {
+    (cents >= prices.target * 100) == reaches_target(accounts, prices, fee)
+  }
+
+  if accounts.is_empty() { return none }
+  totals = tally(accounts, prices)
+  kept = totals.billed + fee * bits_per_dollar * totals.jobs - totals.truck_cost
+  (kept * 3600).floor_div(totals.seconds * bits_per_cent)
+}
+
+// The fewest whole dollars that, added to each job's bill, would bring the jobs up to the target
+// when they're taken together. It's none if there are no jobs.
+pub fn callout_fee(accounts: [Account], prices: Prices) -> Int? {
+  claim (result is none) == accounts.is_empty()
+  claim if result is some(fee) { fee >= 0 and reaches_target(accounts, prices, fee) }
+
+  // No customer is asked for a dollar more than the target needs.
+  claim if result is some(fee) {
+    every less in 0..fee { not reaches_target(accounts, prices, less) }
+  }
+
+  if accounts.is_empty() { return none }
+  totals = tally(accounts, prices)
+  wanted = prices.target * bits_per_dollar * totals.seconds
+  shortfall = wanted - (totals.billed - totals.truck_cost) * 3600
+  max(shortfall, 0).ceil_div(totals.jobs * bits_per_dollar * 3600)
+}

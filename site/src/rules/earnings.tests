@@ -1,0 +1,49 @@
+import ./diaries { five_jobs }
+import ./ledger
+import ./season { Job }
+
+const prices = Prices { torch_rate: 100, truck_cost: 50, target: 60 }
+
+// A 15-minute job that bears this many miles.
+fn quick_job(miles: Int) -> Account {
+  job = Job { id: 1, day: 0, customer: :marina, kind: :gates, minutes: 15 }
+  Account { job, travel: miles * 120, supply_run: 0, return_trip: 0 }
+}
+
+expect hourly_cents([], prices) is none
+expect callout_fee([], prices) is none
+
+test "five jobs add up to the figures that were worked out by hand" {
+  accounts = ledger.accounts(five_jobs())
+  expect tally(accounts, prices) == Earnings {
+    jobs: 5,
+    seconds: 945 * 60,
+    torch_seconds: 540 * 60,
+    travel_seconds: 188 * 60,
+    supply_seconds: (44 + 20) * 60,
+    return_seconds: (108 + 45) * 60,
+    billed: 900 * bits_per_dollar,
+    truck_cost: 85 * bits_per_dollar,
+  }
+
+  // He keeps $815 for 15.75 hours, and wants $945. That's $26 more from each job, exactly.
+  expect hourly_cents(accounts, prices) == 5174
+  expect callout_fee(accounts, prices) == 26
+  expect hourly_cents(accounts, prices, fee: 26) == 6000
+}
+
+test "a fee is rounded up to the dollar" {
+  // He keeps $24.50 for 17 minutes, which at $90 an hour should pay $25.50, and at $91, $25.78.
+  expect callout_fee([quick_job(1)], Prices { ..prices, target: 90 }) == 1
+  expect callout_fee([quick_job(1)], Prices { ..prices, target: 91 }) == 2
+}
+
+test "jobs that beat the target need no fee, and get no discount" {
+  expect callout_fee([quick_job(1)], prices) == 0
+}
+
+test "a job can lose money" {
+  // He bills $25, and the truck costs $27, over 123 minutes.
+  expect hourly_cents([quick_job(54)], prices) == -98
+  expect callout_fee([quick_job(54)], prices) == 125
+}
