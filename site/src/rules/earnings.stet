@@ -11,7 +11,7 @@ pub type HourlyDollars = Int where 1 <= it <= 500, "Use whole dollars, from 1 to
 pub type CentsPerMile = Int where 0 <= it <= 500, "Use whole cents, from 0 to 500."
 
 pub data Prices {
-  torch_rate: HourlyDollars = 110,
+  torch_rate: HourlyDollars = 120,
   truck_cost: CentsPerMile = 70,
   target: HourlyDollars = 70,
 }
