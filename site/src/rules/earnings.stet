@@ -1,4 +1,5 @@
 // What jobs paid for each hour that they really took, and the callout fee that would mend it.
+import json { Json }
 import ./ledger { Account }
 import ./shares { ticks_per_mile }
 
@@ -15,6 +16,8 @@ pub data Prices {
   truck_cost: CentsPerMile = 70,
   target: HourlyDollars = 70,
 }
+
+pub Prices is Json
 
 // These two are in bits.
 pub fn Prices.bill_for(self, minutes: Int) -> Int {
@@ -107,4 +110,13 @@ pub fn callout_fee(accounts: [Account], prices: Prices) -> Int? {
   wanted = prices.target * bits_per_dollar * totals.seconds
   shortfall = wanted - (totals.billed - totals.truck_cost) * 3600
   max(shortfall, 0).ceil_div(totals.jobs * bits_per_dollar * 3600)
+}
+
+// How many of the jobs would miss the target by themselves, with this fee on each.
+pub fn count_short(accounts: [Account], prices: Prices, fee: Int) -> Int {
+  accounts.count(account => job_hourly_cents(account, prices, fee) < prices.target * 100)
+}
+
+pub fn job_hourly_cents(account: Account, prices: Prices, fee: Int = 0) -> Int {
+  hourly_cents([account], prices, fee) else panic("one job has an hourly rate")
 }

@@ -1,0 +1,33 @@
+// What the page tests share.
+import json
+import test_tabs { BrowserTab, css, open_blank_tab }
+import ./rules/diaries
+import ./rules/earnings { Prices }
+import ./rules/season { Season }
+
+// The prices are round, so that the figures can be checked by hand.
+pub fn open_with(season: Season) -> BrowserTab {
+  tab = open_blank_tab()
+  tab.visit("/")
+  tab.store(:local, "season", json.encode(season))
+  tab.store(:local, "prices", json.encode(Prices { torch_rate: 100, truck_cost: 50, target: 60 }))
+  tab
+}
+
+// At those prices, the five jobs come to this:
+//
+//     Job        Miles out  Torch  All time  Billed  Truck   Hourly
+//     1 dairy    18         120    156       $200    $9      $73.46
+//     2 dairy    18         60     96        $100    $9      $56.87
+//     3 diner    4          30     38        $50     $2      $75.78
+//     4 marina   27         90     393       $150    $59.50  $13.81
+//     5 school   11         240    262       $400    $5.50   $90.34
+pub fn open_five_jobs() -> BrowserTab { open_with(diaries.five_jobs()) }
+
+// The hourly rate and the fee.
+pub fn verdict(tab: BrowserTab) -> List<Text> { tab.texts(css("#hourly, #fee")) }
+
+pub fn enter(tab: BrowserTab, field: Str, text: Str) {
+  tab.type(field, text)
+  tab.press("enter")
+}

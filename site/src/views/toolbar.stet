@@ -1,0 +1,53 @@
+// The prices that the whole page is worked out from.
+import ../books
+
+pub view Toolbar() {
+  prices = books.prices
+
+  <div class="toolbar whole-row">
+    <label>
+      "Torch rate"
+      <span class="input">
+        "$"
+        <input
+          type="number"
+          aria-label="Torch rate"
+          min="1"
+          max="500"
+          value={prices.torch_rate}
+          on.change={books.set_torch_rate(value)}
+        />
+        "/h"
+      </span>
+    </label>
+    <label>
+      "Truck cost"
+      <span class="input">
+        <input
+          type="number"
+          aria-label="Truck cost"
+          min="0"
+          max="500"
+          value={prices.truck_cost}
+          on.change={books.set_truck_cost(value)}
+        />
+        "¢/mi"
+      </span>
+    </label>
+    <label>
+      "Target"
+      <span class="input">
+        "$"
+        <input
+          type="number"
+          aria-label="Target"
+          min="1"
+          max="500"
+          value={prices.target}
+          on.change={books.set_target(value)}
+        />
+        "/h"
+      </span>
+    </label>
+  </div>
+}

@@ -1,0 +1,74 @@
+// What the jobs really paid, where their time went, and the fee that would bring them up to target.
+import ../books
+import ../rules/earnings { Earnings }
+import ../rules/ledger { Account }
+import ../words
+
+pub view Verdict(accounts: List<Account>) {
+  live totals = earnings.tally(accounts, books.prices)
+  live hourly = earnings.hourly_cents(accounts, books.prices)
+
+  if @hourly is some(cents) {
+    <div class="rate" class.met={cents >= books.prices.target * 100}>
+      <p>"He charges {words.dollars(books.prices.torch_rate)} an hour, and really earns"</p>
+      <p><strong id="hourly">{words.cents(cents)}</strong> " an hour"</p>
+      <p id="workings">
+        "{words.money(@totals.billed)} billed, less {words.money(@totals.truck_cost)} for the truck, over {words.time(@totals.seconds)}."
+      </p>
+    </div>
+    <TimeSpent totals={@totals}/>
+    <CalloutFee accounts={accounts}/>
+  } else {
+    <p class="nothing">"There are no jobs to add up."</p>
+  }
+}
+
+view TimeSpent(totals: Earnings) {
+  live parts: List<(Literal, Text, Int)> = [
+    ("torch", "At the torch", totals.torch_seconds),
+    ("travel", "Driving to jobs", totals.travel_seconds),
+    ("supplies", "Fetching supplies", totals.supply_seconds),
+    ("returns", "Unpaid returns", totals.return_seconds),
+  ]
+
+  <div class="time-spent">
+    <div class="bar" aria-hidden="true">
+      for i, (tone, _, seconds) in @parts key i {
+        <span class={tone} style.flex-grow="{seconds}"></span>
+      }
+    </div>
+    <dl>
+      for i, (tone, label, seconds) in @parts key i {
+        <div>
+          <dt><span class="swatch {tone}"></span>{label}</dt>
+          <dd>{words.time(seconds)}</dd>
+        </div>
+      }
+    </dl>
+  </div>
+}
+
+view CalloutFee(accounts: List<Account>) {
+  prices = books.prices
+  fee = earnings.callout_fee(accounts, prices) else return
+  with_fee = earnings.hourly_cents(accounts, prices, fee) else return
+  still_short = earnings.count_short(accounts, prices, fee)
+
+  <section class="ticket" aria-labelledby="fee-heading">
+    <h2 id="fee-heading">"Callout fee to reach {words.dollars(prices.target)} an hour"</h2>
+    if fee == 0 {
+      <p><strong id="fee">"None needed"</strong></p>
+      <p id="fee-effect">"This work already meets his target."</p>
+    } else {
+      <p><strong id="fee">{words.dollars(fee)}</strong> " a job"</p>
+      <p id="fee-effect">
+        "That brings in {words.dollars(fee * accounts.size)} more, and makes it {words.cents(with_fee)} an hour."
+      </p>
+    }
+    if still_short > 0 {
+      <p id="still-short">
+        "Taken one by one, {still_short} of the {words.jobs(accounts.size)} would still fall short."
+      </p>
+    }
+  </section>
+}
