@@ -1,5 +1,7 @@
 // A mobile welder's dashboard, which shows what each job paid for the hours that it really took.
-import ./books
+import ./selection
+import ./views/brush_chart { BrushChart }
+import ./views/scope { Scope }
 import ./views/toolbar { Toolbar }
 import ./views/verdict { Verdict }
 
@@ -12,10 +14,13 @@ view Page() {
           "A mobile welder bills for time at the torch. Here are eight made-up weeks with the driving counted too."
         </p>
       </hgroup>
-      <Verdict accounts={books.accounts}/>
+      <Scope/>
+      <Verdict accounts={selection.accounts}/>
     </header>
     <main>
       <Toolbar/>
+      <BrushChart measure={:distance} title="Distance" unit="Miles from the shop"/>
+      <BrushChart measure={:size} title="Job size" unit="Hours at the torch"/>
     </main>
   </div>
 }

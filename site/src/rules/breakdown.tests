@@ -1,0 +1,31 @@
+import ./diaries { five_jobs, season_of }
+import ./ledger
+import ./season { Job }
+
+const prices = Prices { torch_rate: 100, truck_cost: 50, target: 60 }
+
+fn counts(filter: Filter, measure: Measure) -> List<Size> {
+  bands(ledger.accounts(five_jobs()), filter, measure, prices).map(band => band.summary.jobs)
+}
+
+test "a value on the edge of a band is in the lower one" {
+  expect counts(Filter {}, :distance) == [1, 0, 1, 0, 2, 0, 1]
+  expect counts(Filter {}, :size) == [1, 1, 1, 1, 0, 0, 0, 1]
+}
+
+test "a chart ignores its own brush, and heeds the other's" {
+  far = Filter { distance: Span { low: 16, high: 28 } }
+  expect counts(far, :distance) == [1, 0, 1, 0, 2, 0, 1]
+  expect counts(far, :size) == [0, 1, 1, 1, 0, 0, 0, 0]
+}
+
+test "every job is in just one band" (jobs: List<Job>, measure: Measure) {
+  accounts = ledger.accounts(season_of(jobs))
+  expect bands(accounts, Filter {}, measure, prices).sum(band => band.summary.jobs) == accounts.size
+}
+
+test "a loss is drawn back from zero" {
+  scale = Scale { low: -2500, high: 7500 }
+  expect scale.bar(0, 5000) == (25.0, 50.0)
+  expect scale.bar(0, -1000) == (15.0, 10.0)
+}

@@ -1,0 +1,70 @@
+// Which jobs are selected. A filter only picks among finished accounts, and never changes one.
+import ./county { Customer }
+import ./ledger { Account }
+import ./season { Job, Kind }
+
+// A measure is charted in bands of equal width. Distance is in miles, and size in minutes.
+pub table Measure | band_width: Int | band_count: Int {
+  distance        | 4               | 7
+  size            | 30              | 8
+}
+
+pub fn Measure.of_job(self, job: Job) -> Int {
+  match self {
+    :distance => job.customer.miles_out()
+    :size => job.minutes
+  }
+}
+
+// The values that are over `low`, up to and including `high`.
+pub data Span { low: Int, high: Int } where low <= high
+
+pub fn Span.holds(self, value: Int) -> Bool { @low < value <= @high }
+
+pub fn Measure.whole(self) -> Span { Span { low: 0, high: @band_width * @band_count } }
+
+// The bands from one to another, whichever of them comes first.
+pub fn Measure.bands(self, from: Int, to: Int) -> Span {
+  Span { low: min(from, to) * @band_width, high: (max(from, to) + 1) * @band_width }
+}
+
+// With no customers chosen, any customer will do, and likewise for kinds.
+pub data Filter {
+  distance: Span = Measure.distance.whole(),
+  size: Span = Measure.size.whole(),
+  customers: List<Customer> = [],
+  kinds: List<Kind> = [],
+}
+
+pub fn Filter.span(self, measure: Measure) -> Span {
+  match measure {
+    :distance => @distance
+    :size => @size
+  }
+}
+
+pub fn Filter.with_span(self, measure: Measure, span: Span) -> Filter {
+  match measure {
+    :distance => Filter { ..self, distance: span }
+    :size => Filter { ..self, size: span }
+  }
+}
+
+pub fn Filter.admits(self, job: Job) -> Bool {
+  @distance.holds(job.customer.miles_out())
+    and @size.holds(job.minutes)
+    and (@customers.is_empty() or @customers.has(job.customer))
+    and (@kinds.is_empty() or @kinds.has(job.kind))
+}
+
+pub fn Filter.select(self, accounts: [Account]) -> List<Account> {
+  claim result == accounts.filter(account => @admits(account.job))
+
+  // A selected job has just the shares that it had in the whole ledger.
+  claim every account in result { accounts.has(account) }
+
+  accounts.filter(account => @admits(account.job))
+}
+
+// No job is too far away or too large to be counted when nothing has been chosen.
+pub proof fn nothing_is_off_the_charts(job: Job) { claim Filter {}.admits(job) }

@@ -1,0 +1,58 @@
+/* The slider's thumbs point at the chart's edges, so the chart is narrower by one on each side. */
+.chart { margin: 1.7rem 16px -0.6rem }
+
+.plot {
+  position: relative;
+  display: flex;
+  height: 11.5rem;
+  border-bottom: 1px solid var(--input);
+  outline: none;
+  cursor: col-resize;
+  touch-action: pan-y;
+  user-select: none;
+}
+
+.column { position: relative; flex: 1 }
+
+/* A column reaches up behind its figure, which can be dragged across too. */
+.column::before { content: ""; position: absolute; inset: -1.7rem 0 0; transition: background 0.15s }
+.column:hover::before { background: color-mix(in srgb, var(--foreground) 4%, transparent) }
+.column.brushed::before { background: color-mix(in srgb, var(--torch) 17%, transparent) }
+
+.figure {
+  position: absolute;
+  inset: -1.55rem 0 auto;
+  color: var(--tone, var(--muted-foreground));
+  font-size: 0.93rem;
+  font-weight: 700;
+  text-align: center;
+}
+
+.bar {
+  position: absolute;
+  inset-inline: 2px;
+  box-sizing: border-box;
+  border-top: 2px solid var(--tone);
+  background: color-mix(in srgb, var(--tone) 22%, transparent);
+  transition: height 0.25s, bottom 0.25s;
+}
+
+.dot {
+  position: absolute;
+  width: 6px;
+  height: 6px;
+  margin: -3px;
+  border-radius: 50%;
+  background: var(--tone, var(--short));
+  opacity: 0.8;
+  transition: bottom 0.25s;
+}
+
+.left-out .bar, .left-out .figure, .dot.left-out { --tone: var(--input); opacity: 0.6 }
+
+.target { position: absolute; inset-inline: 0; border-top: 1px dashed var(--foreground) }
+.target span { position: absolute; bottom: 0; font-size: 0.73rem; font-weight: 600 }
+
+.marks { display: flex; justify-content: space-between; color: var(--muted-foreground); font-size: 0.8rem }
+.marks span { display: flex; justify-content: center; width: 0 }
+.unit { margin: -0.7rem 0 -0.3rem; color: var(--muted-foreground); font-size: 0.8rem; text-align: center }

@@ -1,0 +1,160 @@
+// Hourly earnings against distance or job size. Dragging across the chart selects some of its
+// bands.
+import widgets/range_slider { Range }
+import ../books
+import ../rules/breakdown { Band }
+import ../rules/earnings
+import ../rules/filter { Measure, Span }
+import ../rules/ledger { Account }
+import ../selection
+import ../words
+import ./panel { Panel }
+
+// `before` is the selection to go back to if the drag is called off.
+data Drag { pointer: Int, anchor: Int, before: Span, has_spread: Bool = false }
+
+pub view BrushChart(measure: Measure, title: Str, unit: Str) {
+  var drag: Drag? = none
+  live span = selection.filter.span(measure)
+  live bands = breakdown.bands(books.accounts, selection.filter, measure, books.prices)
+  live charted = breakdown.charted(books.accounts, selection.filter, measure)
+
+  fn band_under(pointer: PointerEvent) -> Int {
+    position = pointer.x / pointer.width * F64(measure.band_count)
+    position.floor().to_int_clamped(0, measure.band_count - 1)
+  }
+
+  fn start(pointer: PointerEvent) {
+    if pointer.button != 0 or @drag is not none { return }
+    anchor = band_under(pointer)
+    @drag = Drag { pointer: pointer.id, anchor, before: @span }
+
+    // A finger may only be scrolling the page, so it selects nothing until it moves across or
+    // lifts.
+    if not pointer.touch { selection.brush(measure, measure.bands(anchor, anchor)) }
+  }
+
+  fn follow(pointer: PointerEvent) {
+    held = @drag else return
+    band = band_under(pointer)
+    if pointer.id != held.pointer or (band == held.anchor and not held.has_spread) { return }
+    @drag = Drag { ..held, has_spread: true }
+    selection.brush(measure, measure.bands(held.anchor, band))
+  }
+
+  // A click on the one band that's selected lets it go.
+  fn finish(pointer: PointerEvent) {
+    held = @drag else return
+    if pointer.id != held.pointer { return }
+    @drag = none
+    if held.has_spread { return }
+    clicked = measure.bands(held.anchor, held.anchor)
+    selection.brush(measure, if clicked == held.before { measure.whole() } else { clicked })
+  }
+
+  fn call_off() {
+    held = @drag else return
+    @drag = none
+    selection.brush(measure, held.before)
+  }
+
+  <Panel
+    title={title}
+    hint="Each dot is a job, and each bar is what they earn an hour. Drag to select."
+    id="by-{measure.name}"
+  >
+    <div class="chart">
+      <div
+        class="plot"
+        tabindex="-1"
+        on.pointerdown={start(event)}
+        on.pointermove={follow(event)}
+        on.pointerup={finish(event)}
+        on.pointercancel={call_off()}
+        on.keydown.escape={call_off()}
+      >
+        for i, band in @bands key i {
+          <Column
+            measure={measure}
+            band={band}
+            is_brushed={band.is_selected and @span != measure.whole()}
+          />
+        }
+        <TargetLine/>
+        for account in @charted key account.job.id {
+          <Dot
+            measure={measure}
+            account={account}
+            is_selected={@span.holds(measure.of_job(account.job))}
+          />
+        }
+      </div>
+      <div class="marks" aria-hidden="true">
+        for edge in 0..=measure.band_count {
+          <span>{words.mark(measure, edge * measure.band_width)}</span>
+        }
+      </div>
+    </div>
+    <SpanSlider measure={measure} title={title}/>
+    <p class="unit">{unit}</p>
+  </Panel>
+}
+
+view Column(measure: Measure, band: Band, is_brushed: Bool) {
+  <div class="column" class.brushed={is_brushed} class.left-out={not band.is_selected}>
+    <span class="sr-only">"{words.span(measure, band.span)}: "</span>
+    if band.summary.hourly is some(cents) {
+      (bottom, height) = selection.scale.bar(0, cents)
+      tone: Literal = if cents >= books.prices.target * 100 { "met" } else { "short" }
+      <span class="figure {tone}">{words.whole_dollars(cents)}</span>
+      <span class="bar {tone}" style.bottom="{bottom}%" style.height="{height}%"></span>
+    } else {
+      <span class="figure">"–"</span>
+    }
+  </div>
+}
+
+view TargetLine() {
+  <div class="target" style.bottom="{selection.scale.percent(books.prices.target * 100)}%">
+    <span>"Target"</span>
+  </div>
+}
+
+view Dot(measure: Measure, account: Account, is_selected: Bool) {
+  cents = earnings.job_hourly_cents(account, books.prices)
+
+  // Jobs of one distance or size are spread out a little, so that they don't hide each other.
+  step = if measure == :distance { 1.0 } else { 15.0 }
+  spread = 0.2 + 0.06 * F64(account.job.id.floor_mod(11) * 7 % 11)
+  left = (F64(measure.of_job(account.job)) - step * spread) * 100.0 / F64(measure.whole().high)
+
+  <span
+    class="dot"
+    class.met={cents >= books.prices.target * 100}
+    class.left-out={not is_selected}
+    style.left="{left}%"
+    style.bottom="{selection.scale.percent(cents)}%"
+  ></span>
+}
+
+// The same selection as the chart's, for the keyboard and for fine changes.
+view SpanSlider(measure: Measure, title: Str) {
+  var range = Range { low: 0, high: measure.whole().high }
+  live span = selection.filter.span(measure)
+
+  task follow_the_chart {
+    restart on @span
+
+    @range = Range { low: @span.low, high: @span.high }
+  }
+
+  <range_slider.Slider
+    aria-label={title}
+    low_label="{title} over"
+    high_label="{title} up to"
+    max={measure.whole().high}
+    step={measure.band_width}
+    value={edit @range}
+    on.input={selection.brush(measure, Span { low: @range.low, high: @range.high })}
+  />
+}

@@ -1,0 +1,112 @@
+import test_tabs { BrowserTab, css, wait }
+import ../tabs { open_five_jobs, verdict }
+
+with test_tabs
+
+const distance_plot = "#by-distance .plot"
+
+// Where the middle of one of the distance chart's seven bands is.
+fn band_x(tab: BrowserTab, band: Int) -> F64 {
+  tab.bounding_box(css(distance_plot)).width * (F64(band) + 0.5) / 7.0
+}
+
+fn point_at_band(tab: BrowserTab, band: Int) {
+  tab.point_at(css(distance_plot), band_x(tab, band), 20.0)
+}
+
+fn drag_bands(tab: BrowserTab, from: Int, to: Int) {
+  point_at_band(tab, from)
+  tab.pointer_down()
+  point_at_band(tab, to)
+  tab.pointer_up()
+}
+
+fn scope(tab: BrowserTab) -> List<Text> { tab.texts(css("#scope, .pill")) }
+
+test "each band shows what its jobs earn together" {
+  tab = open_five_jobs()
+
+  // The dairy's two jobs keep $282 over 252 minutes. The mean of their rates would be $65.
+  expect tab.texts(css("#by-distance .figure")) == ["$75", "–", "$90", "–", "$67", "–", "$13"]
+  expect tab.texts(css("#by-size .figure")) == ["$75", "$56", "$13", "$73", "–", "–", "–", "$90"]
+}
+
+test "bars, dots and the target are drawn to one scale" {
+  tab = open_five_jobs()
+  wait(1s)
+  plot = tab.bounding_box(css(distance_plot))
+  floor = plot.y + plot.height - 1.0
+  per_dollar = (plot.height - 1.0) / 100.0
+  bars = tab.bounding_boxes(css("#by-distance .bar"))
+  dots = tab.bounding_boxes(css("#by-distance .dot"))
+  expect bars.map(bar => (bar.height / per_dollar).round()) == [76.0, 90.0, 67.0, 14.0]
+  expect dots.map(dot => ((floor - dot.y - 3.0) / per_dollar).round())
+    == [73.0, 57.0, 76.0, 14.0, 90.0]
+  expect dots.map(dot => ((dot.x + 3.0 - plot.x) / plot.width * 28.0).ceil())
+    == [18.0, 18.0, 4.0, 27.0, 11.0]
+  target = tab.bounding_box(css("#by-distance .target"))
+  expect ((floor - target.y - 1.0) / per_dollar).round() == 60.0
+}
+
+test "dragging either way selects the far jobs, and redraws the other chart" {
+  tab = open_five_jobs()
+  (from, to) = each((4, 6), (6, 4))
+  drag_bands(tab, from, to)
+  expect scope(tab) == ["3 of 5 jobs", "Over 16, up to 28 mi"]
+  expect verdict(tab) == ["$34.65", "$91"]
+  expect tab.texts(css("#by-size .figure")) == ["–", "$56", "$13", "$73", "–", "–", "–", "–"]
+  expect tab.value("Distance over") == "16"
+}
+
+test "a job keeps its share when the one that it shared a trip with is filtered out" {
+  tab = open_five_jobs()
+  tab.type("Job size over", "210")
+  expect scope(tab) == ["1 of 5 jobs", "Over 3½, up to 4 h"]
+  expect verdict(tab) == ["$90.34", "None needed"]
+}
+
+test "a click selects one band, and a second lets it go" {
+  tab = open_five_jobs()
+  drag_bands(tab, 0, 0)
+  expect scope(tab) == ["1 of 5 jobs", "Up to 4 mi"]
+  drag_bands(tab, 0, 0)
+  expect scope(tab) == ["All 5 jobs"]
+}
+
+test "a drag that leaves the chart stops at its edge" {
+  tab = open_five_jobs()
+  drag_bands(tab, 2, -2)
+  expect scope(tab) == ["2 of 5 jobs", "Up to 12 mi"]
+}
+
+test "Escape calls a drag off" {
+  tab = open_five_jobs()
+  drag_bands(tab, 0, 2)
+  point_at_band(tab, 4)
+  tab.pointer_down()
+  point_at_band(tab, 5)
+  tab.press("escape")
+  point_at_band(tab, 6)
+  tab.pointer_up()
+  expect scope(tab) == ["2 of 5 jobs", "Up to 12 mi"]
+}
+
+test "a finger selects by dragging across" {
+  tab = open_five_jobs()
+  tab.finger_down(css(distance_plot), band_x(tab, 4), 20.0)
+  expect scope(tab) == ["All 5 jobs"]
+  tab.finger_move(css(distance_plot), band_x(tab, 6), 20.0)
+  tab.finger_up()
+  expect scope(tab) == ["3 of 5 jobs", "Over 16, up to 28 mi"]
+}
+
+test "brushes that leave no jobs say so, and can be dropped" {
+  tab = open_five_jobs()
+  tab.type("Distance up to", "4")
+  tab.type("Job size over", "60")
+  expect tab.is_visible("There are no jobs to add up.") and verdict(tab) == []
+  tab.click("Drop Up to 4 mi")
+  expect scope(tab) == ["3 of 5 jobs", "Over 1, up to 4 h"]
+  tab.click("Show all")
+  expect scope(tab) == ["All 5 jobs"] and tab.value("Job size over") == "0"
+}

@@ -1,0 +1,26 @@
+.scope {
+  display: flex;
+  flex-wrap: wrap;
+  align-items: center;
+  gap: 0.35rem 0.5rem;
+  min-height: 1.6rem;
+  padding-top: 0.9rem;
+  border-top: 1px solid #ffffff24;
+  outline: none;
+  font-size: 0.83rem;
+}
+
+p { margin: 0; font-size: 1rem; font-weight: 700 }
+
+.pill {
+  display: inline-flex;
+  align-items: center;
+  gap: 0.25rem;
+  width: auto;
+  padding: 0.1rem 0.4rem 0.1rem 0.6rem;
+  border-radius: 1rem;
+  background: #ffffff1f;
+  font-size: inherit;
+}
+
+.pill:hover { background: #ffffff36 }
