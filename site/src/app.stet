@@ -1,6 +1,8 @@
 // A mobile welder's dashboard, which shows what each job paid for the hours that it really took.
 import ./selection
 import ./views/brush_chart { BrushChart }
+import ./views/customers { Customers }
+import ./views/kinds { Kinds }
 import ./views/scope { Scope }
 import ./views/toolbar { Toolbar }
 import ./views/verdict { Verdict }
@@ -21,6 +23,8 @@ view Page() {
       <Toolbar/>
       <BrushChart measure={:distance} title="Distance" unit="Miles from the shop"/>
       <BrushChart measure={:size} title="Job size" unit="Hours at the torch"/>
+      <Customers/>
+      <Kinds/>
     </main>
   </div>
 }

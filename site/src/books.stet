@@ -13,6 +13,11 @@ pub live season = @saved_season.value
 pub live prices = @saved_prices.value
 pub live accounts = ledger.accounts(@season)
 
+// The class that colors an hourly rate by whether it meets the target.
+pub fn tone(cents: Int) -> Literal {
+  if cents >= @prices.target * 100 { "met" } else { "short" }
+}
+
 pub fn set_torch_rate(dollars: HourlyDollars) {
   @saved_prices.change(it => it.torch_rate = dollars)
 }

@@ -27,6 +27,9 @@ pub fn open_five_jobs() -> BrowserTab { open_with(diaries.five_jobs()) }
 // The hourly rate and the fee.
 pub fn verdict(tab: BrowserTab) -> List<Text> { tab.texts(css("#hourly, #fee")) }
 
+// How many jobs are selected, and by what.
+pub fn scope(tab: BrowserTab) -> List<Text> { tab.texts(css("#scope, .pill")) }
+
 pub fn enter(tab: BrowserTab, field: Str, text: Str) {
   tab.type(field, text)
   tab.press("enter")

@@ -25,6 +25,10 @@ pub fn time(seconds: Int) -> Text {
   if minutes % 60 == 0 { "{minutes / 60} h" } else { "{minutes / 60} h {minutes % 60} min" }
 }
 
+pub fn fee(amount: Int) -> Text {
+  if amount == 0 { "No fee" } else { "+{dollars(amount)}" }
+}
+
 pub fn jobs(count: Int) -> Text { count.with_noun("job", "jobs") }
 
 // A mark on a chart's axis. Sizes are in hours, to the half.

@@ -1,15 +1,17 @@
 // What each chart shows. A chart heeds every part of the filter but its own, so that what's just
 // outside a selection can still be seen, and chosen.
-import ./earnings { Prices }
+import ./county { Customer }
+import ./earnings { Earnings, Prices }
 import ./filter { Filter, Measure, Span }
 import ./ledger { Account }
+import ./season { Kind }
 
 // The hourly rate is in cents, and the fee in dollars. Both are none if there are no jobs.
-pub data Summary { jobs: Size, hourly: Int?, fee: Int? }
+pub data Summary { totals: Earnings, hourly: Int?, fee: Int? }
 
 fn summarize(accounts: [Account], prices: Prices) -> Summary {
   Summary {
-    jobs: accounts.size,
+    totals: earnings.tally(accounts, prices),
     hourly: earnings.hourly_cents(accounts, prices),
     fee: earnings.callout_fee(accounts, prices),
   }
@@ -32,6 +34,29 @@ pub fn bands(accounts: [Account], filter: Filter, measure: Measure, prices: Pric
       summary: summarize(inside, prices),
     }
   })
+}
+
+// How a customer or a kind of work stands.
+pub data Standing<T> { who: T, summary: Summary }
+
+pub fn customers(accounts: [Account], filter: Filter, prices: Prices) -> List<Standing<Customer>> {
+  best_first(Customer.all.map(who => {
+    Standing {
+      who,
+      summary: summarize(Filter { ..filter, customers: [who] }.select(accounts), prices),
+    }
+  }))
+}
+
+pub fn kinds(accounts: [Account], filter: Filter, prices: Prices) -> List<Standing<Kind>> {
+  best_first(Kind.all.map(who => {
+    Standing { who, summary: summarize(Filter { ..filter, kinds: [who] }.select(accounts), prices) }
+  }))
+}
+
+// Those that have no jobs go last, even after those that lose money.
+fn best_first<T: Copy + Owned>(standings: [Standing<T>]) -> List<Standing<T>> {
+  standings.sorted_by(it => (it.summary.hourly is none, -(it.summary.hourly else 0)))
 }
 
 // The range of hourly cents that every chart covers. It doesn't follow the filter, so a bar's

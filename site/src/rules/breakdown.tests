@@ -5,7 +5,7 @@ import ./season { Job }
 const prices = Prices { torch_rate: 100, truck_cost: 50, target: 60 }
 
 fn counts(filter: Filter, measure: Measure) -> List<Size> {
-  bands(ledger.accounts(five_jobs()), filter, measure, prices).map(band => band.summary.jobs)
+  bands(ledger.accounts(five_jobs()), filter, measure, prices).map(band => band.summary.totals.jobs)
 }
 
 test "a value on the edge of a band is in the lower one" {
@@ -21,7 +21,16 @@ test "a chart ignores its own brush, and heeds the other's" {
 
 test "every job is in just one band" (jobs: List<Job>, measure: Measure) {
   accounts = ledger.accounts(season_of(jobs))
-  expect bands(accounts, Filter {}, measure, prices).sum(band => band.summary.jobs) == accounts.size
+  expect bands(accounts, Filter {}, measure, prices).sum(band => band.summary.totals.jobs)
+    == accounts.size
+}
+
+test "a customer who loses him money is still ranked above one with no jobs" {
+  accounts = ledger.accounts(season_of([
+    Job { id: 1, day: 0, customer: :marina, kind: :gates, minutes: 15 },
+  ]))
+  first = customers(accounts, Filter {}, prices)[0]
+  expect first.who == :marina and first.summary.hourly == -98
 }
 
 test "a loss is drawn back from zero" {

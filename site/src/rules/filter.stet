@@ -50,6 +50,11 @@ pub fn Filter.with_span(self, measure: Measure, span: Span) -> Filter {
   }
 }
 
+// Chooses the item, or lets it go if it was chosen.
+pub fn toggled<T: Equal + Copy + Owned>(chosen: [T], item: T) -> List<T> {
+  if chosen.has(item) { chosen.filter(other => other != item) } else { chosen + [item] }
+}
+
 pub fn Filter.admits(self, job: Job) -> Bool {
   @distance.holds(job.customer.miles_out())
     and @size.holds(job.minutes)

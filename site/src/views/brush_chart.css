@@ -43,7 +43,7 @@
   height: 6px;
   margin: -3px;
   border-radius: 50%;
-  background: var(--tone, var(--short));
+  background: var(--tone);
   opacity: 0.8;
   transition: bottom 0.25s;
 }

@@ -60,7 +60,7 @@ pub view BrushChart(measure: Measure, title: Str, unit: Str) {
 
   <Panel
     title={title}
-    hint="Each dot is a job, and each bar is what they earn an hour. Drag to select."
+    hint="Real hourly pay, with a dot for each job. Drag to select."
     id="by-{measure.name}"
   >
     <div class="chart">
@@ -105,7 +105,7 @@ view Column(measure: Measure, band: Band, is_brushed: Bool) {
     <span class="sr-only">"{words.span(measure, band.span)}: "</span>
     if band.summary.hourly is some(cents) {
       (bottom, height) = selection.scale.bar(0, cents)
-      tone: Literal = if cents >= books.prices.target * 100 { "met" } else { "short" }
+      tone = books.tone(cents)
       <span class="figure {tone}">{words.whole_dollars(cents)}</span>
       <span class="bar {tone}" style.bottom="{bottom}%" style.height="{height}%"></span>
     } else {
@@ -129,8 +129,7 @@ view Dot(measure: Measure, account: Account, is_selected: Bool) {
   left = (F64(measure.of_job(account.job)) - step * spread) * 100.0 / F64(measure.whole().high)
 
   <span
-    class="dot"
-    class.met={cents >= books.prices.target * 100}
+    class="dot {books.tone(cents)}"
     class.left-out={not is_selected}
     style.left="{left}%"
     style.bottom="{selection.scale.percent(cents)}%"

@@ -1,5 +1,5 @@
 import test_tabs { BrowserTab, css, wait }
-import ../tabs { open_five_jobs, verdict }
+import ../tabs { open_five_jobs, scope, verdict }
 
 with test_tabs
 
@@ -20,8 +20,6 @@ fn drag_bands(tab: BrowserTab, from: Int, to: Int) {
   point_at_band(tab, to)
   tab.pointer_up()
 }
-
-fn scope(tab: BrowserTab) -> List<Text> { tab.texts(css("#scope, .pill")) }
 
 test "each band shows what its jobs earn together" {
   tab = open_five_jobs()

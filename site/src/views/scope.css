@@ -3,7 +3,7 @@
   flex-wrap: wrap;
   align-items: center;
   gap: 0.35rem 0.5rem;
-  min-height: 1.6rem;
+  justify-content: space-between;
   padding-top: 0.9rem;
   border-top: 1px solid #ffffff24;
   outline: none;
@@ -11,6 +11,9 @@
 }
 
 p { margin: 0; font-size: 1rem; font-weight: 700 }
+
+.pills { display: flex; flex-wrap: wrap; align-items: center; gap: 0.3rem; width: 100%; min-height: 1.6rem }
+small { color: var(--muted-foreground); font-size: inherit }
 
 .pill {
   display: inline-flex;

@@ -14,18 +14,29 @@ pub view Scope() {
         "All {words.jobs(books.accounts.size)}"
       }
     </p>
-    for measure in Measure.all {
-      span = selection.filter.span(measure)
-      if span != measure.whole() {
-        <Chip
-          label={words.span(measure, span)}
-          on.remove={selection.brush(measure, measure.whole())}
-        />
-      }
-    }
     if selection.is_filtered {
       <button class="link" on.click={selection.clear()}>"Show all"</button>
     }
+    <div class="pills">
+      for measure in Measure.all {
+        span = selection.filter.span(measure)
+        if span != measure.whole() {
+          <Chip
+            label={words.span(measure, span)}
+            on.remove={selection.brush(measure, measure.whole())}
+          />
+        }
+      }
+      for customer in selection.filter.customers {
+        <Chip label={customer.label} on.remove={selection.toggle_customer(customer)}/>
+      }
+      for kind in selection.filter.kinds {
+        <Chip label={kind.label} on.remove={selection.toggle_kind(kind)}/>
+      }
+      if not selection.is_filtered {
+        <small>"Drag a chart, or pick a customer, to narrow it."</small>
+      }
+    </div>
   </div>
 }
 

@@ -8,7 +8,7 @@ pub view Toolbar() {
     <label>
       "Torch rate"
       <span class="input">
-        "$"
+        <span>"$"</span>
         <input
           type="number"
           aria-label="Torch rate"
@@ -17,7 +17,7 @@ pub view Toolbar() {
           value={prices.torch_rate}
           on.change={books.set_torch_rate(value)}
         />
-        "/h"
+        <span>"/h"</span>
       </span>
     </label>
     <label>
@@ -31,13 +31,13 @@ pub view Toolbar() {
           value={prices.truck_cost}
           on.change={books.set_truck_cost(value)}
         />
-        "¢/mi"
+        <span>"¢/mi"</span>
       </span>
     </label>
     <label>
       "Target"
       <span class="input">
-        "$"
+        <span>"$"</span>
         <input
           type="number"
           aria-label="Target"
@@ -46,7 +46,7 @@ pub view Toolbar() {
           value={prices.target}
           on.change={books.set_target(value)}
         />
-        "/h"
+        <span>"/h"</span>
       </span>
     </label>
   </div>

@@ -1,14 +1,13 @@
 p, dl, dd, h2 { margin: 0 }
 
 .rate strong {
-  color: var(--short);
+  color: var(--tone);
   font-size: 3.4rem;
   font-weight: 800;
   letter-spacing: -0.03em;
   line-height: 1.1;
 }
 
-.rate.met strong { color: var(--met) }
 #workings, .nothing { color: var(--muted-foreground); font-size: 0.87rem }
 
 .bar { display: flex; height: 1.1rem; margin-bottom: 0.6rem; overflow: hidden; border-radius: 4px }

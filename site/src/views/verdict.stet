@@ -3,13 +3,14 @@ import ../books
 import ../rules/earnings { Earnings }
 import ../rules/ledger { Account }
 import ../words
+import ./time_use { TimeUse }
 
 pub view Verdict(accounts: List<Account>) {
   live totals = earnings.tally(accounts, books.prices)
   live hourly = earnings.hourly_cents(accounts, books.prices)
 
   if @hourly is some(cents) {
-    <div class="rate" class.met={cents >= books.prices.target * 100}>
+    <div class="rate {books.tone(cents)}">
       <p>"He charges {words.dollars(books.prices.torch_rate)} an hour, and really earns"</p>
       <p><strong id="hourly">{words.cents(cents)}</strong> " an hour"</p>
       <p id="workings">
@@ -24,24 +25,17 @@ pub view Verdict(accounts: List<Account>) {
 }
 
 view TimeSpent(totals: Earnings) {
-  live parts: List<(Literal, Text, Int)> = [
-    ("torch", "At the torch", totals.torch_seconds),
-    ("travel", "Driving to jobs", totals.travel_seconds),
-    ("supplies", "Fetching supplies", totals.supply_seconds),
-    ("returns", "Unpaid returns", totals.return_seconds),
-  ]
-
   <div class="time-spent">
     <div class="bar" aria-hidden="true">
-      for i, (tone, _, seconds) in @parts key i {
-        <span class={tone} style.flex-grow="{seconds}"></span>
+      for use in TimeUse.all {
+        <span class={use.tone} style.flex-grow="{use.seconds_in(totals)}"></span>
       }
     </div>
     <dl>
-      for i, (tone, label, seconds) in @parts key i {
+      for use in TimeUse.all {
         <div>
-          <dt><span class="swatch {tone}"></span>{label}</dt>
-          <dd>{words.time(seconds)}</dd>
+          <dt><span class="swatch {use.tone}"></span>{use.label}</dt>
+          <dd>{words.time(use.seconds_in(totals))}</dd>
         </div>
       }
     </dl>

@@ -1,0 +1,47 @@
+.halves {
+  display: grid;
+  grid-template-columns: repeat(auto-fit, minmax(min(25rem, 100%), 1fr));
+  align-items: start;
+  gap: 1rem 1.5rem;
+}
+
+.ranking { margin: -0.4rem -0.4rem 0 }
+
+.rank, .headings {
+  display: grid;
+  grid-template-columns: 7.6rem 1.9rem minmax(0, 1fr) 3.6rem 3.1rem;
+  align-items: center;
+  gap: 0.5rem;
+  box-sizing: border-box;
+  width: 100%;
+  padding: 0.13rem 0.4rem;
+  border-radius: 5px;
+  font-size: 0.93rem;
+  text-align: end;
+  white-space: nowrap;
+}
+
+.headings { color: var(--muted-foreground); font-size: 0.8rem }
+.rank:hover { background: var(--secondary) }
+.rank[aria-pressed="true"] { background: color-mix(in srgb, var(--torch) 22%, transparent) }
+.name { text-align: start }
+.count, .fee { color: var(--muted-foreground) }
+.hourly { font-weight: 700 }
+
+.track { position: relative; height: 0.85rem }
+.bar { position: absolute; inset-block: 0; border-radius: 2px; background: var(--tone); transition: width 0.25s, left 0.25s }
+.target { position: absolute; inset-block: -0.38rem; border-left: 1px dashed var(--foreground) }
+.left-out .bar, .left-out circle { --tone: var(--input); opacity: 0.55 }
+
+figure { margin: 0 }
+figcaption { display: flex; flex-wrap: wrap; gap: 0 1rem; margin-top: 0.4rem; color: var(--muted-foreground); font-size: 0.8rem }
+
+.pin { cursor: pointer }
+.pin circle { fill: var(--tone, var(--input)); stroke: var(--land); stroke-width: 1.5; transition: r 0.25s }
+.pin:hover circle, .pin.chosen circle { stroke: var(--foreground); stroke-width: 2 }
+.price { fill: light-dark(#fff, #111); font-size: 9.5px; font-weight: 700; text-anchor: middle }
+.left-out .price { fill: var(--foreground) }
+
+@media (max-width: 30rem) {
+  .rank, .headings { gap: 0.3rem; padding-block: 0.35rem }
+}
