@@ -36,12 +36,39 @@ body { background: var(--paper); font-variant-numeric: tabular-nums }
 
 .whole-row { grid-column: 1 / -1 }
 
+.halves {
+  display: grid;
+  grid-template-columns: repeat(auto-fit, minmax(min(25rem, 100%), 1fr));
+  align-items: start;
+  gap: 1rem 1.5rem;
+}
+
 .torch { --tone: var(--torch) }
 .travel { --tone: var(--travel) }
 .supplies { --tone: var(--supplies) }
 .returns { --tone: var(--returns) }
 .met { --tone: var(--met) }
 .short { --tone: var(--short) }
+
+/* A day's stops have a color each. */
+.stop-0 { --tone: light-dark(#2f6bb3, #79aef0) }
+.stop-1 { --tone: light-dark(#a86400, #f0b14e) }
+.stop-2 { --tone: light-dark(#7a4fbf, #b99af0) }
+.stop-3 { --tone: light-dark(#3d7d2c, #8fce78) }
+.stop-4 { --tone: light-dark(#bd3a62, #f28cab) }
+
+.letter {
+  display: inline-grid;
+  flex: none;
+  place-items: center;
+  width: 1.4rem;
+  height: 1.4rem;
+  border-radius: 50%;
+  color: light-dark(#fff, #111);
+  background: var(--tone);
+  font-size: 0.8rem;
+  font-weight: 700;
+}
 
 .swatch {
   display: inline-block;

@@ -2,6 +2,7 @@
 import ./selection
 import ./views/brush_chart { BrushChart }
 import ./views/customers { Customers }
+import ./views/day { DayPanel }
 import ./views/kinds { Kinds }
 import ./views/scope { Scope }
 import ./views/toolbar { Toolbar }
@@ -25,6 +26,7 @@ view Page() {
       <BrushChart measure={:size} title="Job size" unit="Hours at the torch"/>
       <Customers/>
       <Kinds/>
+      <DayPanel/>
     </main>
   </div>
 }

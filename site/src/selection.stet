@@ -1,11 +1,13 @@
-// What has been brushed, and the jobs that it selects.
+// What has been brushed, the jobs that it selects, and the day that's open.
 import ./books
 import ./rules/breakdown
 import ./rules/county { Customer }
-import ./rules/season { Kind }
+import ./rules/season { Day, Kind }
+import ./rules/trip
 import ./rules/filter as filters { Filter, Measure, Span }
 
 pub var filter = Filter {}
+pub var day = trip.showcase_day(books.accounts)
 
 pub live accounts = @filter.select(books.accounts)
 pub live is_filtered = @filter != Filter {}
@@ -18,5 +20,7 @@ pub fn toggle_customer(customer: Customer) {
 }
 
 pub fn toggle_kind(kind: Kind) { @filter.kinds = filters.toggled(@filter.kinds, kind) }
+
+pub fn open_day(chosen: Day) { @day = chosen }
 
 pub fn clear() { @filter = Filter {} }

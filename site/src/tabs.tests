@@ -30,6 +30,19 @@ pub fn verdict(tab: BrowserTab) -> List<Text> { tab.texts(css("#hourly, #fee")) 
 // How many jobs are selected, and by what.
 pub fn scope(tab: BrowserTab) -> List<Text> { tab.texts(css("#scope, .pill")) }
 
+// The lines of the open day's table: a stop, why it was made, its time alone, its share and its
+// cost.
+pub fn shares(tab: BrowserTab) -> List<Text> {
+  lines(tab.texts(css(".shares :is(.name, small, .alone, .share, .cost)")), 5)
+}
+
+pub fn lines(cells: [Text], per_line: Int) -> List<Text> {
+  List.filled_by(
+    cells.size / per_line,
+    line => cells[line * per_line..(line + 1) * per_line].join(" | "),
+  )
+}
+
 pub fn enter(tab: BrowserTab, field: Str, text: Str) {
   tab.type(field, text)
   tab.press("enter")

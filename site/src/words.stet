@@ -1,6 +1,8 @@
-// How money and time are written.
+// How money, time and days are written.
 import ./rules/earnings { bits_per_cent }
 import ./rules/filter { Measure, Span }
+import ./rules/season { Day, days_per_week }
+import ./rules/trip { Charge }
 
 pub fn dollars(amount: Int) -> Text { "${amount.with_commas()}" }
 
@@ -25,6 +27,51 @@ pub fn time(seconds: Int) -> Text {
   if minutes % 60 == 0 { "{minutes / 60} h" } else { "{minutes / 60} h {minutes % 60} min" }
 }
 
+// To the second, which is all that a share of driving ever needs.
+pub fn exact_time(seconds: Int) -> Text {
+  if seconds % 60 == 0 { "{seconds / 60} min" } else { "{seconds / 60} min {seconds % 60} s" }
+}
+
+// What's left over after the whole cents, as a fraction in its lowest terms.
+pub fn part_of_a_cent(bits: Int) -> Text? {
+  left = bits % bits_per_cent
+  if left == 0 { return none }
+  var divisor = left
+  while left % divisor != 0 or bits_per_cent % divisor != 0 { divisor -= 1 }
+  "{left / divisor}/{bits_per_cent / divisor}"
+}
+
+// The season starts on Monday, March 2.
+pub fn date(day: Day) -> Text {
+  of_march = 2 + day / days_per_week * 7 + day % days_per_week
+  if of_march <= 31 { "Mar {of_march}" } else { "Apr {of_march - 31}" }
+}
+
+pub fn weekday_and_date(day: Day) -> Text {
+  weekdays = ["Mon", "Tue", "Wed", "Thu", "Fri"]
+  "{weekdays[day % days_per_week]}, {date(day)}"
+}
+
+pub fn stop_name(charge: Charge) -> Text {
+  if charge.stop.purpose == :supplies and charge.job.supplier is some(supplier) {
+    return supplier.label
+  }
+
+  charge.job.customer.label
+}
+
+pub fn stop_reason(charge: Charge) -> Text {
+  job = charge.job
+  match charge.stop.purpose {
+    :work => "{job.kind.label}, {time(job.minutes * 60)}"
+    :supplies => "Supplies for {job.customer.label}"
+    :return_visit => "Unpaid return, for the {date(job.day)} job"
+  }
+}
+
+// A day's stops are lettered in driving order.
+pub fn letter(index: Int) -> Text { "ABCDE"[index..index + 1] }
+
 pub fn fee(amount: Int) -> Text {
   if amount == 0 { "No fee" } else { "+{dollars(amount)}" }
 }
@@ -48,5 +95,9 @@ expect cents(-98) == "−$0.98"
 expect whole_dollars(6999) == "$69" and whole_dollars(-98) == "−$1"
 expect money(59) == "$0.00" and money(60) == "$0.01"
 expect time(0) == "0 min" and time(3569) == "59 min" and time(3570) == "1 h"
+expect exact_time(80) == "1 min 20 s" and exact_time(7200) == "120 min"
+expect part_of_a_cent(240) is none and part_of_a_cent(280) == "1/3" and part_of_a_cent(7) == "7/120"
+expect weekday_and_date(21) == "Tue, Mar 31" and weekday_and_date(22) == "Wed, Apr 1"
+expect weekday_and_date(39) == "Fri, Apr 24"
 expect time(5400) == "1 h 30 min"
 expect span(:size, Span { low: 30, high: 150 }) == "Over ½, up to 2½ h"

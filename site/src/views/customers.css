@@ -1,10 +1,3 @@
-.halves {
-  display: grid;
-  grid-template-columns: repeat(auto-fit, minmax(min(25rem, 100%), 1fr));
-  align-items: start;
-  gap: 1rem 1.5rem;
-}
-
 .ranking { margin: -0.4rem -0.4rem 0 }
 
 .rank, .headings {

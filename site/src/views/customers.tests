@@ -1,12 +1,11 @@
 import test_tabs { BrowserTab, css, wait }
-import ../tabs { open_five_jobs, scope, verdict }
+import ../tabs { lines, open_five_jobs, scope, verdict }
 
 with test_tabs
 
 // The name, jobs, hourly rate and fee in each of the ranking's first rows.
 fn top_ranks(tab: BrowserTab, count: Int) -> List<Text> {
-  cells = tab.texts(css(".rank :is(.name, .count, .hourly, .fee)"))
-  List.filled_by(count, row => cells[row * 4..row * 4 + 4].join(" | "))
+  lines(tab.texts(css(".rank :is(.name, .count, .hourly, .fee)"))[..count * 4], 4)
 }
 
 test "customers are ranked by what they really pay, each with a fee of their own" {

@@ -1,0 +1,54 @@
+// One day of the ledger, read back as the round trip that it was.
+import ./county { Place, miles_between, shop }
+import ./ledger { Account }
+import ./route
+import ./season { Day, Job, Stop, day_count }
+import ./shares { ticks_per_mile }
+
+pub data Charge { job: Job, stop: Stop, ticks: Int }
+
+// The ticks that this stop would take as a trip of its own.
+pub fn Charge.ticks_alone(self) -> Int { 2 * miles_between(shop, @stop.place) * ticks_per_mile }
+
+// The charges are in driving order. The miles come from the route, and not from adding them up.
+pub data Trip { charges: List<Charge>, miles: Int }
+
+pub fn Trip.ticks(self) -> Int { @miles * ticks_per_mile }
+
+pub fn Trip.places(self) -> List<Place> { @charges.map(charge => charge.stop.place) }
+
+// A return visit or a supply run is listed under the job that it counts against.
+pub fn charges_on(accounts: [Account], day: Int) -> List<Charge> {
+  claim result.sum(charge => charge.ticks) == accounts.sum(account => account.ticks_on(day))
+
+  var charges = List<Charge>()
+  for account in accounts {
+    stop = account.job.stop_on(day) else continue
+    charges.push(Charge { job: account.job, stop, ticks: account.ticks_on(day) })
+  }
+
+  charges
+}
+
+pub fn trip_on(accounts: [Account], day: Day) -> Trip {
+  claim result.charges.sum(charge => charge.ticks) == accounts.sum(account => account.ticks_on(day))
+
+  var charges = charges_on(accounts, day)
+  places = charges.map(charge => charge.stop.place)
+  order = route.driving_order(places)
+  charges.sort_by(charge => order.find(charge.stop.place) else panic("the route makes every stop"))
+  Trip { charges, miles: route.round_trip_miles(places) }
+}
+
+// A good day to show first has four stops, two of them at one address. Failing that, it's a busy
+// one.
+pub fn showcase_day(accounts: [Account]) -> Day {
+  var best: Day = 0, best_score = 0
+  for day in 0..day_count {
+    places = charges_on(accounts, day).map(charge => charge.stop.place)
+    score = if places.size == 4 and Set.of(places).size == 3 { 9 } else { places.size }
+    if score > best_score { (best, best_score) = (day, score) }
+  }
+
+  best
+}

@@ -1,0 +1,2 @@
+.heading { display: flex; flex-wrap: wrap; align-items: center; gap: 0.35rem }
+h3 { margin: 0 auto 0 0.4rem; font-size: 1.05rem; font-weight: 700 }

@@ -1,0 +1,71 @@
+import test_tabs { css }
+import ../rules/diaries { season_of }
+import ../rules/season { Job }
+import ../tabs { enter, open_five_jobs, open_with, shares }
+
+with test_tabs
+
+test "a day's shares add up to its round trip, which is the one on the map" {
+  tab = open_five_jobs()
+  tab.click("Wed, Mar 4")
+  expect shares(tab) == [
+    "Loon Lake Marina | Aluminum, 1 h 30 min | 108 min | 86 min | $21.50",
+    "St. Anne School | Gates and rails, 4 h | 44 min | 22 min | $5.50",
+    "The round trip | 54 miles | 152 min | 108 min | $27.00",
+  ]
+  expect tab.attribute(css(".road"), "d") == "M0 0 H-170 V-100 H-50 V-60 H0 V0"
+  expect tab.attribute(css(".marker.stop-1 circle"), "cx") == "-50"
+}
+
+test "a supply run and a return visit name the job that they count against" {
+  tab = open_five_jobs()
+  tab.click("Tue, Mar 3")
+  expect shares(tab)[1] == "Gas depot | Supplies for Loon Lake Marina | 52 min | 44 min | $11.00"
+  tab.click("Next day")
+  tab.click("Next day")
+  expect shares(tab)[0]
+    == "Loon Lake Marina | Unpaid return, for the Mar 4 job | 108 min | 108 min | $27.00"
+  expect tab.is_checked("Thu, Mar 5")
+}
+
+test "jobs at one address bear the same even when the cents don't divide" {
+  tab = open_with(season_of([1, 2, 3].map(id => Job {
+    id,
+    day: 0,
+    customer: :diner,
+    kind: :gates,
+    minutes: 15 * id,
+  })))
+
+  enter(tab, "Truck cost", "70")
+  tab.click("Mon, Mar 2")
+  expect tab.texts(css(".shares .share")) == ["5 min 20 s", "5 min 20 s", "5 min 20 s", "16 min"]
+  expect tab.texts(css(".shares .cost")) == ["$1.86 2/3", "$1.86 2/3", "$1.86 2/3", "$5.60"]
+}
+
+test "a selection fades the days that it leaves out, and moves no share" {
+  tab = open_five_jobs()
+  tab.click("Wed, Mar 4")
+  before = shares(tab)
+  tab.click(css(".rank[data-customer=marina]"))
+  expect shares(tab) == before
+  expect tab.count(css(".day:not(.left-out)")) == 3
+}
+
+test "a day's bar shows how it was spent" {
+  tab = open_five_jobs()
+
+  // The longest day is Wednesday, at 438 minutes. Tuesday has 30, 8 and 64, and Thursday has 153.
+  heights = tab.bounding_boxes(css(".week:first-child .day span")).map(box => box.height)
+  longest = heights[8] + heights[9]
+  minutes = heights.map(height => (height / longest * 438.0).round())
+  expect minutes[4..8] == [30.0, 8.0, 64.0, 0.0] and minutes[12..16] == [0.0, 0.0, 0.0, 153.0]
+}
+
+test "the days stop at each end of the season, and a day off says so" {
+  tab = open_five_jobs()
+  tab.click("Mon, Mar 2")
+  expect tab.is_disabled("Previous day") and not tab.is_disabled("Next day")
+  tab.click("Fri, Apr 24")
+  expect tab.is_disabled("Next day") and tab.is_visible("The truck stayed at the shop.")
+}

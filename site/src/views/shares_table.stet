@@ -1,0 +1,77 @@
+// What each of a day's stops bears. Nothing here is rounded, so the columns add up as they're
+// shown.
+import fields
+import extra/data_table
+import ../books
+import ../rules/earnings { bits_per_cent }
+import ../rules/trip { Trip }
+import ../words
+
+// The last row is the whole trip, which has no position.
+data Row { position: Int?, name: Text, reason: Text, alone: Int, share: Int, cost: Int }
+Row is fields.Fields
+
+fn rows_of(trip: Trip) -> List<Row> {
+  stops = List.filled_by(trip.charges.size, position => {
+    charge = trip.charges[position]
+    Row {
+      position,
+      name: words.stop_name(charge),
+      reason: words.stop_reason(charge),
+      alone: charge.ticks_alone(),
+      share: charge.ticks,
+      cost: books.prices.cost_of(charge.ticks),
+    }
+  })
+
+  whole = Row {
+    position: none,
+    name: "The round trip",
+    reason: "{trip.miles} miles",
+    alone: stops.sum(row => row.alone),
+    share: trip.ticks(),
+    cost: books.prices.cost_of(trip.ticks()),
+  }
+
+  stops + [whole]
+}
+
+pub view SharesTable(trip: Trip) {
+  live columns = [
+    data_table.column("name", "Stop", sortable: false, cell_class: "wrap"),
+    data_table.column("alone", "If alone", sortable: false, cell_class: "wide-only"),
+    data_table.column("share", "Fair share", sortable: false),
+    data_table.column("cost", "Truck cost", sortable: false),
+  ]
+  live table = data_table.table(rows_of(trip), row => "{row.position else -1}", @columns)
+
+  <div class="shares">
+    <data_table.Table table={@table} label="Shares of the day's driving">
+      view cell(row, field) {
+        match field {
+          "name" => <StopName row={row}/>
+          "alone" => <span class="alone muted">{words.exact_time(row.alone)}</span>
+          "share" => <span class="share">{words.exact_time(row.share)}</span>
+          else => <ExactCost bits={row.cost}/>
+        }
+      }
+    </data_table.Table>
+  </div>
+}
+
+view StopName(row: Row) {
+  <div class="stop" class.whole={row.position is none}>
+    if row.position is some(position) {
+      <span class="letter stop-{position}">{words.letter(position)}</span>
+    }
+    <div><span class="name">{row.name}</span><small>{row.reason}</small></div>
+  </div>
+}
+
+// A fraction of a cent is shown as a fuel pump shows it.
+view ExactCost(bits: Int) {
+  <span class="cost">
+    {words.cents(bits / bits_per_cent)}
+    if words.part_of_a_cent(bits) is some(fraction) { <sup>" {fraction}"</sup> }
+  </span>
+}
