@@ -6,6 +6,7 @@ import ../rules/trip
 import ../selection
 import ../words
 import ./day_strip { DayStrip }
+import ./order_chart { OrderChart }
 import ./panel { Panel }
 import ./route_map { RouteMap }
 import ./shares_table { SharesTable }
@@ -33,6 +34,9 @@ pub view DayPanel() {
         <SharesTable trip={@shown}/>
         <RouteMap trip={@shown}/>
       </div>
+      if @shown.charges.size > 1 {
+        <OrderChart trip={@shown} key="{selection.day} {@shown.charges.size}"/>
+      }
     }
   </Panel>
 }
