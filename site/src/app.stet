@@ -3,6 +3,7 @@ import ./selection
 import ./views/brush_chart { BrushChart }
 import ./views/customers { Customers }
 import ./views/day { DayPanel }
+import ./views/jobs_table { JobsTable }
 import ./views/kinds { Kinds }
 import ./views/scope { Scope }
 import ./views/toolbar { Toolbar }
@@ -27,6 +28,7 @@ view Page() {
       <Customers/>
       <Kinds/>
       <DayPanel/>
+      <JobsTable/>
     </main>
   </div>
 }

@@ -36,6 +36,8 @@ pub fn shares(tab: BrowserTab) -> List<Text> {
   lines(tab.texts(css(".shares :is(.name, small, .alone, .share, .cost)")), 5)
 }
 
+pub fn job_rows(tab: BrowserTab) -> List<Text> { lines(tab.texts(css(".jobs .figure")), 9) }
+
 pub fn lines(cells: [Text], per_line: Int) -> List<Text> {
   List.filled_by(
     cells.size / per_line,

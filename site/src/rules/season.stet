@@ -37,6 +37,10 @@ pub data Job {
   return_visit: ReturnVisit? = none,
 } where (supplier is none or day > 0) and (return_visit?.day else day_count) > day
 
+pub fn Job.supply_day(self) -> Day? {
+  if @supplier is none { none } else { @day - 1 }
+}
+
 pub type Purpose = work | supplies | return_visit
 pub data Stop { purpose: Purpose, place: Place, minutes: Int }
 

@@ -1,6 +1,6 @@
 .shares { min-width: 0; font-size: 0.93rem }
 .shares :global(:is(th, td)) { padding-inline: 0.45rem }
-.shares :global(tr:has(.whole)) { --row-background: var(--muted); font-weight: 700 }
+.shares :global(tr:has(.whole)) { font-weight: 700 }
 
 .stop { display: flex; align-items: center; gap: 0.5rem; line-height: 1.25 }
 small { display: block; color: var(--muted-foreground); font-size: 0.78rem; font-weight: 400 }

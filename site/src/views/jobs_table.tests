@@ -1,0 +1,41 @@
+import test_tabs { css, open_tab }
+import ../tabs { job_rows, open_five_jobs, shares }
+
+with test_tabs
+
+test "jobs are listed worst first, with all that counted against them" {
+  tab = open_five_jobs()
+  expect job_rows(tab) == [
+    "Loon Lake Marina | Mar 4 | 1 h 30 min | 1 h 26 min | 1 h 4 min | 2 h 33 min | $150.00 | $59.50 | $13.81",
+    "Hollis Dairy | Mar 2 | 1 h | 36 min | – | – | $100.00 | $9.00 | $56.87",
+    "Hollis Dairy | Mar 2 | 2 h | 36 min | – | – | $200.00 | $9.00 | $73.46",
+    "Main St Diner | Mar 3 | 30 min | 8 min | – | – | $50.00 | $2.00 | $75.78",
+    "St. Anne School | Mar 4 | 4 h | 22 min | – | – | $400.00 | $5.50 | $90.34",
+  ]
+}
+
+test "a selection drops rows, and changes none" {
+  tab = open_five_jobs()
+  all = job_rows(tab)
+  tab.click(css(".tile[data-kind=gates]"))
+  expect job_rows(tab) == [all[1], all[4]]
+  tab.click(css(".rank[data-customer=diner]"))
+  expect tab.is_visible("No jobs are selected.")
+}
+
+test "a return visit and a supply run lead to the days that they were made on" {
+  tab = open_five_jobs()
+  tab.click(css(".jobs a", text: "2 h 33 min"))
+  expect shares(tab)[0].contains("Unpaid return")
+  tab.click(css(".jobs a", text: "1 h 4 min"))
+  expect tab.is_checked("Tue, Mar 3")
+}
+
+test "a new selection starts at its first page" {
+  tab = open_tab("/")
+  worst = job_rows(tab)[0]
+  tab.click("Next page")
+  expect job_rows(tab)[0] != worst
+  tab.type("Job size up to", "210")
+  expect job_rows(tab)[0] == worst
+}
