@@ -1,8 +1,11 @@
 // A mobile welder's dashboard, which shows what each job paid for the hours that it really took.
+import widgets/toasts
+import ./editor
 import ./selection
 import ./views/brush_chart { BrushChart }
 import ./views/customers { Customers }
 import ./views/day { DayPanel }
+import ./views/job_form { JobForm }
 import ./views/jobs_table { JobsTable }
 import ./views/kinds { Kinds }
 import ./views/scope { Scope }
@@ -30,5 +33,7 @@ view Page() {
       <DayPanel/>
       <JobsTable/>
     </main>
+    if editor.opened is some(draft) { <JobForm first={draft}/> }
+    <toasts.ToastList/>
   </div>
 }

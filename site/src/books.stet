@@ -1,5 +1,7 @@
 // The season and the prices, which are saved in the browser, and the ledger that follows from them.
 import storage
+import ./rules/draft { Draft }
+import ./rules/season { Season }
 import ./rules/earnings { CentsPerMile, HourlyDollars, Prices }
 import ./rules/ledger
 import ./rules/sample
@@ -24,3 +26,30 @@ pub fn set_torch_rate(dollars: HourlyDollars) {
 
 pub fn set_truck_cost(cents: CentsPerMile) { @saved_prices.change(it => it.truck_cost = cents) }
 pub fn set_target(dollars: HourlyDollars) { @saved_prices.change(it => it.target = dollars) }
+
+pub data Change { before: Season, after: Season }
+
+pub fn book(draft: Draft) -> Change {
+  @saved_season.change(it => {
+    before = copy it
+    _ = draft.book(edit it)
+    Change { before, after: it }
+  })
+}
+
+pub fn remove(id: Int) -> Change {
+  @saved_season.change(it => {
+    before = copy it
+    it.remove(id)
+    Change { before, after: it }
+  })
+}
+
+// Returns false if there's been a later change, in this tab or another, which undoing would erase.
+pub fn undo(change: Change) -> Bool {
+  @saved_season.change(it => {
+    if it != change.after { return false }
+    it = change.before
+    true
+  })
+}

@@ -1,6 +1,7 @@
 // One day's round trip, and how it was shared.
 import icons { Icon }
 import ../books
+import ../editor
 import ../rules/season { Day }
 import ../rules/trip
 import ../selection
@@ -26,6 +27,9 @@ pub view DayPanel() {
       <Step by={-1} label="Previous day"><Icon name={icons.chevron_left}/></Step>
       <Step by={1} label="Next day"><Icon name={icons.chevron_right}/></Step>
       <h3 aria-live="polite">{words.weekday_and_date(selection.day)}</h3>
+      <button class="small" on.click={editor.open_new(selection.day)}>
+        <Icon name={icons.plus}/>"Try a job on this day"
+      </button>
     </div>
     if @shown.charges.is_empty() {
       <p class="empty">"The truck stayed at the shop."</p>

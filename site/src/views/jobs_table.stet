@@ -7,6 +7,7 @@ import ../rules/ledger { Account }
 import ../rules/season { Day, Job }
 import ../selection
 import ../words
+import ./job_form { JobLink }
 import ./panel { Panel }
 
 // Times are in seconds, the bill and the truck's cost in bits, and the hourly rate in cents.
@@ -74,7 +75,7 @@ pub view JobsTable() {
 
   <Panel
     title="The selected jobs"
-    hint="Times include each stop's share of the driving. Follow a link to see the day that it came from."
+    hint="Times include each stop's share of the driving. Pick a name to change the job, or a time to see its day."
     class="whole-row"
     id="jobs"
   >
@@ -91,7 +92,9 @@ pub view JobsTable() {
 
 view Cell(job: Job, row: Row, field: Str) {
   match field {
-    "customer" => <span class="figure">{row.customer}</span><small>{row.kind}</small>
+    "customer" => <JobLink job={job} class="figure">{row.customer}</JobLink><small>
+      {row.kind}
+    </small>
     "day" => <DayLink day={job.day} text={words.date(job.day)}/>
     "torch" => <span class="figure">{words.time(row.torch)}</span>
     "travel" => <span class="figure">{words.time(row.travel)}</span>

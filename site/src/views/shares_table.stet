@@ -6,6 +6,7 @@ import ../books
 import ../rules/earnings { bits_per_cent }
 import ../rules/trip { Trip }
 import ../words
+import ./job_form { JobLink }
 
 // The last row is the whole trip, which has no position.
 data Row { position: Int?, name: Text, reason: Text, alone: Int, share: Int, cost: Int }
@@ -49,7 +50,7 @@ pub view SharesTable(trip: Trip) {
     <data_table.Table table={@table} label="Shares of the day's driving">
       view cell(row, field) {
         match field {
-          "name" => <StopName row={row}/>
+          "name" => <StopName trip={trip} row={row}/>
           "alone" => <span class="alone muted">{words.exact_time(row.alone)}</span>
           "share" => <span class="share">{words.exact_time(row.share)}</span>
           else => <ExactCost bits={row.cost}/>
@@ -59,13 +60,19 @@ pub view SharesTable(trip: Trip) {
   </div>
 }
 
-view StopName(row: Row) {
-  <div class="stop" class.whole={row.position is none}>
-    if row.position is some(position) {
+view StopName(trip: Trip, row: Row) {
+  if row.position is some(position) and trip.charges.get(position) is some(charge) {
+    <div class="stop">
       <span class="letter stop-{position}">{words.letter(position)}</span>
-    }
-    <div><span class="name">{row.name}</span><small>{row.reason}</small></div>
-  </div>
+      <div>
+        <JobLink job={charge.job} class="name">{row.name}</JobLink><small>{row.reason}</small>
+      </div>
+    </div>
+  } else {
+    <div class="stop whole">
+      <div><span class="name">{row.name}</span><small>{row.reason}</small></div>
+    </div>
+  }
 }
 
 // A fraction of a cent is shown as a fuel pump shows it.

@@ -1,0 +1,91 @@
+import test_tabs { BrowserTab, css, open_tab }
+import ../tabs { job_rows, open_five_jobs, scope, shares, verdict }
+
+with test_tabs
+
+fn forecast(tab: BrowserTab) -> Text { tab.texts(css("#forecast")).join("") }
+
+fn add_an_hour_at_the_dairy(tab: BrowserTab) {
+  tab.click("Try a job on this day")
+  tab.click("Save")
+}
+
+test "a third job at the dairy is forecast, and then takes a third of the trip" {
+  tab = open_five_jobs()
+  tab.click("Mon, Mar 9")
+  tab.click("Try a job on this day")
+  expect forecast(tab) == "It really pays $37.27 an hour, and needs a $50 callout."
+  tab.type("Done on", "Mon, Mar 2")
+  expect forecast(tab) == "It really pays $67.14 an hour, which meets the target."
+  tab.click("Save")
+  expect tab.texts(css(".shares .share")) == ["24 min", "24 min", "24 min", "72 min"]
+  tab.reload()
+  expect scope(tab) == ["All 6 jobs"]
+}
+
+test "a return visit counts against the job that's gone back to" {
+  tab = open_five_jobs()
+  tab.click(css(".jobs button", text: "St. Anne School"))
+  tab.type("Unpaid return visit", "Thu, Mar 5")
+  tab.type("Time on the return", "1 h")
+  tab.click("Save")
+
+  // It bears 11 miles of that day's trip to the marina, whose own return now bears 43.
+  expect job_rows(tab)
+    .has("St. Anne School | Mar 4 | 4 h | 22 min | – | 1 h 22 min | $400.00 | $11.00 | $67.84")
+  expect job_rows(tab)[0].contains("| 2 h 11 min | $150.00 | $54.00 |")
+}
+
+test "removing a job takes its errands too, and can be undone" {
+  tab = open_five_jobs()
+  tab.click("Tue, Mar 3")
+  before = shares(tab)
+  tab.click(css(".shares button", text: "Gas depot"))
+  tab.click("Remove")
+  expect tab.texts(css(".shares .share")) == ["16 min", "16 min"]
+  expect scope(tab) == ["All 4 jobs"]
+  tab.click("Undo")
+  expect shares(tab) == before and verdict(tab) == ["$51.74", "$26"]
+}
+
+test "a form that's abandoned changes nothing, and isn't remembered" {
+  tab = open_five_jobs()
+  tab.click(css(".jobs button", text: "Main St Diner"))
+  tab.type("Time at the torch", "4 h")
+  if each(true, false) { tab.press("escape") } else { tab.click("Cancel") }
+  expect verdict(tab) == ["$51.74", "$26"]
+  tab.click(css(".jobs button", text: "Main St Diner"))
+  expect forecast(tab) == "It really pays $75.78 an hour, which meets the target."
+}
+
+test "days that don't fit together are explained, and can't be saved" {
+  tab = open_five_jobs()
+  tab.click(css(".jobs button", text: "Loon Lake Marina"))
+  tab.type("Done on", "Thu, Mar 5")
+  expect forecast(tab) == "A return visit has to be on a later day than the job."
+  expect tab.is_disabled("Save")
+  tab.type("Done on", "Mon, Mar 2")
+  expect forecast(tab) == "The season has no earlier day on which to fetch supplies."
+  tab.type("Supplies fetched the day before", "None")
+  expect not tab.is_disabled("Save")
+}
+
+test "a sixth stop is refused" {
+  tab = open_five_jobs()
+  tab.click("Mon, Mar 2")
+  for _ in 0..3 { add_an_hour_at_the_dairy(tab) }
+  tab.click("Try a job on this day")
+  expect forecast(tab) == "Mar 2 already has 5 stops, which is all that a day holds."
+  expect tab.is_disabled("Save")
+}
+
+test "two tabs that add a job at once keep both, and neither's Undo erases the other's" {
+  tab = open_five_jobs()
+  other = open_tab("/")
+  other.click("Try a job on this day")
+  add_an_hour_at_the_dairy(tab)
+  other.click("Save")
+  tab.click("Undo")
+  expect tab.is_visible("That can't be undone, since the jobs have changed again.")
+  expect scope(tab) == ["All 7 jobs"] and scope(other) == ["All 7 jobs"]
+}
