@@ -20,9 +20,12 @@ pub fn save(draft: Draft) {
   offer_undo("Saved the job at {draft.customer.label} on {words.date(draft.day)}.", change)
 }
 
-pub fn remove(id: Int) {
+pub fn remove(job: Job) {
   close()
-  offer_undo("Removed the job.", books.remove(id))
+  offer_undo(
+    "Removed the job at {job.customer.label} on {words.date(job.day)}.",
+    books.remove(job.id),
+  )
 }
 
 action offer_undo(notice: Text, change: books.Change) {

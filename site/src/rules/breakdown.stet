@@ -40,17 +40,16 @@ pub fn bands(accounts: [Account], filter: Filter, measure: Measure, prices: Pric
 pub data Standing<T> { who: T, summary: Summary }
 
 pub fn customers(accounts: [Account], filter: Filter, prices: Prices) -> List<Standing<Customer>> {
+  ranked = Filter { ..filter, customers: [] }.select(accounts)
   best_first(Customer.all.map(who => {
-    Standing {
-      who,
-      summary: summarize(Filter { ..filter, customers: [who] }.select(accounts), prices),
-    }
+    Standing { who, summary: summarize(ranked.filter(it => it.job.customer == who), prices) }
   }))
 }
 
 pub fn kinds(accounts: [Account], filter: Filter, prices: Prices) -> List<Standing<Kind>> {
+  ranked = Filter { ..filter, kinds: [] }.select(accounts)
   best_first(Kind.all.map(who => {
-    Standing { who, summary: summarize(Filter { ..filter, kinds: [who] }.select(accounts), prices) }
+    Standing { who, summary: summarize(ranked.filter(it => it.job.kind == who), prices) }
   }))
 }
 

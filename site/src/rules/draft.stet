@@ -4,9 +4,9 @@ import ./earnings { Prices }
 import ./ledger
 import ./season { Day, DayIsFull, Job, Kind, Minutes, ReturnVisit, Season }
 
-// A new job has no id.
+// `original` is the job as it was when it was opened, and is none for a new one.
 pub data Draft {
-  id: Int? = none,
+  original: Job? = none,
   day: Day,
   customer: Customer = :dairy,
   kind: Kind = :machinery,
@@ -16,11 +16,11 @@ pub data Draft {
   return_minutes: Minutes = 30,
 }
 
-pub type Problem = no_day_for_supplies | return_too_soon | day_is_full(Day)
+pub type Problem = changed_elsewhere | no_day_for_supplies | return_too_soon | day_is_full(Day)
 
 pub fn Draft.from_job(job: Job) -> Draft {
   Draft {
-    id: job.id,
+    original: job,
     day: job.day,
     customer: job.customer,
     kind: job.kind,
@@ -33,10 +33,12 @@ pub fn Draft.from_job(job: Job) -> Draft {
 
 // Puts the job in the season, and returns its id.
 pub fn Draft.book(self, edit season: Season) -> Int {
+  // By now the original's id may belong to quite another job, which mustn't be overwritten.
+  if @original is some(opened) and not season.jobs.has(opened) { fail Problem.changed_elsewhere }
   if @supplier is not none and @day == 0 { fail Problem.no_day_for_supplies }
   if @return_day is some(day) and day <= @day { fail Problem.return_too_soon }
   job = Job {
-    id: @id else season.free_id(),
+    id: @original?.id else season.free_id(),
     day: @day,
     customer: @customer,
     kind: @kind,

@@ -75,7 +75,9 @@ view Pin(standing: Standing<Customer>) {
   hours = F64(summary.totals.seconds) / 3600.0
   radius = if hours == 0.0 { 4.0 } else { min(11.0 + hours / 4.0, 22.0) }
 
+  // The ranking has a button for each customer, so a pin is only a shortcut for the pointer.
   <g
+    role="presentation"
     class="pin"
     class.left-out={is_left_out(who)}
     class.chosen={selection.filter.customers.has(who)}

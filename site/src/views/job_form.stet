@@ -22,13 +22,13 @@ pub view JobForm(first: Draft) {
   <dialog.AlertDialog role="dialog" aria-labelledby="job-heading" on.close={editor.close()}>
     <form on.submit={editor.save(@draft)}>
       <h2 id="job-heading">
-        if first.id is none { "Try a job" } else { "Change this job" }
+        if first.original is none { "Try a job" } else { "Change this job" }
       </h2>
       <Fields draft={edit @draft}/>
       <Outlook forecast={@forecast}/>
       <footer>
-        if first.id is some(id) {
-          <button type="button" class="ghost danger remove" on.click={editor.remove(id)}>
+        if first.original is some(job) and @forecast is not :refused(:changed_elsewhere) {
+          <button type="button" class="ghost danger remove" on.click={editor.remove(job)}>
             "Remove"
           </button>
         }
@@ -113,6 +113,7 @@ view Outlook(forecast: Forecast) {
 
 fn explain(problem: Problem) -> Text {
   match problem {
+    :changed_elsewhere => "This job has been changed or removed since you opened it."
     :no_day_for_supplies => "The season has no earlier day on which to fetch supplies."
     :return_too_soon => "A return visit has to be on a later day than the job."
     :day_is_full(day) =>

@@ -89,3 +89,17 @@ test "two tabs that add a job at once keep both, and neither's Undo erases the o
   expect tab.is_visible("That can't be undone, since the jobs have changed again.")
   expect scope(tab) == ["All 7 jobs"] and scope(other) == ["All 7 jobs"]
 }
+
+test "a form that's been left open can't overwrite what another tab has done" {
+  tab = open_five_jobs()
+  tab.click(css(".jobs button", text: "St. Anne School"))
+  expect tab.is_visible("Remove")
+
+  // The new job is given the id that the school's had.
+  other = open_tab("/")
+  other.click(css(".jobs button", text: "St. Anne School"))
+  other.click("Remove")
+  add_an_hour_at_the_dairy(other)
+  expect forecast(tab) == "This job has been changed or removed since you opened it."
+  expect tab.is_disabled("Save") and not tab.is_visible("Remove")
+}
