@@ -46,3 +46,17 @@ test "a saved season that can't be read gives way to the sample" {
   tab.reload()
   expect verdict(tab) == first and first.size == 2
 }
+
+test "new weeks replace the jobs but not the prices, and can be undone" {
+  tab = open_five_jobs()
+  tab.click("Make up new weeks")
+  expect tab.count(css("#by-size .dot")) > 50 and tab.value("Target") == "60"
+  tab.click("Undo")
+  expect verdict(tab) == ["$51.74", "$26"]
+}
+
+test "nothing that's clicked or typed makes the page panic" {
+  set_time_limit(120s)
+  tab = open_five_jobs()
+  tab.run_random_steps(120)
+}

@@ -45,6 +45,13 @@ pub fn remove(id: Int) -> Change {
   })
 }
 
+pub fn make_up_season(seed: Int) -> Change {
+  @saved_season.change(it => {
+    before = replace(edit it, sample.made_up(seed))
+    Change { before, after: it }
+  })
+}
+
 // Returns false if there's been a later change, in this tab or another, which undoing would erase.
 pub fn undo(change: Change) -> Bool {
   @saved_season.change(it => {

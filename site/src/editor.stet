@@ -3,6 +3,7 @@ import widgets/toasts
 import ./books
 import ./rules/draft as drafts { Draft }
 import ./rules/season { Day, Job }
+import ./rules/trip
 import ./selection
 import ./words
 
@@ -26,6 +27,12 @@ pub fn remove(job: Job) {
     "Removed the job at {job.customer.label} on {words.date(job.day)}.",
     books.remove(job.id),
   )
+}
+
+pub fn make_up_season() {
+  change = books.make_up_season(Random.below(1_000_000_000))
+  selection.open_day(trip.showcase_day(books.accounts))
+  offer_undo("Made up eight new weeks.", change)
 }
 
 action offer_undo(notice: Text, change: books.Change) {

@@ -2,3 +2,4 @@
 label { display: flex; align-items: center; gap: 0.45rem; white-space: nowrap }
 .input { width: 7.2rem; background: var(--card) }
 input { min-width: 0 }
+button { margin-left: auto }

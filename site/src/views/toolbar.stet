@@ -1,5 +1,7 @@
-// The prices that the whole page is worked out from.
+// The prices that the whole page is worked out from, and a way to start over.
+import icons { Icon }
 import ../books
+import ../editor
 
 pub view Toolbar() {
   prices = books.prices
@@ -49,5 +51,8 @@ pub view Toolbar() {
         <span>"/h"</span>
       </span>
     </label>
+    <button class="ghost" on.click={editor.make_up_season()}>
+      <Icon name={icons.dices}/>"Make up new weeks"
+    </button>
   </div>
 }
