@@ -5,6 +5,7 @@
 :root {
   --radius: 8px;
   --font-size: 15px;
+  --steel: #1d2229;
   --paper: light-dark(#f4f1ec, #151413);
 
   /* These say where time went. */
@@ -86,6 +87,7 @@ body { background: var(--paper); font-variant-numeric: tabular-nums }
 @media (max-width: 52rem) {
   .dashboard { grid-template-columns: minmax(0, 1fr) }
   .dashboard > main { padding: 1rem 0.6rem 5rem }
+  .toasts { --toasts-inset: auto 0.6rem 4.2rem auto }
 }
 
 @media (prefers-reduced-motion: reduce) {

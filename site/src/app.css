@@ -1,6 +1,4 @@
 header {
-  --steel: #1d2229;
-
   position: sticky;
   top: 0;
   display: grid;

@@ -8,6 +8,7 @@ import ./views/day { DayPanel }
 import ./views/job_form { JobForm }
 import ./views/jobs_table { JobsTable }
 import ./views/kinds { Kinds }
+import ./views/phone_bar { PhoneBar }
 import ./views/scope { Scope }
 import ./views/toolbar { Toolbar }
 import ./views/verdict { Verdict }
@@ -33,6 +34,7 @@ view Page() {
       <DayPanel/>
       <JobsTable/>
     </main>
+    <PhoneBar/>
     if editor.opened is some(draft) { <JobForm first={draft}/> }
     <toasts.ToastList/>
   </div>

@@ -60,3 +60,13 @@ test "nothing that's clicked or typed makes the page panic" {
   tab = open_five_jobs()
   tab.run_random_steps(120)
 }
+
+test "on a phone the page fits, and the figures stay in sight while brushing" {
+  tab = open_five_jobs()
+  tab.resize(360, 740)
+  tab.type("Distance over", "16")
+  expect tab.texts(css(".phone-bar strong")) == ["3", "$34.65", "$91"]
+  expect not tab.overflows_horizontally(css("html"))
+  tab.click("Clear")
+  expect tab.texts(css(".phone-bar strong")) == ["5", "$51.74", "$26"]
+}

@@ -36,5 +36,8 @@ figcaption { display: flex; flex-wrap: wrap; gap: 0 1rem; margin-top: 0.4rem; co
 .left-out .price { fill: var(--foreground) }
 
 @media (max-width: 30rem) {
-  .rank, .headings { gap: 0.3rem; padding-block: 0.35rem }
+  .rank, .headings { gap: 0.1rem 0.5rem; padding-block: 0.3rem }
+  .track { grid-area: 2 / 1 / auto / -1; height: 0.5rem }
+  .hourly { grid-column: 4 }
+  .target { inset-block: -0.15rem }
 }

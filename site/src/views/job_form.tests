@@ -32,8 +32,8 @@ test "a return visit counts against the job that's gone back to" {
 
   // It bears 11 miles of that day's trip to the marina, whose own return now bears 43.
   expect job_rows(tab)
-    .has("St. Anne School | Mar 4 | 4 h | 22 min | – | 1 h 22 min | $400.00 | $11.00 | $67.84")
-  expect job_rows(tab)[0].contains("| 2 h 11 min | $150.00 | $54.00 |")
+    .has("St. Anne School | $67.84 | Mar 4 | 4 h | 22 min | – | 1 h 22 min | $400.00 | $11.00")
+  expect job_rows(tab)[0].contains("| 2 h 11 min | $150.00 | $54.00")
 }
 
 test "removing a job takes its errands too, and can be undone" {

@@ -49,6 +49,7 @@ pub view JobsTable() {
   var query = Query { page_size: 10 }
   live columns = [
     data_table.column("customer", "Job"),
+    data_table.column("hourly", "An hour"),
     data_table.column("day", "Day"),
     data_table.column("torch", "Torch"),
     data_table.column("travel", "Driving"),
@@ -56,7 +57,6 @@ pub view JobsTable() {
     data_table.column("return_visit", "Return"),
     data_table.column("billed", "Billed"),
     data_table.column("truck", "Truck"),
-    data_table.column("hourly", "An hour", cell_class: "card-top"),
   ]
   live table = data_table.table(
     selection.accounts.map(row_of),
@@ -80,7 +80,13 @@ pub view JobsTable() {
     id="jobs"
   >
     <div class="jobs">
-      <data_table.Table table={@table} label="Jobs" empty="No jobs are selected.">
+      <data_table.Table
+        table={@table}
+        label="Jobs"
+        empty="No jobs are selected."
+        cards={false}
+        class="pin-first"
+      >
         view cell(row, field) {
           if books.season.job(row.id) is some(job) { <Cell job={job} row={row} field={field}/> }
         }

@@ -6,11 +6,11 @@ with test_tabs
 test "jobs are listed worst first, with all that counted against them" {
   tab = open_five_jobs()
   expect job_rows(tab) == [
-    "Loon Lake Marina | Mar 4 | 1 h 30 min | 1 h 26 min | 1 h 4 min | 2 h 33 min | $150.00 | $59.50 | $13.81",
-    "Hollis Dairy | Mar 2 | 1 h | 36 min | – | – | $100.00 | $9.00 | $56.87",
-    "Hollis Dairy | Mar 2 | 2 h | 36 min | – | – | $200.00 | $9.00 | $73.46",
-    "Main St Diner | Mar 3 | 30 min | 8 min | – | – | $50.00 | $2.00 | $75.78",
-    "St. Anne School | Mar 4 | 4 h | 22 min | – | – | $400.00 | $5.50 | $90.34",
+    "Loon Lake Marina | $13.81 | Mar 4 | 1 h 30 min | 1 h 26 min | 1 h 4 min | 2 h 33 min | $150.00 | $59.50",
+    "Hollis Dairy | $56.87 | Mar 2 | 1 h | 36 min | – | – | $100.00 | $9.00",
+    "Hollis Dairy | $73.46 | Mar 2 | 2 h | 36 min | – | – | $200.00 | $9.00",
+    "Main St Diner | $75.78 | Mar 3 | 30 min | 8 min | – | – | $50.00 | $2.00",
+    "St. Anne School | $90.34 | Mar 4 | 4 h | 22 min | – | – | $400.00 | $5.50",
   ]
 }
 

@@ -26,3 +26,7 @@ circle { fill: none; stroke: var(--tone, var(--border)); stroke-width: 12; trans
 @media (max-width: 74rem) {
   .tiles { grid-template-columns: repeat(3, minmax(0, 1fr)) }
 }
+
+@media (max-width: 30rem) {
+  .tiles { grid-template-columns: repeat(2, minmax(0, 1fr)) }
+}

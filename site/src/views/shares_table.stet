@@ -40,14 +40,14 @@ fn rows_of(trip: Trip) -> List<Row> {
 pub view SharesTable(trip: Trip) {
   live columns = [
     data_table.column("name", "Stop", sortable: false, cell_class: "wrap"),
-    data_table.column("alone", "If alone", sortable: false, cell_class: "wide-only"),
+    data_table.column("alone", "If alone", sortable: false),
     data_table.column("share", "Fair share", sortable: false),
     data_table.column("cost", "Truck cost", sortable: false),
   ]
   live table = data_table.table(rows_of(trip), row => "{row.position else -1}", @columns)
 
   <div class="shares">
-    <data_table.Table table={@table} label="Shares of the day's driving">
+    <data_table.Table table={@table} label="Shares of the day's driving" cards={false}>
       view cell(row, field) {
         match field {
           "name" => <StopName trip={trip} row={row}/>

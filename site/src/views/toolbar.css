@@ -3,3 +3,10 @@ label { display: flex; align-items: center; gap: 0.45rem; white-space: nowrap }
 .input { width: 7.2rem; background: var(--card) }
 input { min-width: 0 }
 button { margin-left: auto }
+
+@media (max-width: 36rem) {
+  .toolbar { display: grid; grid-template-columns: repeat(3, minmax(0, 1fr)); gap: 0.4rem 0.5rem }
+  label { display: grid; gap: 0.15rem }
+  .input { width: auto; min-width: 0 }
+  button { grid-column: 1 / -1; margin: 0 }
+}

@@ -10,6 +10,8 @@ p, dl, dd, h2 { margin: 0 }
 
 #workings, .nothing { color: var(--muted-foreground); font-size: 0.87rem }
 
+.unbroken { white-space: nowrap }
+
 .bar { display: flex; height: 1.1rem; margin-bottom: 0.6rem; overflow: hidden; border-radius: 4px }
 .bar span { flex-basis: 0; background: var(--tone); transition: flex-grow 0.25s }
 

@@ -14,7 +14,8 @@ pub view Verdict(accounts: List<Account>) {
       <p>"He charges {words.dollars(books.prices.torch_rate)} an hour, and really earns"</p>
       <p><strong id="hourly">{words.cents(cents)}</strong> " an hour"</p>
       <p id="workings">
-        "{words.money(@totals.billed)} billed, less {words.money(@totals.truck_cost)} for the truck, over {words.time(@totals.seconds)}."
+        "{words.money(@totals.billed)} billed, less {words.money(@totals.truck_cost)} for the truck, over "
+        <span class="unbroken">"{words.time(@totals.seconds)}."</span>
       </p>
     </div>
     <TimeSpent totals={@totals}/>
