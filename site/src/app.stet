@@ -1,5 +1,6 @@
 // A mobile welder's dashboard, which shows what each job paid for the hours that it really took.
 import widgets/toasts
+import widgets/tooltips
 import ./editor
 import ./selection
 import ./views/brush_chart { BrushChart }
@@ -33,9 +34,13 @@ view Page() {
       <Kinds/>
       <DayPanel/>
       <JobsTable/>
+      <p class="small-print whole-row">
+        "Everyone here is made up. He drives the shortest round trip each day, at 30 miles an hour. Materials are passed on at cost, so they're left out. Hourly rates are rounded down, and callout fees up."
+      </p>
     </main>
     <PhoneBar/>
     if editor.opened is some(draft) { <JobForm first={draft}/> }
     <toasts.ToastList/>
+    <tooltips.Tooltips/>
   </div>
 }

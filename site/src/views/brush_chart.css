@@ -48,9 +48,11 @@
   transition: bottom 0.25s;
 }
 
+.dot:hover { z-index: 1; scale: 1.7; opacity: 1 }
+
 .left-out .bar, .left-out .figure, .dot.left-out { --tone: var(--input); opacity: 0.6 }
 
-.target { position: absolute; inset-inline: 0; border-top: 1px dashed var(--foreground) }
+.target { pointer-events: none; position: absolute; inset-inline: 0; border-top: 1px dashed var(--foreground) }
 .target span { position: absolute; bottom: 0; font-size: 0.73rem; font-weight: 600 }
 
 .marks { display: flex; justify-content: space-between; color: var(--muted-foreground); font-size: 0.8rem }

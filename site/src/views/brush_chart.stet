@@ -121,16 +121,18 @@ view TargetLine() {
 }
 
 view Dot(measure: Measure, account: Account, is_selected: Bool) {
+  job = account.job
   cents = earnings.job_hourly_cents(account, books.prices)
 
   // Jobs of one distance or size are spread out a little, so that they don't hide each other.
   step = if measure == :distance { 1.0 } else { 15.0 }
-  spread = 0.2 + 0.06 * F64(account.job.id.floor_mod(11) * 7 % 11)
-  left = (F64(measure.of_job(account.job)) - step * spread) * 100.0 / F64(measure.whole().high)
+  spread = 0.2 + 0.06 * F64(job.id.floor_mod(11) * 7 % 11)
+  left = (F64(measure.of_job(job)) - step * spread) * 100.0 / F64(measure.whole().high)
 
   <span
     class="dot {books.tone(cents)}"
     class.left-out={not is_selected}
+    data-tip="{job.customer.label}, {words.date(job.day)}: {words.cents(cents)} an hour"
     style.left="{left}%"
     style.bottom="{selection.scale.percent(cents)}%"
   ></span>

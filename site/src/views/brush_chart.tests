@@ -46,6 +46,14 @@ test "bars, dots and the target are drawn to one scale" {
   expect ((floor - target.y - 1.0) / per_dollar).round() == 60.0
 }
 
+test "a dot says which job it is" {
+  tab = open_five_jobs()
+  wait(1s)
+  tab.hover(css("#by-size .dot:last-child"))
+  wait(1s)
+  expect tab.is_visible("St. Anne School, Mar 4: $90.34 an hour")
+}
+
 test "dragging either way selects the far jobs, and redraws the other chart" {
   tab = open_five_jobs()
   (from, to) = each((4, 6), (6, 4))

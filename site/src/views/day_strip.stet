@@ -27,7 +27,7 @@ pub view DayStrip() {
 view DayBar(day: Day, charges: List<Charge>, longest: Int) {
   <label
     class="day"
-    title={words.weekday_and_date(day)}
+    data-tip={words.weekday_and_date(day)}
     class.left-out={not charges.any(it => selection.filter.admits(it.job))}
   >
     <input

@@ -9,7 +9,7 @@ import ../rules/shares { max_stops }
 import ../words
 
 pub view JobLink(job: Job, children: view(), ...button) {
-  <button class="link job-link" title="Change this job" on.click={editor.open(job)} ...>
+  <button class="link job-link" data-tip="Change this job" on.click={editor.open(job)} ...>
     children()
   </button>
 }

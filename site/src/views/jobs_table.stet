@@ -124,7 +124,7 @@ view DayLink(day: Day, text: Str) {
   <a
     class="figure"
     href="#day"
-    title="Open {words.weekday_and_date(day)}"
+    data-tip="Open {words.weekday_and_date(day)}"
     on.click={selection.open_day(day)}
   >
     {text}
