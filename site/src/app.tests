@@ -1,6 +1,8 @@
 import test_tabs { css, open_tab }
-import ./rules/season { Season }
-import ./tabs { enter, open_five_jobs, open_with, verdict }
+import ./rules/county { Customer }
+import ./rules/diaries { season_of }
+import ./rules/season { Job, Season }
+import ./tabs { enter, open_five_jobs, open_with, scope, verdict }
 
 with test_tabs
 
@@ -69,4 +71,19 @@ test "on a phone the page fits, and the figures stay in sight while brushing" {
   expect not tab.overflows_horizontally(css("html"))
   tab.click("Clear")
   expect tab.texts(css(".phone-bar strong")) == ["5", "$51.74", "$26"]
+}
+
+test "a season with every day full can be brushed and changed" {
+  set_time_limit(120s)
+  tab = open_with(season_of(List.filled_by(200, id => {
+    Job { id, day: id / 5, customer: Customer.all[id % 10], kind: :gates, minutes: 60 }
+  })))
+
+  tab.type("Distance up to", "4")
+  expect scope(tab)[0] == "20 of 200 jobs"
+  tab.click("Mon, Mar 2")
+  tab.click(css(".shares button", text: "Main St Diner"))
+  tab.type("Customer", "Loon Lake Marina, 27 mi")
+  tab.click("Save")
+  expect scope(tab)[0] == "19 of 200 jobs"
 }

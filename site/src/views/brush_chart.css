@@ -50,10 +50,13 @@
 
 .dot:hover { z-index: 1; scale: 1.7; opacity: 1 }
 
-.left-out .bar, .left-out .figure, .dot.left-out { --tone: var(--input); opacity: 0.6 }
+.left-out .bar, .dot.left-out { --tone: var(--input); opacity: 0.6 }
+.left-out .figure { color: var(--muted-foreground); font-weight: 400 }
 
-.target { pointer-events: none; position: absolute; inset-inline: 0; border-top: 1px dashed var(--foreground) }
-.target span { position: absolute; bottom: 0; font-size: 0.73rem; font-weight: 600 }
+.guide { position: absolute; inset-inline: 0; pointer-events: none }
+.target { border-top: 1px dashed var(--foreground) }
+.zero { border-top: 1px solid var(--input) }
+.guide span { position: absolute; bottom: 0; font-size: 0.73rem; font-weight: 600 }
 
 .marks { display: flex; justify-content: space-between; color: var(--muted-foreground); font-size: 0.8rem }
 .marks span { display: flex; justify-content: center; width: 0 }

@@ -80,7 +80,7 @@ pub view BrushChart(measure: Measure, title: Str, unit: Str) {
             is_brushed={band.is_selected and @span != measure.whole()}
           />
         }
-        <TargetLine/>
+        <Guides/>
         for account in @charted key account.job.id {
           <Dot
             measure={measure}
@@ -114,8 +114,12 @@ view Column(measure: Measure, band: Band, is_brushed: Bool) {
   </div>
 }
 
-view TargetLine() {
-  <div class="target" style.bottom="{selection.scale.percent(books.prices.target * 100)}%">
+view Guides() {
+  // The chart's floor is $0, unless some job loses money.
+  if selection.scale.low < 0 {
+    <div class="guide zero" style.bottom="{selection.scale.percent(0)}%"><span>"$0"</span></div>
+  }
+  <div class="guide target" style.bottom="{selection.scale.percent(books.prices.target * 100)}%">
     <span>"Target"</span>
   </div>
 }

@@ -1,5 +1,5 @@
 import test_tabs { BrowserTab, css, wait }
-import ../tabs { open_five_jobs, scope, verdict }
+import ../tabs { enter, open_five_jobs, scope, verdict }
 
 with test_tabs
 
@@ -44,6 +44,19 @@ test "bars, dots and the target are drawn to one scale" {
     == [18.0, 18.0, 4.0, 27.0, 11.0]
   target = tab.bounding_box(css("#by-distance .target"))
   expect ((floor - target.y - 1.0) / per_dollar).round() == 60.0
+}
+
+test "a loss hangs below a line at $0" {
+  tab = open_five_jobs()
+  expect not tab.is_visible("$0")
+
+  // The marina's 119 miles now cost $238, against a bill of $150.
+  enter(tab, "Truck cost", "200")
+  wait(1s)
+  expect tab.texts(css("#by-distance .figure"))[6] == "−$14"
+  loss = tab.bounding_box(css("#by-distance .column:nth-child(7) .bar"))
+  expect (loss.y - tab.bounding_box(css("#by-distance .zero")).y).abs() <= 1.0
+    and loss.height > 10.0
 }
 
 test "a dot says which job it is" {
