@@ -32,6 +32,20 @@ pub fn Prices.cost_of(self, ticks: Int) -> Int {
   ticks * @truck_cost
 }
 
+// If shares come to a day's miles, then their costs come to exactly that day's cost.
+pub proof fn costs_add_up(accounts: [Account], day: Int, miles: Int, prices: Prices) {
+  require accounts.sum(account => account.ticks_on(day)) == miles * ticks_per_mile
+  claim accounts.sum(account => prices.cost_of(account.ticks_on(day)))
+    == miles * prices.truck_cost * bits_per_cent
+
+  sum_scaled(
+    accounts,
+    prices.truck_cost,
+    account => account.ticks_on(day),
+    account => prices.cost_of(account.ticks_on(day)),
+  )
+}
+
 // The totals for some jobs. Time is in seconds, and money is in bits.
 pub data Earnings {
   jobs: Size,
@@ -88,8 +102,14 @@ pub fn hourly_cents(accounts: [Account], prices: Prices, fee: Int = 0) -> Int? {
     (cents >= prices.target * 100) == reaches_target(accounts, prices, fee)
   }
 
+  // He's never told that he earned more than he charged.
+  claim if result is some(cents) and fee == 0 { cents <= prices.torch_rate * 100 }
+
   if accounts.is_empty() { return none }
   totals = tally(accounts, prices)
+  prove totals.torch_seconds <= totals.seconds and totals.truck_cost >= 0
+  prove totals.billed * 3600 == totals.torch_seconds * prices.torch_rate * bits_per_dollar
+  prove totals.billed * 3600 <= totals.seconds * prices.torch_rate * bits_per_dollar
   kept = totals.billed + fee * bits_per_dollar * totals.jobs - totals.truck_cost
   (kept * 3600).floor_div(totals.seconds * bits_per_cent)
 }

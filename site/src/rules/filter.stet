@@ -63,7 +63,9 @@ pub fn Filter.admits(self, job: Job) -> Bool {
 }
 
 pub fn Filter.select(self, accounts: [Account]) -> List<Account> {
-  claim result == accounts.filter(account => @admits(account.job))
+  claim every account in accounts {
+    result.count_of(account) == if @admits(account.job) { accounts.count_of(account) } else { 0 }
+  }
 
   // A selected job has just the shares that it had in the whole ledger.
   claim every account in result { accounts.has(account) }

@@ -2,7 +2,7 @@
 // season and knows nothing of filters, so a filter can't move a share.
 import ./county { Place }
 import ./route { shortest }
-import ./season { Job, Season, day_count, stop_count }
+import ./season { Job, ReturnVisit, Season, day_count, stop_count }
 import ./shares { fair_share, max_stops, ticks_per_mile }
 
 part proofs/ledger
@@ -99,6 +99,21 @@ pub fn accounts(season: Season) -> List<Account> {
 
   proof season_adds_up(jobs, found)
   found
+}
+
+// The job that's gone back to bears the return's share of that day's trip, and all of its time.
+pub proof fn return_counts_against_its_job(jobs: [Job], account: Account, visit: ReturnVisit) {
+  require is_fair(jobs, account), account.job.return_visit == visit
+
+  spec ticks = fair_share(places_on(jobs, visit.day), account.job.customer.place())
+  spec without_it = Account {
+    ..account,
+    job: Job { ..account.job, return_visit: none },
+    return_trip: 0,
+  }
+
+  claim account.ticks() == without_it.ticks() + ticks
+  claim account.seconds() == without_it.seconds() + ticks + visit.minutes * 60
 }
 
 fn account_for(season: Season, job: Job) -> Account {

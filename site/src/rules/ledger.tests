@@ -1,5 +1,4 @@
 import ./diaries { five_jobs, season_of }
-import ./season { ReturnVisit }
 
 fn miles_borne(account: Account) -> (Int, Int, Int) {
   (account.travel / 120, account.supply_run / 120, account.return_trip / 120)
