@@ -37,13 +37,6 @@ pub proof fn costs_add_up(accounts: [Account], day: Int, miles: Int, prices: Pri
   require accounts.sum(account => account.ticks_on(day)) == miles * ticks_per_mile
   claim accounts.sum(account => prices.cost_of(account.ticks_on(day)))
     == miles * prices.truck_cost * bits_per_cent
-
-  sum_scaled(
-    accounts,
-    prices.truck_cost,
-    account => account.ticks_on(day),
-    account => prices.cost_of(account.ticks_on(day)),
-  )
 }
 
 // The totals for some jobs. Time is in seconds, and money is in bits.
@@ -109,7 +102,6 @@ pub fn hourly_cents(accounts: [Account], prices: Prices, fee: Int = 0) -> Int? {
   totals = tally(accounts, prices)
   prove totals.torch_seconds <= totals.seconds and totals.truck_cost >= 0
   prove totals.billed * 3600 == totals.torch_seconds * prices.torch_rate * bits_per_dollar
-  prove totals.billed * 3600 <= totals.seconds * prices.torch_rate * bits_per_dollar
   kept = totals.billed + fee * bits_per_dollar * totals.jobs - totals.truck_cost
   (kept * 3600).floor_div(totals.seconds * bits_per_cent)
 }

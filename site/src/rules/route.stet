@@ -47,7 +47,6 @@ pub proof fn none_is_shorter(start: Place, places: [Place], order: [Place]) {
   if order.size > 0 {
     no_better_next(start, places, order[0])
     minus_keeps_the_rest(places, order[0])
-    prove order == [order[0]] + order[1..]
     none_is_shorter(order[0], minus(places, order[0]), order[1..])
   }
 }

@@ -8,7 +8,6 @@ proof fn day_adds_up(season: Season, found: [Account], day: Int) {
 
   ticks_as_shares(season.jobs, found, day)
   one_place_per_stop(season.jobs, day)
-  prove stop_count(season.jobs, day) <= max_stops
   shares.shares_add_up(places_on(season.jobs, day))
 }
 

@@ -10,8 +10,6 @@ pub proof fn minus_keeps_the_rest(places: [Place], place: Place) {
   require places.has(place)
   claim is_permutation([place] + minus(places, place), places)
 
-  prove places == [places[0]] + places[1..]
-
   if places[0] != place { minus_keeps_the_rest(places[1..], place) }
 }
 
@@ -91,6 +89,8 @@ pub proof fn stop_adds_no_more_than_alone(start: Place, places: [Place], place: 
     next = best_next(start, rest)
     stop_adds_no_more_than_alone(next, minus(places, next), place)
     minus_commutes(places, next, place)
+
+    // The longer trip could start the same way as the shorter one.
     no_better_next(start, places, next)
   }
 }

@@ -49,10 +49,6 @@ proof fn added_is_difference(places: [Place], place: Place) {
   potentials_as_sum(places, places.size)
   potentials_as_sum(others, others.size)
   left_by_others(places, place)
-  prove places[..places.size] == places and others[..others.size] == others
-  prove added(places, place) == potential(places) - places.size * potential(others) by {
-    cases places.size
-  }
 }
 
 proof fn added_before_is_difference(places: [Place], place: Place, count: Int) {
@@ -66,19 +62,9 @@ proof fn added_before_is_difference(places: [Place], place: Place, count: Int) {
   if count > 0 {
     last = others[count - 1]
     added_before_is_difference(places, place, count - 1)
-    other_leaves_place(places, place, last)
     added_is_difference(minus(places, last), place)
     route.minus_commutes(places, place, last)
-    prove left_by(places, others[..count])
-      == left_by(places, others[..count - 1]) + potential(minus(places, last))
-    prove left_by(others, others[..count])
-      == left_by(others, others[..count - 1]) + potential(minus(others, last))
   }
-}
-
-proof fn other_leaves_place(places: [Place], place: Place, other: Place) {
-  require places.has(place), minus(places, place).has(other)
-  claim minus(places, other).has(place)
 }
 
 proof fn all_added(places: [Place]) {
@@ -87,10 +73,6 @@ proof fn all_added(places: [Place]) {
 
   shares_as_differences(places, places)
   potentials_as_sum(places, places.size)
-  prove places[..places.size] == places
-  prove places.sum(place => fair_share(places, place)) == shortest(places) * ticks_per_mile by {
-    cases places.size
-  }
 }
 
 proof fn shares_as_differences(places: [Place], some_of: [Place]) {
@@ -104,9 +86,6 @@ proof fn shares_as_differences(places: [Place], some_of: [Place]) {
   if some_of.size > 0 {
     shares_as_differences(places, some_of[1..])
     added_is_difference(places, some_of[0])
-    prove some_of == [some_of[0]] + some_of[1..]
-    prove left_by(places, some_of)
-      == potential(minus(places, some_of[0])) + left_by(places, some_of[1..])
   }
 }
 
@@ -118,9 +97,6 @@ proof fn added_bounds(places: [Place], place: Place) {
   route.stop_adds_miles(shop, places, place)
   route.stop_adds_no_more_than_alone(shop, places, place)
   added_before_bounds(places, place, places.size - 1)
-  prove 0 <= added(places, place) <= order_count(places.size) * 2 * miles_between(shop, place) by {
-    cases places.size
-  }
 }
 
 proof fn added_before_bounds(places: [Place], place: Place, count: Int) {
@@ -133,7 +109,6 @@ proof fn added_before_bounds(places: [Place], place: Place, count: Int) {
   if count > 0 {
     last = minus(places, place)[count - 1]
     added_before_bounds(places, place, count - 1)
-    other_leaves_place(places, place, last)
     added_bounds(minus(places, last), place)
   }
 }
