@@ -1,4 +1,4 @@
-import test_tabs { css, open_tab }
+import test_tabs { css, open_tab, wait }
 import ./rules/county { Customer }
 import ./rules/diaries { season_of }
 import ./rules/season { Job, Season }
@@ -15,6 +15,23 @@ test "the verdict shows the real rate, where the time went, and the fee" {
   expect tab.texts(css("#fee-effect")) == ["That brings in $130 more, and makes it $60.00 an hour."]
   expect tab.texts(css("#still-short"))
     == ["Taken one by one, 1 of the 5 jobs would still fall short."]
+}
+
+test "the bar of time spent is drawn from the same figures" {
+  tab = open_five_jobs()
+  wait(1s)
+  whole = tab.bounding_box(css(".time-spent .bar")).width
+  parts = tab.bounding_boxes(css(".time-spent .bar span"))
+  expect parts.map(part => (part.width / whole * 945.0).round()) == [540.0, 188.0, 64.0, 153.0]
+}
+
+test "a rate that's exactly the target meets it" {
+  tab = open_five_jobs()
+  enter(tab, "Truck cost", "0")
+  enter(tab, "Torch rate", "105")
+  expect verdict(tab) == ["$60.00", "None needed"] and tab.count(css(".rate.met")) == 1
+  enter(tab, "Target", "61")
+  expect tab.count(css(".rate.short")) == 1
 }
 
 test "each price changes the verdict, and is kept" {

@@ -75,6 +75,8 @@ test "dragging either way selects the far jobs, and redraws the other chart" {
   expect verdict(tab) == ["$34.65", "$91"]
   expect tab.texts(css("#by-size .figure")) == ["–", "$56", "$13", "$73", "–", "–", "–", "–"]
   expect tab.value("Distance over") == "16"
+  expect tab.count(css("#by-size .dot")) == 3 and tab.count(css("#by-size .dot.left-out")) == 0
+  expect tab.count(css("#by-distance .dot.left-out")) == 2 and tab.count(css(".brushed")) == 3
 }
 
 test "a job keeps its share when the one that it shared a trip with is filtered out" {
@@ -107,6 +109,18 @@ test "Escape calls a drag off" {
   tab.press("escape")
   point_at_band(tab, 6)
   tab.pointer_up()
+  expect scope(tab) == ["2 of 5 jobs", "Up to 12 mi"]
+}
+
+test "a drag that the browser takes over is called off, and the next one works" {
+  tab = open_five_jobs()
+  point_at_band(tab, 4)
+  tab.pointer_down()
+  point_at_band(tab, 5)
+  tab.fire_event(css(distance_plot), "pointercancel")
+  expect scope(tab) == ["All 5 jobs"]
+  tab.pointer_up()
+  drag_bands(tab, 0, 2)
   expect scope(tab) == ["2 of 5 jobs", "Up to 12 mi"]
 }
 

@@ -25,6 +25,12 @@ test "the bars and the map agree with the ranking" {
   per_dollar = tab.bounding_boxes(css(".rank .track"))[0].width / 100.0
   bars = tab.bounding_boxes(css(".rank .bar"))
   expect bars.map(bar => (bar.width / per_dollar).round()) == [90.0, 76.0, 67.0, 14.0]
+  target = tab.bounding_boxes(css(".rank .target"))[0]
+  expect ((target.x - bars[0].x) / per_dollar).round() == 60.0
+
+  // The marina took longer than the school, though far less of it was at the torch.
+  pins = tab.bounding_boxes(css(".pin circle"))
+  expect pins[3].width > pins[0].width > pins[2].width > pins[1].width
   expect tab.texts(css(".pin .price")) == ["$90", "$75", "$67", "$13"]
   expect tab.count(css(".pin .met")) == 3
   marina = css(".pin[data-customer=marina] circle.short")
