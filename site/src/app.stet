@@ -35,7 +35,7 @@ view Page() {
       <DayPanel/>
       <JobsTable/>
       <p class="small-print whole-row">
-        "Everyone here is made up. He drives the shortest round trip each day, at 30 miles an hour. Materials are passed on at cost, so they're left out. Hourly rates are rounded down, and callout fees up."
+        "Everyone here is made up. He drives the shortest round trip each day, at 30 miles an hour. Materials are passed on at cost, so they're left out. Hourly rates are rounded down, and callout fees up. A day's shares are never rounded, so some end in a fraction of a cent."
       </p>
     </main>
     <PhoneBar/>
