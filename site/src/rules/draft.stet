@@ -2,7 +2,10 @@
 import ./county { Customer, Supplier }
 import ./earnings { Prices }
 import ./ledger
-import ./season { Day, DayIsFull, Job, Kind, Minutes, ReturnVisit, Season }
+import ./season { Day, DayIsFull, Job, Kind, Minutes, ReturnVisit, Season, day_count, stop_count }
+import ./shares { max_stops }
+
+part proofs/draft
 
 // `original` is the job as it was when it was opened, and is none for a new one.
 pub data Draft {
@@ -31,8 +34,54 @@ pub fn Draft.from_job(job: Job) -> Draft {
   }
 }
 
+// The job has just what was filled in.
+pub spec fn Draft.describes(self, job: Job) -> Bool {
+  job.day == @day
+    and job.customer == @customer
+    and job.kind == @kind
+    and job.minutes == @minutes
+    and job.supplier == @supplier
+    and job.return_visit?.day == @return_day
+    and (job.return_visit is not some(visit) or visit.minutes == @return_minutes)
+}
+
+// All the jobs but the one that was opened.
+pub spec fn Draft.bystanders(self, jobs: [Job]) -> [Job] { jobs.filter(job => @original != job) }
+
+pub spec fn Draft.stops_on(self, day: Int) -> Bool {
+  day == @day or (@supplier is not none and day == @day - 1) or @return_day == day
+}
+
+pub spec fn Draft.fits(self, jobs: [Job]) -> Bool {
+  (@original is not some(opened) or jobs.has(opened))
+    and (@supplier is none or @day > 0)
+    and (@return_day is not some(return_day) or return_day > @day)
+    and every day in 0..day_count {
+      if @stops_on(day) { stop_count(@bystanders(jobs), day) < max_stops }
+    }
+}
+
 // Puts the job in the season, and returns its id.
 pub fn Draft.book(self, edit season: Season) -> Int {
+  claim succeeds == @fits(old season.jobs)
+  claim if fails { identical(season, old season) }
+  claim if succeeds {
+    season.jobs.last() is some(job)
+      and job.id == result
+      and @describes(job)
+      and season.jobs == @bystanders(old season.jobs) + [job]
+  }
+
+  // Trying a new job never replaces another, and changing one never adds a second.
+  claim if succeeds and @original is none {
+    season.jobs.size == (old season.jobs).size + 1
+      and every job in old season.jobs { season.jobs.has(job) }
+  }
+
+  claim if succeeds and @original is some(opened) {
+    result == opened.id and season.jobs.size == (old season.jobs).size
+  }
+
   // By now the original's id may belong to quite another job, which mustn't be overwritten.
   if @original is some(opened) and not season.jobs.has(opened) { fail Problem.changed_elsewhere }
   if @supplier is not none and @day == 0 { fail Problem.no_day_for_supplies }
@@ -47,6 +96,7 @@ pub fn Draft.book(self, edit season: Season) -> Int {
     return_visit: @return_day.map(day => ReturnVisit { day, minutes: @return_minutes }),
   }
 
+  proof room_for(self, season, job)
   season.put(job) catch DayIsFull(full) { fail Problem.day_is_full(full.day) }
   job.id
 }

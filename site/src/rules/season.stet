@@ -76,10 +76,24 @@ pub data DayIsFull { day: Day }
 
 pub fn Season.new() -> Season { Season {} }
 
-pub fn Season.job(self, id: Int) -> Job? { @jobs.first_where(job => job.id == id) }
+pub fn Season.job(self, id: Int) -> Job? {
+  claim every job in @jobs {
+    if job.id == id { result == job }
+  }
 
-// An id that no job has.
-pub fn Season.free_id(self) -> Int { (@jobs.map(job => job.id).max() else 0) + 1 }
+  claim if result is some(job) { job.id == id and @jobs.has(job) }
+
+  @jobs.first_where(job => job.id == id)
+}
+
+pub fn Season.free_id(self) -> Int {
+  claim every job in @jobs { job.id != result }
+
+  // A saved season can have any ids, even the largest, so the count may have to start again.
+  var id = (@jobs.map(job => job.id).max() else 0).checked_add(1) else 1
+  while @jobs.any(job => job.id == id) { id += 1 }
+  id
+}
 
 // Adds the job, in place of any that has its id. It fails if that would overfill a day.
 pub fn Season.put(edit self, job: Job) {
@@ -92,8 +106,17 @@ pub fn Season.put(edit self, job: Job) {
     stop_count((old @jobs).filter(other => other.id != job.id) + [job], day) > max_stops
   }
 
+  // The day that's named is one that the job would overfill.
+  claim if fails DayIsFull(full) {
+    job.stop_on(full.day) is not none
+      and stop_count((old @jobs).filter(other => other.id != job.id), full.day) == max_stops
+  }
+
   jobs = @jobs.filter(other => other.id != job.id) + [job]
   for day in 0..day_count {
+    spec others = @jobs.filter(other => other.id != job.id)
+    prove stop_count(others, day) <= stop_count(@jobs, day) <= max_stops
+    prove stop_count(jobs, day) == stop_count(others, day) + Int(job.stop_on(day) is not none)
     if stop_count(jobs, day) > max_stops { fail DayIsFull { day } }
   }
 

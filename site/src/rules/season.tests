@@ -44,3 +44,9 @@ test "a saved season is refused if it repeats an id" {
   expect json.try_decode<Season>(text) == with_full_day(3)
   expect json.try_decode<Season>(text.replace(`"id":2`, `"id":1`)) is none
 }
+
+test "an id is found even when the largest is taken" {
+  var season = with_full_day(3)
+  season.put(job_on(Int.max_value(), 4))
+  expect season.free_id() == 6
+}

@@ -23,6 +23,17 @@ test "a third job at the dairy is forecast, and then takes a third of the trip" 
   expect scope(tab) == ["All 6 jobs"]
 }
 
+test "trying a job after changing an early one leaves the rest as they were" {
+  tab = open_five_jobs()
+  tab.click(css(".jobs button", text: "Main St Diner"))
+  tab.click("Save")
+  before = job_rows(tab)
+  tab.click("Mon, Mar 9")
+  add_an_hour_at_the_dairy(tab)
+  added = "Hollis Dairy | $37.27 | Mar 9 | 1 h | 1 h 12 min | – | – | $100.00 | $18.00"
+  expect job_rows(tab) == before[..1] + [added] + before[1..]
+}
+
 test "a return visit counts against the job that's gone back to" {
   tab = open_five_jobs()
   tab.click(css(".jobs button", text: "St. Anne School"))
