@@ -17,6 +17,34 @@ test "the verdict shows the real rate, where the time went, and the fee" {
     == ["Taken one by one, 1 of the 5 jobs would still fall short."]
 }
 
+test "every figure in the verdict is for the selected jobs alone" {
+  tab = open_five_jobs()
+  tab.type("Distance over", "16")
+
+  // The dairy's two jobs and the marina's keep $372.50 over 645 minutes. The fee adds 3 × $91.
+  expect verdict(tab) == ["$34.65", "$91"]
+  expect tab.texts(css("#workings"))
+    == ["$450.00 billed, less $77.50 for the truck, over 10 h 45 min."]
+  expect tab.texts(css(".time-spent dd")) == ["4 h 30 min", "2 h 38 min", "1 h 4 min", "2 h 33 min"]
+  expect tab.texts(css("#fee-effect, #still-short")) == [
+    "That brings in $273 more, and makes it $60.04 an hour.",
+    "Taken one by one, 1 of the 3 jobs would still fall short.",
+  ]
+
+  // The dairy meets the target as a whole, but its shorter job doesn't. The marina isn't counted.
+  tab.type("Distance up to", "20")
+  expect tab.texts(css("#fee-effect, #still-short")) == [
+    "This work already meets his target.",
+    "Taken one by one, 1 of the 2 jobs would still fall short.",
+  ]
+}
+
+test "a job that its fee brings exactly to the target isn't said to fall short" {
+  tab = open_with(season_of([Job { id: 1, day: 0, customer: :marina, kind: :gates, minutes: 15 }]))
+  expect tab.texts(css("#fee-effect, #still-short"))
+    == ["That brings in $125 more, and makes it $60.00 an hour."]
+}
+
 test "the bar of time spent is drawn from the same figures" {
   tab = open_five_jobs()
   wait(1s)

@@ -65,6 +65,12 @@ pub spec fn reaches_target(accounts: [Account], prices: Prices, fee: Int) -> Boo
     >= prices.target * bits_per_dollar * seconds_spent(accounts)
 }
 
+// These are the cents that the jobs earn for each hour spent, rounded down.
+pub spec fn is_hourly(accounts: [Account], prices: Prices, fee: Int, cents: Int) -> Bool {
+  cent = seconds_spent(accounts) * bits_per_cent
+  cents * cent <= take_home(accounts, prices, fee) * 3600 < (cents + 1) * cent
+}
+
 pub fn tally(accounts: [Account], prices: Prices) -> Earnings {
   claim result.jobs == accounts.size and result.seconds == seconds_spent(accounts)
   claim result.billed - result.truck_cost == take_home(accounts, prices, 0)
@@ -87,10 +93,8 @@ pub fn tally(accounts: [Account], prices: Prices) -> Earnings {
 // The cents earned for each hour spent, or none if there are no jobs. It's rounded down, so that it
 // never shows the target as met when it isn't.
 pub fn hourly_cents(accounts: [Account], prices: Prices, fee: Int = 0) -> Int? {
-  spec hour_bits = take_home(accounts, prices, fee) * 3600
-  spec cent = seconds_spent(accounts) * bits_per_cent
   claim (result is none) == accounts.is_empty()
-  claim if result is some(cents) { cents * cent <= hour_bits < (cents + 1) * cent }
+  claim if result is some(cents) { is_hourly(accounts, prices, fee, cents) }
   claim if result is some(cents) {
     (cents >= prices.target * 100) == reaches_target(accounts, prices, fee)
   }
@@ -126,9 +130,14 @@ pub fn callout_fee(accounts: [Account], prices: Prices) -> Int? {
 
 // How many of the jobs would miss the target by themselves, with this fee on each.
 pub fn count_short(accounts: [Account], prices: Prices, fee: Int) -> Int {
+  claim result == accounts.count(account => not reaches_target([account], prices, fee))
+
   accounts.count(account => job_hourly_cents(account, prices, fee) < prices.target * 100)
 }
 
 pub fn job_hourly_cents(account: Account, prices: Prices, fee: Int = 0) -> Int {
+  claim is_hourly([account], prices, fee, result)
+  claim (result >= prices.target * 100) == reaches_target([account], prices, fee)
+
   hourly_cents([account], prices, fee) else panic("one job has an hourly rate")
 }

@@ -47,3 +47,12 @@ test "a job can lose money" {
   expect hourly_cents([quick_job(54)], prices) == -98
   expect callout_fee([quick_job(54)], prices) == 125
 }
+
+test "a job that's exactly on the target doesn't fall short, and one that's just under does" {
+  expect job_hourly_cents(quick_job(54), prices, fee: 125) == 6000
+  expect count_short([quick_job(54)], prices, 125) == 0
+  expect count_short([quick_job(54)], prices, 124) == 1
+
+  // One tick more of driving leaves it at $59.98.
+  expect count_short([Account { ..quick_job(54), supply_run: 1 }], prices, 125) == 1
+}

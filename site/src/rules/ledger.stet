@@ -116,6 +116,18 @@ pub proof fn return_counts_against_its_job(jobs: [Job], account: Account, visit:
   claim account.seconds() == without_it.seconds() + ticks + visit.minutes * 60
 }
 
+// A job's time is what's spent at each of its stops and its share of the drive there, and no more.
+pub proof fn all_of_its_time_counts(jobs: [Job], account: Account) {
+  require is_fair(jobs, account)
+  claim account.seconds() == range_list(0, day_count).sum(day => seconds_on(account, day))
+
+  seconds_so_far(jobs, account, day_count)
+}
+
+pub spec fn seconds_on(account: Account, day: Int) -> Int {
+  (account.job.stop_on(day)?.minutes else 0) * 60 + account.ticks_on(day)
+}
+
 fn account_for(season: Season, job: Job) -> Account {
   proved require season.jobs.has(job)
   claim result.job == job and is_fair(season.jobs, result)

@@ -42,6 +42,19 @@ proof fn days_of_account(jobs: [Job], account: Account, days: Int) {
   if days > 0 { days_of_account(jobs, account, days - 1) }
 }
 
+proof fn seconds_so_far(jobs: [Job], account: Account, days: Int) {
+  require is_fair(jobs, account), 0 <= days <= day_count
+  decreases days
+
+  spec job = account.job
+  claim range_list(0, days).sum(day => seconds_on(account, day))
+    == (if job.day < days { job.minutes * 60 + account.travel } else { 0 })
+      + (if job.day - 1 < days { account.supply_seconds() } else { 0 })
+      + (if (job.return_visit?.day else 0) < days { account.return_seconds() } else { 0 })
+
+  if days > 0 { seconds_so_far(jobs, account, days - 1) }
+}
+
 proof fn season_adds_up(jobs: [Job], found: [Account]) {
   require every account in found { is_fair(jobs, account) }
   require every day in 0..day_count {
