@@ -1,15 +1,38 @@
 // What each chart shows. A chart heeds every part of the filter but its own, so that what's just
 // outside a selection can still be seen, and chosen.
 import ./county { Customer }
-import ./earnings { Earnings, Prices }
+import ./earnings { Earnings, Prices, is_hourly, is_least_fee, seconds_spent }
 import ./filter { Filter, Measure, Span }
 import ./ledger { Account }
 import ./season { Kind }
 
+part proofs/breakdown
+
 // The hourly rate is in cents, and the fee in dollars. Both are none if there are no jobs.
 pub data Summary { totals: Earnings, hourly: Int?, fee: Int? }
 
+// These are the figures for just the jobs that the filter admits.
+pub spec fn Summary.is_for(self, filter: Filter, accounts: [Account], prices: Prices) -> Bool {
+  @adds_up(accounts.filter(account => filter.admits(account.job)), prices)
+}
+
+pub spec fn Summary.adds_up(self, accounts: [Account], prices: Prices) -> Bool {
+  opaque
+
+  @totals.jobs == accounts.size
+    and @totals.seconds == seconds_spent(accounts)
+    and (if @hourly is some(cents) {
+      is_hourly(accounts, prices, 0, cents)
+    } else {
+      accounts.is_empty()
+    })
+    and (if @fee is some(fee) { is_least_fee(accounts, prices, fee) } else { accounts.is_empty() })
+    and (if accounts.is_empty() { @hourly is none and @fee is none })
+}
+
 fn summarize(accounts: [Account], prices: Prices) -> Summary {
+  claim result.adds_up(accounts, prices)
+
   Summary {
     totals: earnings.tally(accounts, prices),
     hourly: earnings.hourly_cents(accounts, prices),
@@ -25,6 +48,17 @@ pub fn charted(accounts: [Account], filter: Filter, measure: Measure) -> List<Ac
 }
 
 pub fn bands(accounts: [Account], filter: Filter, measure: Measure, prices: Prices) -> List<Band> {
+  claim result.size == measure.band_count
+  claim every index, band in result {
+    band.span.low == index * measure.band_width
+      and band.span.high == (index + 1) * measure.band_width
+  }
+
+  // A band shows what the verdict would, if that band alone were brushed.
+  claim every band in result {
+    band.summary.is_for(filter.with_span(measure, band.span), accounts, prices)
+  }
+
   List.filled_by(measure.band_count, index => {
     span = measure.bands(index, index)
     inside = filter.with_span(measure, span).select(accounts)
@@ -40,21 +74,64 @@ pub fn bands(accounts: [Account], filter: Filter, measure: Measure, prices: Pric
 pub data Standing<T> { who: T, summary: Summary }
 
 pub fn customers(accounts: [Account], filter: Filter, prices: Prices) -> List<Standing<Customer>> {
+  claim is_permutation(result.map(it => it.who), Customer.all) and is_best_first(result)
+
+  // A customer's row shows what the verdict would, if that customer alone were picked.
+  claim every it in result {
+    it.summary.is_for(Filter { ..filter, customers: [it.who] }, accounts, prices)
+  }
+
   ranked = Filter { ..filter, customers: [] }.select(accounts)
-  best_first(Customer.all.map(who => {
+  standings = Customer.all.map(who => {
     Standing { who, summary: summarize(ranked.filter(it => it.job.customer == who), prices) }
-  }))
+  })
+
+  prove standings.map(it => it.who) == Customer.all
+  prove every it in standings {
+    it.summary.is_for(Filter { ..filter, customers: [it.who] }, accounts, prices)
+  } by {
+    prove it.summary.adds_up(ranked.filter(account => account.job.customer == it.who), prices)
+    one_customer(accounts, filter, it.who)
+  }
+
+  best_first(standings)
 }
 
 pub fn kinds(accounts: [Account], filter: Filter, prices: Prices) -> List<Standing<Kind>> {
+  claim is_permutation(result.map(it => it.who), Kind.all) and is_best_first(result)
+  claim every it in result {
+    it.summary.is_for(Filter { ..filter, kinds: [it.who] }, accounts, prices)
+  }
+
   ranked = Filter { ..filter, kinds: [] }.select(accounts)
-  best_first(Kind.all.map(who => {
+  standings = Kind.all.map(who => {
     Standing { who, summary: summarize(ranked.filter(it => it.job.kind == who), prices) }
-  }))
+  })
+
+  prove standings.map(it => it.who) == Kind.all
+  prove every it in standings {
+    it.summary.is_for(Filter { ..filter, kinds: [it.who] }, accounts, prices)
+  } by {
+    prove it.summary.adds_up(ranked.filter(account => account.job.kind == it.who), prices)
+    one_kind(accounts, filter, it.who)
+  }
+
+  best_first(standings)
 }
 
 // Those that have no jobs go last, even after those that lose money.
+pub spec fn is_best_first<T>(standings: [Standing<T>]) -> Bool {
+  every place in 1..standings.size {
+    if standings[place].summary.hourly is some(cents) {
+      standings[place - 1].summary.hourly is some(above) and above >= cents
+    }
+  }
+}
+
 fn best_first<T: Copy + Owned>(standings: [Standing<T>]) -> List<Standing<T>> {
+  claim is_permutation(result, standings) and is_best_first(result)
+  claim is_permutation(result.map(it => it.who), standings.map(it => it.who))
+
   standings.sorted_by(it => (it.summary.hourly is none, -(it.summary.hourly else 0)))
 }
 

@@ -25,6 +25,15 @@ test "every job is in just one band" (jobs: List<Job>, measure: Measure) {
     == accounts.size
 }
 
+test "a ranking ignores its own picks, and heeds the other's" {
+  accounts = ledger.accounts(five_jobs())
+  picked = Filter { customers: [:dairy], kinds: [:gates] }
+  expect customers(accounts, picked, prices).filter_map(it => (it.who, try it.summary.hourly))
+    == [(Customer.school, 9034), (Customer.dairy, 5687)]
+  expect kinds(accounts, picked, prices).filter_map(it => (it.who, try it.summary.hourly))
+    == [(Kind.stainless, 7346), (Kind.gates, 5687)]
+}
+
 test "a customer who loses him money is still ranked above one with no jobs" {
   accounts = ledger.accounts(season_of([
     Job { id: 1, day: 0, customer: :marina, kind: :gates, minutes: 15 },

@@ -71,6 +71,12 @@ pub spec fn is_hourly(accounts: [Account], prices: Prices, fee: Int, cents: Int)
   cents * cent <= take_home(accounts, prices, fee) * 3600 < (cents + 1) * cent
 }
 
+pub spec fn is_least_fee(accounts: [Account], prices: Prices, fee: Int) -> Bool {
+  fee >= 0
+    and reaches_target(accounts, prices, fee)
+    and every less in 0..fee { not reaches_target(accounts, prices, less) }
+}
+
 pub fn tally(accounts: [Account], prices: Prices) -> Earnings {
   claim result.jobs == accounts.size and result.seconds == seconds_spent(accounts)
   claim result.billed - result.truck_cost == take_home(accounts, prices, 0)

@@ -79,6 +79,18 @@ test "dragging either way selects the far jobs, and redraws the other chart" {
   expect tab.count(css("#by-distance .dot.left-out")) == 2 and tab.count(css(".brushed")) == 3
 }
 
+test "picking a customer or a kind of work redraws both charts" {
+  tab = open_five_jobs()
+  tab.click(css(".rank[data-customer=dairy]"))
+  expect tab.texts(css("#by-distance .figure")) == ["–", "–", "–", "–", "$67", "–", "–"]
+  expect tab.texts(css("#by-size .figure")) == ["–", "$56", "–", "$73", "–", "–", "–", "–"]
+  expect tab.count(css("#by-distance .dot")) == 2 and tab.count(css("#by-size .dot")) == 2
+  tab.click(css(".tile[data-kind=gates]"))
+  expect tab.texts(css("#by-distance .figure")) == ["–", "–", "–", "–", "$56", "–", "–"]
+  expect tab.texts(css("#by-size .figure")) == ["–", "$56", "–", "–", "–", "–", "–", "–"]
+  expect tab.count(css("#by-distance .dot")) == 1 and tab.count(css("#by-size .dot")) == 1
+}
+
 test "a job keeps its share when the one that it shared a trip with is filtered out" {
   tab = open_five_jobs()
   tab.type("Job size over", "210")

@@ -55,3 +55,14 @@ test "a brush redraws the ranking, and the job that's left keeps its half of the
   expect top_ranks(tab, 2)
     == ["Main St Diner | 1 | $75.78 | No fee", "Hollis Dairy | 1 | $56.87 | +$5"]
 }
+
+test "picking a kind of work redraws the ranking and the map" {
+  tab = open_five_jobs()
+  tab.click(css(".tile[data-kind=gates]"))
+  expect top_ranks(tab, 3) == [
+    "St. Anne School | 1 | $90.34 | No fee",
+    "Hollis Dairy | 1 | $56.87 | +$5",
+    "Main St Diner | 0 | – | –",
+  ]
+  expect tab.texts(css(".pin .price")) == ["$90", "$56"]
+}

@@ -31,3 +31,11 @@ test "a kind and a customer together select the jobs that are both" {
   tab.click("Drop Stainless")
   expect verdict(tab) == ["$67.14", "None needed"]
 }
+
+test "either brush redraws the kinds" {
+  tab = open_five_jobs()
+  tab.type("Distance over", "16")
+  expect tab.texts(css(".tile .hourly")) == ["$73.46", "$56.87", "$13.81"]
+  tab.type("Job size over", "60")
+  expect tab.texts(css(".tile .hourly")) == ["$73.46", "$13.81"]
+}
