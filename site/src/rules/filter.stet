@@ -25,6 +25,10 @@ pub fn Measure.whole(self) -> Span { Span { low: 0, high: @band_width * @band_co
 
 // The bands from one to another, whichever of them comes first.
 pub fn Measure.bands(self, from: Int, to: Int) -> Span {
+  claim every value in 1..=@band_width * @band_count {
+    result.holds(value) == (min(from, to) <= (value - 1) / @band_width <= max(from, to))
+  }
+
   Span { low: min(from, to) * @band_width, high: (max(from, to) + 1) * @band_width }
 }
 
@@ -43,7 +47,13 @@ pub fn Filter.span(self, measure: Measure) -> Span {
   }
 }
 
+// Brushing one chart leaves the rest of the selection alone.
 pub fn Filter.with_span(self, measure: Measure, span: Span) -> Filter {
+  claim result.customers == @customers and result.kinds == @kinds
+  claim every chart: Measure {
+    result.span(chart) == if chart == measure { span } else { @span(chart) }
+  }
+
   match measure {
     :distance => Filter { ..self, distance: span }
     :size => Filter { ..self, size: span }
@@ -52,10 +62,19 @@ pub fn Filter.with_span(self, measure: Measure, span: Span) -> Filter {
 
 // Chooses the item, or lets it go if it was chosen.
 pub fn toggled<T: Equal + Copy + Owned>(chosen: [T], item: T) -> List<T> {
+  claim result.has(item) != chosen.has(item)
+  claim every other in chosen + result { other == item or result.has(other) == chosen.has(other) }
+
   if chosen.has(item) { chosen.filter(other => other != item) } else { chosen + [item] }
 }
 
 pub fn Filter.admits(self, job: Job) -> Bool {
+  // A job is selected just when both charts draw it inside their brushes, and no pick excludes it.
+  claim result
+    == ((every chart: Measure { @span(chart).low < chart.of_job(job) <= @span(chart).high })
+      and (@customers.size == 0 or any who in @customers { who == job.customer })
+      and (@kinds.size == 0 or any kind in @kinds { kind == job.kind }))
+
   @distance.holds(job.customer.miles_out())
     and @size.holds(job.minutes)
     and (@customers.is_empty() or @customers.has(job.customer))

@@ -59,6 +59,17 @@ test "a loss hangs below a line at $0" {
     and loss.height > 10.0
 }
 
+test "a selection that leaves out the loss keeps the scale" {
+  tab = open_five_jobs()
+  enter(tab, "Truck cost", "200")
+  wait(1s)
+  diner = css("#by-distance .column:nth-child(1) .bar")
+  before = tab.bounding_box(diner).height
+  tab.click(css(".rank[data-customer=diner]"))
+  wait(1s)
+  expect tab.bounding_box(diner).height.round() == before.round()
+}
+
 test "a dot says which job it is" {
   tab = open_five_jobs()
   wait(1s)

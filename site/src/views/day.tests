@@ -1,9 +1,15 @@
-import test_tabs { css }
+import test_tabs { BrowserTab, css, wait }
 import ../rules/diaries { season_of }
 import ../rules/season { Job }
-import ../tabs { enter, open_five_jobs, open_with, shares }
+import ../tabs { enter, open_five_jobs, open_with, scope, shares }
 
 with test_tabs
+
+// The height of every piece of the days' bars, and of the open day's orders.
+fn piece_heights(tab: BrowserTab) -> List<F64> {
+  wait(1s)
+  tab.bounding_boxes(css(".day span, .pile span")).map(box => (box.height * 10.0).round())
+}
 
 test "a day's shares add up to its round trip, which is the one on the map" {
   tab = open_five_jobs()
@@ -50,6 +56,27 @@ test "a selection fades the days that it leaves out, and moves no share" {
   tab.click(css(".rank[data-customer=marina]"))
   expect shares(tab) == before
   expect tab.count(css(".day:not(.left-out)")) == 3
+}
+
+test "no way of selecting redraws a day's bar, shares, route or orders" {
+  set_time_limit(120s)
+  tab = open_five_jobs()
+  tab.click("Wed, Mar 4")
+  drawn = (piece_heights(tab), shares(tab), tab.attribute(css(".road"), "d"))
+
+  // Each of these leaves out one of Wednesday's two jobs, and some other day's.
+  for way in 0..4 {
+    match way {
+      0 => tab.type("Distance up to", "12")
+      1 => tab.type("Job size over", "90")
+      2 => tab.click(css(".rank[data-customer=marina]"))
+      else => tab.click(css(".tile[data-kind=gates]"))
+    }
+
+    expect scope(tab)[0] == if way == 2 { "1 of 5 jobs" } else { "2 of 5 jobs" }
+    expect (piece_heights(tab), shares(tab), tab.attribute(css(".road"), "d")) == drawn
+    tab.click("Show all")
+  }
 }
 
 test "a day's bar shows how it was spent" {

@@ -23,6 +23,16 @@ test "a third job at the dairy is forecast, and then takes a third of the trip" 
   expect scope(tab) == ["All 6 jobs"]
 }
 
+test "a forecast shares the trip with jobs that aren't selected" {
+  tab = open_five_jobs()
+  tab.click(css(".rank[data-customer=marina]"))
+  tab.click("Mon, Mar 2")
+  tab.click("Try a job on this day")
+  expect forecast(tab) == "It really pays $67.14 an hour, which meets the target."
+  tab.click("Save")
+  expect scope(tab) == ["1 of 6 jobs", "Loon Lake Marina"]
+}
+
 test "trying a job after changing an early one leaves the rest as they were" {
   tab = open_five_jobs()
   tab.click(css(".jobs button", text: "Main St Diner"))
