@@ -33,7 +33,8 @@ pub spec fn best_of(start: Place, places: [Place], count: Int) -> Int {
 
 pub spec fn shortest(places: [Place]) -> Int { way_home(shop, places) }
 
-spec fn miles_along(start: Place, order: [Place]) -> Int {
+// The miles from `start` to each place in turn, and then back to the shop.
+pub spec fn miles_along(start: Place, order: [Place]) -> Int {
   next = order.first() else return miles_between(start, shop)
   miles_between(start, next) + miles_along(next, order[1..])
 }
@@ -49,6 +50,38 @@ pub proof fn none_is_shorter(start: Place, places: [Place], order: [Place]) {
     minus_keeps_the_rest(places, order[0])
     none_is_shorter(order[0], minus(places, order[0]), order[1..])
   }
+}
+
+// Some order of driving to the places is as short as that, so the miles are ones that he can drive.
+pub proof fn one_is_as_short(start: Place, places: [Place]) {
+  decreases places.size
+  claim is_permutation(best_order(start, places), places)
+  claim miles_along(start, best_order(start, places)) == way_home(start, places)
+
+  if places.size > 0 {
+    next = best_next(start, places)
+    minus_keeps_the_rest(places, next)
+    one_is_as_short(next, minus(places, next))
+  }
+}
+
+pub spec fn best_order(start: Place, places: [Place]) -> [Place] {
+  decreases places.size
+
+  if places.is_empty() { return [] }
+  next = best_next(start, places)
+  [next] + best_order(next, minus(places, next))
+}
+
+// So it doesn't matter how the places are listed.
+pub proof fn listing_is_ignored(places: [Place], shuffled: [Place]) {
+  require is_permutation(shuffled, places)
+  claim shortest(shuffled) == shortest(places)
+
+  one_is_as_short(shop, places)
+  one_is_as_short(shop, shuffled)
+  none_is_shorter(shop, places, best_order(shop, shuffled))
+  none_is_shorter(shop, shuffled, best_order(shop, places))
 }
 
 pub fn all_but(places: [Place], place: Place) -> List<Place> {
@@ -79,10 +112,19 @@ pub fn round_trip_miles(places: [Place]) -> Int {
 }
 
 // The places in an order that makes the shortest round trip.
-pub fn driving_order(places: [Place]) -> List<Place> { order_from(shop, places) }
+pub fn driving_order(places: [Place]) -> List<Place> {
+  claim is_permutation(result, places) and miles_along(shop, result) == shortest(places)
+
+  order_from(shop, places)
+}
 
 fn order_from(start: Place, places: [Place]) -> List<Place> {
+  claim is_permutation(result, places) and miles_along(start, result) == way_home(start, places)
+
   best = places.min_by(next => miles_between(start, next) + miles_home(next, all_but(places, next)))
   next = best else return []
+  proof no_better_next(start, places, next)
+  prove via(start, places, next) <= via(start, places, best_next(start, places))
+  proof minus_keeps_the_rest(places, next)
   [next] + order_from(next, all_but(places, next))
 }

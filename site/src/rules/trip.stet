@@ -1,7 +1,7 @@
 // One day of the ledger, read back as the round trip that it was.
 import ./county { Place, miles_between, shop }
-import ./ledger { Account }
-import ./route
+import ./ledger { Account, places_on }
+import ./route { miles_along, shortest }
 import ./season { Day, Job, Stop, day_count }
 import ./shares { ticks_per_mile }
 
@@ -18,7 +18,14 @@ pub fn Trip.ticks(self) -> Int { @miles * ticks_per_mile }
 pub fn Trip.places(self) -> List<Place> { @charges.map(charge => charge.stop.place) }
 
 // A return visit or a supply run is listed under the job that it counts against.
+pub spec fn charges_due(accounts: [Account], day: Int) -> [Charge] {
+  accounts.filter_map(account => {
+    Charge { job: account.job, stop: try account.job.stop_on(day), ticks: account.ticks_on(day) }
+  })
+}
+
 pub fn charges_on(accounts: [Account], day: Int) -> List<Charge> {
+  claim result == charges_due(accounts, day)
   claim result.sum(charge => charge.ticks) == accounts.sum(account => account.ticks_on(day))
 
   var charges = List<Charge>()
@@ -31,12 +38,22 @@ pub fn charges_on(accounts: [Account], day: Int) -> List<Charge> {
 }
 
 pub fn trip_on(accounts: [Account], day: Day) -> Trip {
+  claim is_permutation(result.charges, charges_due(accounts, day))
+
+  // Driving to the stops as they're listed takes just the miles that the ledger shares.
+  claim result.miles == shortest(places_on(accounts.map(account => account.job), day))
+  claim result.miles == miles_along(shop, result.charges.map(charge => charge.stop.place))
   claim result.charges.sum(charge => charge.ticks) == accounts.sum(account => account.ticks_on(day))
 
   var charges = charges_on(accounts, day)
   places = charges.map(charge => charge.stop.place)
   order = route.driving_order(places)
   charges.sort_by(charge => order.find(charge.stop.place) else panic("the route makes every stop"))
+  spec driven = charges.map(charge => charge.stop.place)
+  prove places == places_on(accounts.map(account => account.job), day)
+  prove is_permutation(driven, places)
+  proof route.first_calls_suffice(shop, order, 0, driven)
+  proof route.none_is_shorter(shop, places, driven)
   Trip { charges, miles: route.round_trip_miles(places) }
 }
 

@@ -1,4 +1,5 @@
-import ./diaries { five_jobs }
+import ./county { Customer }
+import ./diaries { five_jobs, season_of }
 import ./ledger
 import ./sample
 
@@ -7,6 +8,17 @@ test "a supply run is listed on the day before its job, under that job" {
   expect trip.miles == 26
   expect trip.charges.map(charge => (charge.job.id, charge.stop.purpose.name, charge.ticks / 120))
     == [(3, "work", 4), (4, "supplies", 22)]
+}
+
+test "two jobs at an address that he passes twice are listed together" {
+  // The school is on the way to the marina, so it'd be as short to do one of its jobs coming back.
+  customers = [Customer.school, :marina, :school]
+  season = season_of(List.filled_by(3, id => {
+    Job { id, day: 0, customer: customers[id], kind: :gates, minutes: 60 }
+  }))
+
+  trip = trip_on(ledger.accounts(season), 0)
+  expect trip.charges.map(charge => charge.job.id) == [0, 2, 1] and trip.miles == 54
 }
 
 test "a day off has no trip" {

@@ -94,3 +94,28 @@ pub proof fn stop_adds_no_more_than_alone(start: Place, places: [Place], place: 
     no_better_next(start, places, next)
   }
 }
+
+// When a route first comes to a place.
+pub spec fn first_call(order: [Place], place: Place) -> Int { order.find(place) else -1 }
+
+// A route is no longer if every stop at a place is made the first time that he gets there.
+pub proof fn first_calls_suffice(start: Place, order: [Place], from: Int, stops: [Place]) {
+  require 0 <= from <= order.size
+  require every place in stops { first_call(order, place) >= from }
+  require every later in 0..stops.size {
+    every earlier in 0..later {
+      first_call(order, stops[earlier]) <= first_call(order, stops[later])
+    }
+  }
+
+  decreases stops.size + order.size - from
+  claim miles_along(start, stops) <= miles_along(start, order[from..])
+
+  if stops.size > 0 and first_call(order, stops[0]) == from {
+    first_calls_suffice(stops[0], order, from, stops[1..])
+  } else if from < order.size {
+    first_calls_suffice(start, order, from + 1, stops)
+    prove miles_along(start, order[from + 1..])
+      <= miles_between(start, order[from]) + miles_along(order[from], order[from + 1..])
+  }
+}
