@@ -1,5 +1,6 @@
 // The brief's rule, in its own words: list every order of adding a day's stops, see what a stop
-// adds in each, and take the average. None of this is built. It's here to judge shares.stet by.
+// adds in each, and take the average. None of this is built. It's here to judge shares.stet and
+// orders.stet by.
 //
 // A stop is named by its position in `places`, so that two at one address can be told apart.
 import ./county { Place, shop }
@@ -64,4 +65,17 @@ pub proof fn share_is_the_average(places: [Place], stop: Int) {
   prove places_of(places, stops) == places
   orders_counted(stops)
   added_is_the_total(places, stops, stop, places)
+}
+
+// The page lists a day's stops in driving order and the ledger doesn't, which moves no share.
+pub proof fn listing_moves_no_share(places: [Place], shuffled: [Place], place: Place) {
+  require is_permutation(shuffled, places)
+  claim fair_share(shuffled, place) == fair_share(places, place)
+
+  if places.find(place) is some(stop) and places.size <= max_stops {
+    stops = range_list(0, places.size)
+    prove places_of(places, stops) == places
+    added_is_the_total(places, stops, stop, places)
+    added_is_the_total(places, stops, stop, shuffled)
+  }
 }
