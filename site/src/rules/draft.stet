@@ -22,6 +22,8 @@ pub data Draft {
 pub type Problem = changed_elsewhere | no_day_for_supplies | return_too_soon | day_is_full(Day)
 
 pub fn Draft.from_job(job: Job) -> Draft {
+  claim result.original == job and result.describes(job)
+
   Draft {
     original: job,
     day: job.day,

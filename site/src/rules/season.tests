@@ -45,6 +45,27 @@ test "a saved season is refused if it repeats an id" {
   expect json.try_decode<Season>(text.replace(`"id":2`, `"id":1`)) is none
 }
 
+test "a saved season is refused if it overfills a day" {
+  var season = with_full_day(3)
+  season.put(job_on(6, 4))
+  text = json.encode(season)
+  expect json.try_decode<Season>(text.replace(`"day":4`, `"day":5`)) is not none
+  expect json.try_decode<Season>(text.replace(`"day":4`, `"day":3`)) is none
+}
+
+test "a saved job is refused if its errands don't fit around its day" {
+  var season = Season()
+  season.put(Job {
+    ..job_on(1, 3),
+    supplier: :gas,
+    return_visit: ReturnVisit { day: 9, minutes: 30 },
+  })
+
+  text = json.encode(season)
+  expect json.try_decode<Season>(text.replace(`"day":3`, each(`"day":1`, `"day":8`))) is not none
+  expect json.try_decode<Season>(text.replace(`"day":3`, each(`"day":0`, `"day":9`))) is none
+}
+
 test "an id is found even when the largest is taken" {
   var season = with_full_day(3)
   season.put(job_on(Int.max_value(), 4))

@@ -10,6 +10,12 @@ fn add_an_hour_at_the_dairy(tab: BrowserTab) {
   tab.click("Save")
 }
 
+fn lengthen(tab: BrowserTab, customer: Str) {
+  tab.click(css(".jobs button", text: customer))
+  tab.type("Time at the torch", "3 h")
+  tab.click("Save")
+}
+
 test "a third job at the dairy is forecast, and then takes a third of the trip" {
   tab = open_five_jobs()
   tab.click("Mon, Mar 9")
@@ -67,6 +73,25 @@ test "removing a job takes its errands too, and can be undone" {
   expect scope(tab) == ["All 4 jobs"]
   tab.click("Undo")
   expect shares(tab) == before and verdict(tab) == ["$51.74", "$26"]
+}
+
+test "trying a job and changing one can each be undone" {
+  tab = open_five_jobs()
+  before = job_rows(tab)
+  if each(true, false) { add_an_hour_at_the_dairy(tab) } else { lengthen(tab, "Main St Diner") }
+  expect job_rows(tab) != before
+  tab.click("Undo")
+  expect job_rows(tab) == before
+}
+
+test "Undo doesn't erase a later change that left as many jobs as before" {
+  tab = open_five_jobs()
+  lengthen(tab, "Main St Diner")
+  lengthen(open_tab("/"), "Loon Lake Marina")
+  both = job_rows(tab)
+  tab.click("Undo")
+  expect tab.is_visible("That can't be undone, since the jobs have changed again.")
+  expect job_rows(tab) == both and both.count(row => row.contains("| 3 h |")) == 2
 }
 
 test "a form that's abandoned changes nothing, and isn't remembered" {
