@@ -9,6 +9,8 @@ with test_tabs
 test "the verdict shows the real rate, where the time went, and the fee" {
   tab = open_five_jobs()
   expect verdict(tab) == ["$51.74", "$26"]
+  expect tab.is_visible("He charges $100 an hour, and really earns")
+  expect tab.is_visible("Callout fee to reach $60 an hour")
   expect tab.texts(css("#workings"))
     == ["$900.00 billed, less $85.00 for the truck, over 15 h 45 min."]
   expect tab.texts(css(".time-spent dd")) == ["9 h", "3 h 8 min", "1 h 4 min", "2 h 33 min"]
@@ -62,6 +64,35 @@ test "a rate that's exactly the target meets it" {
   expect tab.count(css(".rate.short")) == 1
 }
 
+test "everything is colored by whether it meets the target" {
+  set_time_limit(120s)
+  tab = open_five_jobs()
+
+  // The dairy's shorter job, at $56.87, is the nearest to the target.
+  for (target, short) in [("56", 1), ("57", 2)] {
+    enter(tab, "Target", target)
+    expect tab.count(css(".jobs .short")) == short
+    expect tab.count(css("#by-size .dot.short")) == short
+    expect tab.count(css("#by-size .bar.short")) == short
+    expect tab.count(css("#by-size .figure.short")) == short
+  }
+
+  tab.type("Job size up to", "60")
+  tab.click(css(".rank[data-customer=dairy]"))
+  for (target, tone) in [("56", "met"), ("57", "short")] {
+    enter(tab, "Target", target)
+    for place in [
+      ".tile", ".phone-bar", ".rank[data-customer=dairy]", ".pin[data-customer=dairy]",
+    ] {
+      expect tab.count(css("{place} .{tone}")) == 1
+    }
+
+    tab.click(css(".jobs button", text: "Hollis Dairy"))
+    expect tab.texts(css("#forecast .{tone}")) == ["$56.87"]
+    tab.click("Cancel")
+  }
+}
+
 test "each price changes the verdict, and is kept" {
   tab = open_five_jobs()
   enter(tab, "Target", "80")
@@ -113,6 +144,7 @@ test "on a phone the page fits, and the figures stay in sight while brushing" {
   tab.resize(360, 740)
   tab.type("Distance over", "16")
   expect tab.texts(css(".phone-bar strong")) == ["3", "$34.65", "$91"]
+  expect tab.texts(css(".phone-bar p"))[0] == "3 of 5 jobs"
   expect not tab.overflows_horizontally(css("html"))
   tab.click("Clear")
   expect tab.texts(css(".phone-bar strong")) == ["5", "$51.74", "$26"]

@@ -141,6 +141,14 @@ pub data Scale { low: Int, high: Int } where low <= 0 < high
 
 // No job can earn more than the torch rate, but one can lose money.
 pub fn scale_for(accounts: [Account], prices: Prices) -> Scale {
+  // No dot is cut off at an end of the scale, and nor is the target's line.
+  claim result.high >= prices.target * 100
+  claim every account in accounts {
+    if earnings.job_hourly_cents(account, prices) returns cents {
+      result.low <= cents <= result.high
+    }
+  }
+
   worst = accounts.map(account => earnings.job_hourly_cents(account, prices)).min() else 0
   Scale { low: min(worst, 0), high: max(prices.torch_rate, prices.target) * 100 }
 }

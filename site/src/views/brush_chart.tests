@@ -85,6 +85,8 @@ test "dragging either way selects the far jobs, and redraws the other chart" {
   expect scope(tab) == ["3 of 5 jobs", "Over 16, up to 28 mi"]
   expect verdict(tab) == ["$34.65", "$91"]
   expect tab.texts(css("#by-size .figure")) == ["–", "$56", "$13", "$73", "–", "–", "–", "–"]
+  expect tab.texts(css("#by-distance .figure")) == ["$75", "–", "$90", "–", "$67", "–", "$13"]
+  expect tab.texts(css("#by-distance .column:not(.left-out) .figure")) == ["$67", "–", "$13"]
   expect tab.value("Distance over") == "16"
   expect tab.count(css("#by-size .dot")) == 3 and tab.count(css("#by-size .dot.left-out")) == 0
   expect tab.count(css("#by-distance .dot.left-out")) == 2 and tab.count(css(".brushed")) == 3

@@ -44,6 +44,7 @@ test "customers can be picked from the ranking or the map, and let go again" {
   tab.click(css(".pin[data-customer=dairy] .price"))
   expect scope(tab) == ["3 of 5 jobs", "Loon Lake Marina", "Hollis Dairy"]
   expect verdict(tab) == ["$34.65", "$91"]
+  expect tab.texts(css(".rank:not(.left-out) .name")) == ["Hollis Dairy", "Loon Lake Marina"]
   expect top_ranks(tab, 1) == ["St. Anne School | 1 | $90.34 | No fee"]
   tab.click(css(".rank[data-customer=marina]"))
   expect scope(tab) == ["2 of 5 jobs", "Hollis Dairy"]

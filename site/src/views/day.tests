@@ -47,6 +47,10 @@ test "jobs at one address bear the same even when the cents don't divide" {
   tab.click("Mon, Mar 2")
   expect tab.texts(css(".shares .share")) == ["5 min 20 s", "5 min 20 s", "5 min 20 s", "16 min"]
   expect tab.texts(css(".shares .cost")) == ["$1.86 2/3", "$1.86 2/3", "$1.86 2/3", "$5.60"]
+
+  // Their markers stand side by side, around the diner at 10.
+  expect [0, 1, 2].filter_map(stop => tab.attribute(css(".marker.stop-{stop} circle"), "cx"))
+    == ["-7", "10", "27"]
 }
 
 test "a selection fades the days that it leaves out, and moves no share" {

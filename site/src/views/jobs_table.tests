@@ -29,6 +29,8 @@ test "a return visit and a supply run lead to the days that they were made on" {
   expect shares(tab)[0].contains("Unpaid return")
   tab.click(css(".jobs a", text: "1 h 4 min"))
   expect tab.is_checked("Tue, Mar 3")
+  tab.click(css(".jobs tbody tr:first-child a", text: "Mar 4"))
+  expect tab.is_checked("Wed, Mar 4")
 }
 
 test "a new selection starts at its first page" {

@@ -25,6 +25,7 @@ test "a kind and a customer together select the jobs that are both" {
   tab = open_five_jobs()
   tab.click(css(".tile[data-kind=stainless]"))
   expect verdict(tab) == ["$73.91", "None needed"]
+  expect tab.texts(css(".tile:not(.left-out) .name")) == ["Stainless"]
   tab.click(css(".rank[data-customer=dairy]"))
   expect scope(tab) == ["1 of 5 jobs", "Hollis Dairy", "Stainless"]
   expect tab.texts(css(".tile .hourly")) == ["$73.46", "$56.87"]

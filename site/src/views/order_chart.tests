@@ -37,7 +37,7 @@ test "the last of a full day's 120 orders isn't carried over to a quieter day" {
   })))
 
   tab.click("Mon, Mar 2")
-  expect tab.count(css(".every .pile")) == 120
+  expect tab.count(css(".every .pile")) == 120 and tab.has_text(css(".orders"), "all 120 orders")
   tab.type("Order of adding", "120")
   expect working(tab).size == 5
   tab.click("Next day")
