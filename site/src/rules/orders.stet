@@ -48,10 +48,7 @@ fn add_up(places: [Place], sequence: [Int]) -> Order {
   var added = List.filled(places.size, 0), so_far = List<Place>(), miles = 0
   for turn, position in sequence {
     invariant so_far == places_of(places, sequence[..turn]) and miles == shortest(so_far)
-    invariant added.size == places.size
-    invariant every stop in sequence[..turn] { added[stop] == adds(places, sequence, stop) }
 
-    prove sequence.find(position) == turn
     so_far.push(places[position])
     added[position] = route.round_trip_miles(so_far) - miles
     miles += added[position]

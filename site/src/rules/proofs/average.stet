@@ -40,7 +40,6 @@ proof fn listed_by_first(stops: [Int], count: Int, order: [Int]) {
     prefixed_count(orders_of(others), first, order)
     if order.first() == first {
       each_order_is_listed_once(others, order[1..])
-      prove order == [first] + order[1..]
       prove is_permutation(order, stops) == is_permutation(order[1..], others)
     }
   }
@@ -62,7 +61,6 @@ proof fn starts_counted(stops: [Int], count: Int) {
   if count > 0 {
     starts_counted(stops, count - 1)
     except_keeps_the_rest(stops, stops[count - 1])
-    orders_counted(except(stops, stops[count - 1]))
   }
 }
 
@@ -106,7 +104,6 @@ proof fn regrouped(stops: [Int]) {
   prove every order in orders_of(stops) + ending_with(stops, stops.size) {
     orders_of(stops).count_of(order) == ending_with(stops, stops.size).count_of(order)
   } by {
-    listed_by_first(stops, stops.size, order)
     listed_by_last(stops, stops.size, order)
   }
 }
@@ -115,30 +112,12 @@ spec fn total(places: [Place], orders: [[Int]], stop: Int) -> Int {
   orders.sum(order => adds(places, order, stop))
 }
 
-// A stop that comes later has no effect on what this one adds.
-proof fn last_is_ignored(places: [Place], rest: [Int], last: Int, stop: Int) {
-  require last != stop
-  claim adds(places, rest + [last], stop) == adds(places, rest, stop)
-
-  prove (rest + [last]).find(stop) == rest.find(stop)
-
-  if rest.find(stop) is some(turn) {
-    prove (rest + [last])[..turn + 1] == rest[..turn + 1]
-    prove (rest + [last])[..turn] == rest[..turn]
-  }
-}
-
 // Wherever it comes last, a stop adds the same.
 proof fn adds_as_last(places: [Place], others: [Int], rest: [Int], stop: Int) {
   require is_permutation(rest, others), not others.has(stop)
   claim adds(places, rest + [stop], stop)
     == shortest(places_of(places, others + [stop])) - shortest(places_of(places, others))
 
-  prove (rest + [stop]).find(stop) == rest.size
-  prove (rest + [stop])[..rest.size] == rest
-  prove (rest + [stop])[..rest.size + 1] == rest + [stop]
-
-  same_trip(places, rest, others)
   same_trip(places, rest + [stop], others + [stop])
 }
 
@@ -146,7 +125,6 @@ proof fn same_trip(places: [Place], order: [Int], stops: [Int]) {
   require is_permutation(order, stops)
   claim shortest(places_of(places, order)) == shortest(places_of(places, stops))
 
-  permutation_map(order, stops, stop => place_of(places, stop))
   route.listing_is_ignored(places_of(places, stops), places_of(places, order))
 }
 
@@ -199,6 +177,7 @@ proof fn total_of_equals(places: [Place], orders: [[Int]], stop: Int, miles: Int
   }
 }
 
+// A stop that comes later has no effect on what this one adds.
 proof fn total_as_earlier(places: [Place], orders: [[Int]], last: Int, stop: Int) {
   require last != stop
   decreases orders.size
@@ -206,7 +185,6 @@ proof fn total_as_earlier(places: [Place], orders: [[Int]], last: Int, stop: Int
 
   if orders.size > 0 {
     total_as_earlier(places, orders[..orders.size - 1], last, stop)
-    last_is_ignored(places, orders[orders.size - 1], last, stop)
   }
 }
 

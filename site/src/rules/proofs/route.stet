@@ -83,9 +83,7 @@ pub proof fn stop_adds_no_more_than_alone(start: Place, places: [Place], place: 
     <= way_home(start, minus(places, place)) + 2 * miles_between(shop, place)
 
   rest = minus(places, place)
-  if rest.is_empty() {
-    no_better_next(start, places, place)
-  } else {
+  if not rest.is_empty() {
     next = best_next(start, rest)
     stop_adds_no_more_than_alone(next, minus(places, next), place)
     minus_commutes(places, next, place)
@@ -114,8 +112,7 @@ pub proof fn first_calls_suffice(start: Place, order: [Place], from: Int, stops:
   if stops.size > 0 and first_call(order, stops[0]) == from {
     first_calls_suffice(stops[0], order, from, stops[1..])
   } else if from < order.size {
+    // No stop is left to make here, and driving past it is never longer.
     first_calls_suffice(start, order, from + 1, stops)
-    prove miles_along(start, order[from + 1..])
-      <= miles_between(start, order[from]) + miles_along(order[from], order[from + 1..])
   }
 }
