@@ -1,4 +1,7 @@
+import json
 import test_tabs { BrowserTab, css, open_tab }
+import ../rules/diaries { five_jobs }
+import ../rules/season { Job }
 import ../tabs { job_rows, open_five_jobs, scope, shares, verdict }
 
 with test_tabs
@@ -148,4 +151,17 @@ test "a form that's been left open can't overwrite what another tab has done" {
   add_an_hour_at_the_dairy(other)
   expect forecast(tab) == "This job has been changed or removed since you opened it."
   expect tab.is_disabled("Save") and not tab.is_visible("Remove")
+}
+
+test "a form in a tab that hasn't heard of a change can't remove or overwrite another job" {
+  tab = open_five_jobs()
+  tab.click(css(".jobs button", text: "St. Anne School"))
+
+  // Elsewhere, the school's job has been changed into one at the quarry.
+  var season = five_jobs()
+  season.put(Job { id: 5, day: 9, customer: :quarry, kind: :heavy, minutes: 60 })
+  tab.store(:local, "season", json.encode(season), is_heard: false)
+  tab.click(each("Save", "Remove"))
+  expect tab.stored(:local, "season") == json.encode(season)
+  expect forecast(tab) == "This job has been changed or removed since you opened it."
 }
