@@ -1,7 +1,7 @@
 // The season and the prices, which are saved in the browser, and the ledger that follows from them.
 import storage
 import ./rules/draft { Draft }
-import ./rules/season { Season }
+import ./rules/season { Job, Season }
 import ./rules/earnings { CentsPerMile, HourlyDollars, Prices }
 import ./rules/ledger
 import ./rules/sample
@@ -37,10 +37,10 @@ pub fn book(draft: Draft) -> Change {
   })
 }
 
-pub fn remove(id: Int) -> Change {
+pub fn remove(job: Job) -> Change {
   @saved_season.change(it => {
     before = copy it
-    it.remove(id)
+    _ = it.remove(job)
     Change { before, after: it }
   })
 }

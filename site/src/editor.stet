@@ -23,10 +23,7 @@ pub fn save(draft: Draft) {
 
 pub fn remove(job: Job) {
   close()
-  offer_undo(
-    "Removed the job at {job.customer.label} on {words.date(job.day)}.",
-    books.remove(job.id),
-  )
+  offer_undo("Removed the job at {job.customer.label} on {words.date(job.day)}.", books.remove(job))
 }
 
 pub fn make_up_season() {

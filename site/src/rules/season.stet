@@ -123,8 +123,13 @@ pub fn Season.put(edit self, job: Job) {
   @jobs = jobs
 }
 
-pub fn Season.remove(edit self, id: Int) {
-  claim @jobs == (old @jobs).filter(job => job.id != id)
+// Returns false if the job has been changed or removed since the caller saw it.
+pub fn Season.remove(edit self, job: Job) -> Bool {
+  claim result == (old @jobs).has(job)
 
-  @jobs = @jobs.filter(job => job.id != id)
+  // No other job is lost, even one that has this one's id by now.
+  claim @jobs == (old @jobs).filter(other => other != job)
+
+  @jobs = @jobs.filter(other => other.id != job.id)
+  true
 }

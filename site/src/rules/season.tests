@@ -34,7 +34,7 @@ test "a job on a full day can still be changed" {
 
 test "removing a job makes room for another" {
   var season = with_full_day(3)
-  season.remove(2)
+  expect season.remove(job_on(2, 3))
   season.put(job_on(season.free_id(), 3))
   expect season.jobs.map(job => job.id) == [1, 3, 4, 5, 6]
 }
