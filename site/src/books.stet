@@ -1,6 +1,6 @@
 // The season and the prices, which are saved in the browser, and the ledger that follows from them.
 import storage
-import ./rules/draft { Draft }
+import ./rules/draft { Draft, Problem }
 import ./rules/season { Job, Season }
 import ./rules/earnings { CentsPerMile, HourlyDollars, Prices }
 import ./rules/ledger
@@ -40,7 +40,7 @@ pub fn book(draft: Draft) -> Change {
 pub fn remove(job: Job) -> Change {
   @saved_season.change(it => {
     before = copy it
-    _ = it.remove(job)
+    if not it.remove(job) { fail Problem.changed_elsewhere }
     Change { before, after: it }
   })
 }

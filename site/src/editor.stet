@@ -22,8 +22,10 @@ pub fn save(draft: Draft) {
 }
 
 pub fn remove(job: Job) {
+  // The form stays open, and says that the job has changed.
+  change = books.remove(job) catch _ { return }
   close()
-  offer_undo("Removed the job at {job.customer.label} on {words.date(job.day)}.", books.remove(job))
+  offer_undo("Removed the job at {job.customer.label} on {words.date(job.day)}.", change)
 }
 
 pub fn make_up_season() {

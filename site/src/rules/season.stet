@@ -130,6 +130,7 @@ pub fn Season.remove(edit self, job: Job) -> Bool {
   // No other job is lost, even one that has this one's id by now.
   claim @jobs == (old @jobs).filter(other => other != job)
 
-  @jobs = @jobs.filter(other => other.id != job.id)
+  if not @jobs.has(job) { return false }
+  @jobs = @jobs.filter(other => other != job)
   true
 }
