@@ -1,20 +1,76 @@
 import test_tabs { BrowserTab, css, wait }
+import ./rules/season { day_count }
 import ./tabs { open_five_jobs, scope }
 
 with test_tabs
 
-// Presses Undo until it's no longer offered. The newest toast is the first in the list.
-fn undo_everything(tab: BrowserTab, oldest_first: Bool) {
-  undo = css(".toast:{if oldest_first { "last" } else { "first" }}-child button", text: "Undo")
-  while tab.is_visible(undo) {
-    tab.click(undo)
-    wait(1s)
+type Step = add | lengthen | remove | make_up
+type Steps = List<Step> where 2 <= it.size <= 4
+
+fn take_step(tab: BrowserTab, step: Step) {
+  first_job = css(".jobs tbody tr:first-child button")
+  match step {
+    :add => {
+      tab.press_in("Try a job on this day", "enter")
+
+      // Made-up weeks may have no room on a day.
+      for day in 0..day_count {
+        if tab.is_enabled("Save") { break }
+        tab.type("Done on", words.weekday_and_date(day))
+      }
+
+      tab.press_in("Save", "enter")
+    }
+    :lengthen => {
+      tab.press_in(first_job, "enter")
+      tab.type("Time at the torch", "3 h 45 min")
+      tab.press_in("Save", "enter")
+    }
+    :remove => {
+      tab.press_in(first_job, "enter")
+      tab.press_in("Remove", "enter")
+    }
+    :make_up => tab.press_in("Make up new weeks", "enter")
   }
+}
+
+fn saved(tab: BrowserTab) -> Text {
+  tab.stored(:local, "season") else panic("the jobs are saved")
+}
+
+// The newest toast is the first in the list.
+fn undo_button(is_oldest: Bool) -> Text {
+  css(".toast:{if is_oldest { "last" } else { "first" }}-child button", text: "Undo")
 }
 
 test "his own jobs come back after a double click on Make up new weeks" {
   tab = open_five_jobs()
   tab.double_click("Make up new weeks")
-  undo_everything(tab, true)
+  for _ in 0..2 {
+    tab.click(undo_button(true))
+    wait(1s)
+  }
+
   expect scope(tab) == ["All 5 jobs"]
+}
+
+test "whichever Undo he presses goes back by one change, until they're all undone" (
+  steps: Steps,
+  picks_oldest: Bool,
+) {
+  set_time_limit(120s)
+  tab = open_five_jobs()
+  var seasons = List<Text>()
+  for step in steps {
+    seasons.push(saved(tab))
+    take_step(tab, step)
+  }
+
+  for season in reverse seasons {
+    tab.click(undo_button(picks_oldest))
+    expect saved(tab) == season
+    wait(1s)
+  }
+
+  expect not tab.is_visible("Undo")
 }
