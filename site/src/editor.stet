@@ -9,6 +9,9 @@ import ./words
 
 pub var opened: Draft? = none
 
+// Changes that came in quick succession, oldest first, each with its notice.
+var undoable: List<(Text, books.Change)> = []
+
 pub fn open_new(day: Day) { @opened = Draft { day } }
 pub fn open(job: Job) { @opened = Draft.from_job(job) }
 pub fn close() { @opened = none }
@@ -34,10 +37,23 @@ pub fn make_up_season() {
   offer_undo("Made up eight new weeks.", change)
 }
 
+// Only the latest change can be undone, so only it is offered. Undoing it offers the one before.
 action offer_undo(notice: Text, change: books.Change) {
-  overlap if running
+  restart if running
 
-  if await toasts.show_with_button(notice, "Undo") and not books.undo(change) {
-    toasts.show("That can't be undone, since the jobs have changed again.", kind: :warning)
+  @undoable.push((notice, change))
+  while @undoable.last() is some((latest_notice, latest)) {
+    if not await toasts.show_with_button(latest_notice, "Undo") { break }
+    if not books.undo(latest) {
+      toasts.show("That can't be undone, since the jobs have changed again.", kind: :warning)
+      break
+    }
+
+    _ = @undoable.pop()
+
+    // The next button is in the same place, and mustn't catch the second half of a double click.
+    await sleep(500ms)
   }
+
+  @undoable = []
 }

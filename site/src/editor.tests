@@ -1,11 +1,10 @@
-import test_tabs { BrowserTab, css, wait }
+import test_tabs { BrowserTab, css, open_tab, wait }
 import ./rules/season { day_count }
 import ./tabs { open_five_jobs, scope }
 
 with test_tabs
 
 type Step = add | lengthen | remove | make_up
-type Steps = List<Step> where 2 <= it.size <= 4
 
 fn take_step(tab: BrowserTab, step: Step) {
   first_job = css(".jobs tbody tr:first-child button")
@@ -54,14 +53,12 @@ test "his own jobs come back after a double click on Make up new weeks" {
   expect scope(tab) == ["All 5 jobs"]
 }
 
-test "whichever Undo he presses goes back by one change, until they're all undone" (
-  steps: Steps,
-  picks_oldest: Bool,
-) {
+test "whichever Undo he presses goes back by one change, until they're all undone" {
   set_time_limit(120s)
+  (first, second, picks_oldest) = (each(Step.all), each(Step.all), each(true, false))
   tab = open_five_jobs()
   var seasons = List<Text>()
-  for step in steps {
+  for step in [first, second, first] {
     seasons.push(saved(tab))
     take_step(tab, step)
   }
@@ -73,4 +70,43 @@ test "whichever Undo he presses goes back by one change, until they're all undon
   }
 
   expect not tab.is_visible("Undo")
+}
+
+test "a double click on Undo goes back by only one change" {
+  tab = open_five_jobs()
+  for _ in 0..2 { take_step(tab, :remove) }
+  tab.hover("Undo")
+  for _ in 0..2 {
+    tab.pointer_down()
+    tab.pointer_up()
+    wait(300ms)
+  }
+
+  wait(1s)
+  expect scope(tab) == ["All 4 jobs"] and tab.is_visible("Undo")
+}
+
+test "changes whose Undo has lapsed aren't offered again" {
+  tab = open_five_jobs()
+  take_step(tab, :remove)
+  wait(11s)
+  expect not tab.is_visible("Undo")
+  take_step(tab, :remove)
+  tab.click("Undo")
+  wait(1s)
+  expect scope(tab) == ["All 4 jobs"] and not tab.is_visible("Undo")
+}
+
+test "going back through changes stops at one that another tab made" {
+  tab = open_five_jobs()
+  take_step(tab, :remove)
+  take_step(open_tab("/"), :remove)
+  take_step(tab, :remove)
+  for _ in 0..2 {
+    tab.click("Undo")
+    wait(1s)
+  }
+
+  expect scope(tab) == ["All 3 jobs"] and not tab.is_visible("Undo")
+  expect tab.is_visible("That can't be undone, since the jobs have changed again.")
 }
