@@ -1,5 +1,7 @@
 import test_tabs { css, open_tab }
-import ../tabs { job_rows, open_five_jobs, shares }
+import ../rules/diaries { season_of }
+import ../rules/season { Job }
+import ../tabs { enter, job_rows, open_five_jobs, open_with, shares }
 
 with test_tabs
 
@@ -40,4 +42,14 @@ test "a new selection starts at its first page" {
   expect job_rows(tab)[0] != worst
   tab.type("Job size up to", "210")
   expect job_rows(tab)[0] == worst
+}
+
+test "three jobs' rows add up to their day's 16 minutes and $5.60" {
+  tab = open_with(season_of([1, 2, 3].map(id => {
+    Job { id, day: 0, customer: :diner, kind: :gates, minutes: 15 }
+  })))
+
+  enter(tab, "Truck cost", "70")
+  row = "Main St Diner | $68.26 | Mar 2 | 15 min | 5 min 20 s | – | – | $25.00 | $1.86 2/3"
+  expect job_rows(tab) == [row, row, row]
 }
