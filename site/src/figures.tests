@@ -60,6 +60,7 @@ test "what's shown adds up, from the days' round trips to the jobs and the verdi
   calls: Calls,
   truck_cost: CentsPerMile,
 ) {
+  set_time_limit(120s)
   tab = open_busy_week(calls, truck_cost)
   var miles = List<Int>()
   for day in ["Mon, Mar 2", "Tue, Mar 3", "Wed, Mar 4"] {

@@ -17,18 +17,18 @@ pub fn whole_dollars(amount: Int) -> Text {
   if whole < 0 { "−{dollars(-whole)}" } else { dollars(whole) }
 }
 
-// To the nearest cent.
-pub fn money(bits: Int) -> Text { cents((bits + bits_per_cent / 2).floor_div(bits_per_cent)) }
-
-// To the nearest minute.
+// Times are never rounded, so that they add up as they're shown.
 pub fn time(seconds: Int) -> Text {
-  minutes = (seconds + 30) / 60
-  if minutes < 60 { return "{minutes} min" }
-  if minutes % 60 == 0 { "{minutes / 60} h" } else { "{minutes / 60} h {minutes % 60} min" }
+  if seconds < 3600 { return minutes(seconds) }
+  if seconds % 3600 == 0 {
+    "{seconds / 3600} h"
+  } else {
+    "{seconds / 3600} h {minutes(seconds % 3600)}"
+  }
 }
 
-// To the second, which is all that a share of driving ever needs.
-pub fn exact_time(seconds: Int) -> Text {
+// The same without hours, for comparing the shares of one trip.
+pub fn minutes(seconds: Int) -> Text {
   if seconds % 60 == 0 { "{seconds / 60} min" } else { "{seconds / 60} min {seconds % 60} s" }
 }
 
@@ -93,9 +93,9 @@ pub fn span(measure: Measure, range: Span) -> Text {
 expect cents(123_405) == "$1,234.05"
 expect cents(-98) == "−$0.98"
 expect whole_dollars(6999) == "$69" and whole_dollars(-98) == "−$1"
-expect money(59) == "$0.00" and money(60) == "$0.01"
-expect time(0) == "0 min" and time(3569) == "59 min" and time(3570) == "1 h"
-expect exact_time(80) == "1 min 20 s" and exact_time(7200) == "120 min"
+expect time(0) == "0 min" and time(3599) == "59 min 59 s" and time(3600) == "1 h"
+expect time(3620) == "1 h 0 min 20 s"
+expect minutes(80) == "1 min 20 s" and minutes(7200) == "120 min"
 expect part_of_a_cent(240) is none and part_of_a_cent(280) == "1/3" and part_of_a_cent(7) == "7/120"
 expect weekday_and_date(21) == "Tue, Mar 31" and weekday_and_date(22) == "Wed, Apr 1"
 expect weekday_and_date(39) == "Fri, Apr 24"

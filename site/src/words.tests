@@ -14,7 +14,7 @@ fn numbers_in(text: Str) -> List<Int> {
 }
 
 test "a share's time can be read back to the second" (ticks: Ticks) {
-  numbers = numbers_in(exact_time(ticks))
+  numbers = numbers_in(minutes(ticks))
   expect numbers[0] * 60 + (numbers.get(1) else 0) == ticks
 }
 

@@ -8,6 +8,7 @@ import ../rules/season { Day, Job }
 import ../selection
 import ../words
 import ./job_form { JobLink }
+import ./money { Money }
 import ./panel { Panel }
 
 // Times are in seconds, the bill and the truck's cost in bits, and the hourly rate in cents.
@@ -106,8 +107,8 @@ view Cell(job: Job, row: Row, field: Str) {
     "travel" => <span class="figure">{words.time(row.travel)}</span>
     "supplies" => <Errand day={job.supply_day()} seconds={row.supplies}/>
     "return_visit" => <Errand day={job.return_visit?.day} seconds={row.return_visit}/>
-    "billed" => <span class="figure">{words.money(row.billed)}</span>
-    "truck" => <span class="figure">{words.money(row.truck)}</span>
+    "billed" => <Money bits={row.billed} class="figure"/>
+    "truck" => <Money bits={row.truck} class="figure"/>
     else => <strong class="figure {books.tone(row.hourly)}">{words.cents(row.hourly)}</strong>
   }
 }

@@ -70,7 +70,7 @@ view Working(trip: Trip, order: Order, number: Int) {
           if miles == 0 {
             "adds nothing"
           } else {
-            "adds {words.exact_time(miles * ticks_per_mile)}"
+            "adds {words.minutes(miles * ticks_per_mile)}"
           }
         </strong>
       </li>

@@ -4,7 +4,6 @@
 
 .stop { display: flex; align-items: center; gap: 0.5rem; line-height: 1.25 }
 small { display: block; color: var(--muted-foreground); font-size: 0.78rem; font-weight: 400 }
-sup { font-size: 0.68em; line-height: 0 }
 
 /* A phone has no room for what each stop would take alone. */
 @media (max-width: 30rem) {

@@ -3,10 +3,10 @@
 import fields
 import extra/data_table
 import ../books
-import ../rules/earnings { bits_per_cent }
 import ../rules/trip { Trip }
 import ../words
 import ./job_form { JobLink }
+import ./money { Money }
 
 // The last row is the whole trip, which has no position.
 data Row { position: Int?, name: Text, reason: Text, alone: Int, share: Int, cost: Int }
@@ -51,9 +51,9 @@ pub view SharesTable(trip: Trip) {
       view cell(row, field) {
         match field {
           "name" => <StopName trip={trip} row={row}/>
-          "alone" => <span class="alone muted">{words.exact_time(row.alone)}</span>
-          "share" => <span class="share">{words.exact_time(row.share)}</span>
-          else => <ExactCost bits={row.cost}/>
+          "alone" => <span class="alone muted">{words.minutes(row.alone)}</span>
+          "share" => <span class="share">{words.minutes(row.share)}</span>
+          else => <Money bits={row.cost} class="cost"/>
         }
       }
     </data_table.Table>
@@ -73,12 +73,4 @@ view StopName(trip: Trip, row: Row) {
       <div><span class="name">{row.name}</span><small>{row.reason}</small></div>
     </div>
   }
-}
-
-// A fraction of a cent is shown as a fuel pump shows it.
-view ExactCost(bits: Int) {
-  <span class="cost">
-    {words.cents(bits / bits_per_cent)}
-    if words.part_of_a_cent(bits) is some(fraction) { <sup>" {fraction}"</sup> }
-  </span>
 }

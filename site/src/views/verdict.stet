@@ -3,6 +3,7 @@ import ../books
 import ../rules/earnings { Earnings }
 import ../rules/ledger { Account }
 import ../words
+import ./money { Money }
 import ./time_use { TimeUse }
 
 pub view Verdict(accounts: List<Account>) {
@@ -14,7 +15,10 @@ pub view Verdict(accounts: List<Account>) {
       <p>"He charges {words.dollars(books.prices.torch_rate)} an hour, and really earns"</p>
       <p><strong id="hourly">{words.cents(cents)}</strong> " an hour"</p>
       <p id="workings">
-        "{words.money(@totals.billed)} billed, less {words.money(@totals.truck_cost)} for the truck, over "
+        <Money bits={@totals.billed}/>
+        " billed, less "
+        <Money bits={@totals.truck_cost}/>
+        " for the truck, over "
         <span class="unbroken">"{words.time(@totals.seconds)}."</span>
       </p>
     </div>
