@@ -15,6 +15,7 @@ h1 { margin: 0; font-size: 1.4rem; font-weight: 800; letter-spacing: -0.02em }
 h1 em { color: var(--torch); font-style: normal }
 hgroup p { margin: 0.3rem 0 0; color: var(--muted-foreground); font-size: 0.87rem }
 
+.alert { margin: 0 }
 .small-print { margin: 0; color: var(--muted-foreground); font-size: 0.83rem }
 
 @media (max-width: 52rem) {

@@ -1,6 +1,7 @@
 // A mobile welder's dashboard, which shows what each job paid for the hours that it really took.
 import widgets/toasts
 import widgets/tooltips
+import ./books
 import ./editor
 import ./selection
 import ./views/brush_chart { BrushChart }
@@ -27,6 +28,8 @@ view Page() {
       <Verdict accounts={selection.accounts}/>
     </header>
     <main>
+      if books.is_season_unreadable { <Unreadable what="jobs"/> }
+      if books.are_prices_unreadable { <Unreadable what="prices"/> }
       <Toolbar/>
       <BrushChart measure={:distance} title="Distance" unit="Miles from the shop"/>
       <BrushChart measure={:size} title="Job size" unit="Hours at the torch"/>
@@ -43,4 +46,10 @@ view Page() {
     <toasts.ToastList/>
     <tooltips.Tooltips/>
   </div>
+}
+
+view Unreadable(what: Str) {
+  <p class="alert warning whole-row" role="alert">
+    "The {what} that were saved in this browser couldn't be read, so these are sample ones. Changing any will replace what was saved."
+  </p>
 }

@@ -15,6 +15,10 @@ pub live season = @saved_season.value
 pub live prices = @saved_prices.value
 pub live accounts = ledger.accounts(@season)
 
+// The sample stands in for what can't be read.
+pub live is_season_unreadable = @saved_season.is_unreadable
+pub live are_prices_unreadable = @saved_prices.is_unreadable
+
 // The class that colors an hourly rate by whether it meets the target.
 pub fn tone(cents: Int) -> Literal {
   if cents >= @prices.target * 100 { "met" } else { "short" }
