@@ -110,3 +110,11 @@ test "going back through changes stops at one that another tab made" {
   expect scope(tab) == ["All 3 jobs"] and not tab.is_visible("Undo")
   expect tab.is_visible("That can't be undone, since the jobs have changed again.")
 }
+
+test "a job that couldn't be saved is only said to have been added" {
+  tab = open_five_jobs()
+  tab.click("Mon, Mar 9")
+  tab.set_storage_full(true)
+  take_step(tab, :add)
+  expect tab.is_visible("Added a job at Hollis Dairy on Mar 9.")
+}
