@@ -1,6 +1,6 @@
 import test_tabs { BrowserTab, css, open_tab, wait }
 import ./rules/season { day_count }
-import ./tabs { open_five_jobs, scope }
+import ./tabs { open_five_jobs, scope, verdict }
 
 with test_tabs
 
@@ -117,4 +117,21 @@ test "a job that couldn't be saved is only said to have been added" {
   tab.set_storage_full(true)
   take_step(tab, :add)
   expect tab.is_visible("Added a job at Hollis Dairy on Mar 9.")
+}
+
+test "a change that can't be saved is reported, and is kept by the next save that works" {
+  tab = open_five_jobs()
+  before = saved(tab)
+  tab.set_storage_full(true)
+  take_step(tab, each(Step.all))
+  expect saved(tab) == before
+
+  // Just one message speaks of saving.
+  expect tab.texts(css(".toast, [role=alert]")).filter(text => text.lower_ascii().contains("saved"))
+    == ["Your changes couldn't be saved on this device. Dismiss"]
+  tab.set_storage_full(false)
+  take_step(tab, :remove)
+  shown = verdict(tab)
+  tab.reload()
+  expect verdict(tab) == shown
 }
