@@ -21,7 +21,10 @@ pub fn save(draft: Draft) {
   change = books.book(draft) catch _ { return }
   close()
   selection.open_day(draft.day)
-  offer_undo("Saved the job at {draft.customer.label} on {words.date(draft.day)}.", change)
+
+  // It doesn't say "Saved", since the browser may have refused that.
+  done = if draft.original is none { "Added a job" } else { "Changed the job" }
+  offer_undo("{done} at {draft.customer.label} on {words.date(draft.day)}.", change)
 }
 
 pub fn remove(job: Job) {
