@@ -1,5 +1,7 @@
 // Whatever the window's size, the controls have to stay put, and what's written has to be legible.
 import test_tabs { BrowserTab, css, wait }
+import ./rules/county { Customer }
+import ./rules/season { Kind }
 import ./tabs { open_five_jobs, scope }
 
 with test_tabs
@@ -15,4 +17,35 @@ test "on a phone, the chart stays under a finger that taps an empty band" {
   wait(1s)
   expect scope(tab)[0] == "0 of 5 jobs"
   expect (tab.bounding_box(plot).y - before.y).abs() <= 1.0
+}
+
+// Takes the step, and says how far that moved the distance chart.
+fn shift(tab: BrowserTab, step: fn()) -> F64 {
+  plot = css("#by-distance .plot")
+  before = tab.bounding_box(plot).y
+  step()
+  wait(1s)
+  (tab.bounding_box(plot).y - before).abs()
+}
+
+test "no selection moves the charts, at any size of window" {
+  set_time_limit(120s)
+  tab = open_five_jobs()
+  (width, height) = each((320, 640), (390, 800), (600, 960), (820, 1180), (1280, 800))
+  tab.resize(width, height)
+  tab.scroll_by(css("h1"), 0.0, each(0.0, 500.0))
+  wait(1s)
+
+  // These events don't scroll, as a click would. The selection has no jobs, then needs no fee, then
+  // needs one, and ends with more labels than fit on a line.
+  for customer in Customer.all[1..] {
+    expect shift(tab, () => tab.fire_event(css(".rank[data-customer={customer.name}]"), "click"))
+      <= 1.0
+  }
+
+  for kind in Kind.all {
+    expect shift(tab, () => tab.fire_event(css(".tile[data-kind={kind.name}]"), "click")) <= 1.0
+  }
+
+  expect tab.count(css(".pill")) == 17
 }
