@@ -18,6 +18,15 @@ hgroup p { margin: 0.3rem 0 0; color: var(--muted-foreground); font-size: 0.87re
 .alert { margin: 0 }
 .small-print { margin: 0; color: var(--muted-foreground); font-size: 0.83rem }
 
+/* Here the charts are below the verdict, and would jump in mid-drag if its height changed. */
 @media (max-width: 52rem) {
-  header { position: static; height: auto }
+  header { position: static; height: 41rem; overflow-anchor: none }
+}
+
+@media (max-width: 30rem) {
+  header { height: 44rem }
+}
+
+@media (max-width: 22rem) {
+  header { height: 47rem }
 }

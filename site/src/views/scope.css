@@ -27,3 +27,9 @@ small { color: var(--muted-foreground); font-size: inherit }
 }
 
 .pill:hover { background: #ffffff36 }
+
+/* The verdict has a fixed height here, so these keep to one row, which scrolls. */
+@media (max-width: 52rem) {
+  .pills { flex-wrap: nowrap; overflow-x: auto }
+  .pill { flex: none; outline-offset: -2px }
+}
