@@ -49,3 +49,14 @@ test "no selection moves the charts, at any size of window" {
 
   expect tab.count(css(".pill")) == 17
 }
+
+fn is_behind_the_bar(tab: BrowserTab, target: Str) -> Bool {
+  tab.bounding_box(target).overlaps(tab.bounding_box(css(".phone-bar")))
+}
+
+test "in a narrow window, Make up new weeks is in sight when Tab reaches it" {
+  tab = open_five_jobs()
+  tab.resize(700, 740)
+  for _ in 0..4 { tab.press("tab") }
+  expect tab.is_focused("Make up new weeks") and not is_behind_the_bar(tab, "Make up new weeks")
+}
