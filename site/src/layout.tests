@@ -60,3 +60,15 @@ test "in a narrow window, Make up new weeks is in sight when Tab reaches it" {
   for _ in 0..4 { tab.press("tab") }
   expect tab.is_focused("Make up new weeks") and not is_behind_the_bar(tab, "Make up new weeks")
 }
+
+test "in a narrow window, every control is in sight when Tab reaches it" {
+  set_time_limit(120s)
+  tab = open_five_jobs()
+  tab.resize(each(360, 700), 600)
+  tab.click("Wed, Mar 4")
+  tab.focus("Torch rate")
+  while not tab.is_focused("Rows per page") {
+    tab.press("tab")
+    expect not is_behind_the_bar(tab, css(":focus"))
+  }
+}
