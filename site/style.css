@@ -87,7 +87,10 @@ body { background: var(--paper); font-variant-numeric: tabular-nums }
 @media (max-width: 52rem) {
   .dashboard { grid-template-columns: minmax(0, 1fr) }
   .dashboard > main { padding: 1rem 0.6rem 5rem }
+
+  /* These keep toasts, and whatever has the focus, clear of the bar at the bottom. */
   .toasts { --toasts-inset: auto 0.6rem 4.2rem auto }
+  html { scroll-padding-bottom: 6rem }
 }
 
 @media (prefers-reduced-motion: reduce) {
