@@ -2,9 +2,12 @@
 import test_tabs { BrowserTab, css, wait }
 import ./rules/county { Customer }
 import ./rules/season { Kind }
-import ./tabs { open_five_jobs, scope }
+import ./tabs { enter, open_five_jobs, scope }
 
 with test_tabs
+
+// A select cuts its text short without overflowing. "Wed, Mar 18" and its arrow need this width.
+const date_select_width = 150.0
 
 test "on a phone, the chart stays under a finger that taps an empty band" {
   tab = open_five_jobs()
@@ -71,4 +74,24 @@ test "in a narrow window, every control is in sight when Tab reaches it" {
     tab.press("tab")
     expect not is_behind_the_bar(tab, css(":focus"))
   }
+}
+
+test "on a phone, a torch rate of $100 can be read" {
+  tab = open_five_jobs()
+  tab.resize(360, 740)
+  expect not tab.overflows_horizontally("Torch rate")
+}
+
+test "on a phone, the form shows the job's whole date" {
+  tab = open_five_jobs()
+  tab.resize(360, 740)
+  tab.click("Try a job on this day")
+  expect tab.bounding_box("Done on").width >= date_select_width
+}
+
+test "a target as high as the torch rate isn't written over a chart's first figure" {
+  tab = open_five_jobs()
+  enter(tab, "Target", "100")
+  label = tab.bounding_box(css("#by-distance .target span"))
+  expect not label.overlaps(tab.bounding_box(css("#by-distance .column:first-child .figure")))
 }
