@@ -95,3 +95,28 @@ test "a target as high as the torch rate isn't written over a chart's first figu
   label = tab.bounding_box(css("#by-distance .target span"))
   expect not label.overlaps(tab.bounding_box(css("#by-distance .column:first-child .figure")))
 }
+
+test "no price, figure or date is cut off or written over, whatever the prices and the window" {
+  set_time_limit(120s)
+  tab = open_five_jobs()
+
+  // These put the target and $0 at the top of the scale, at its foot, and next to each other.
+  (torch, truck, target) = each((500, 0, 500), (1, 500, 1), (100, 200, 1), (100, 50, 60))
+  enter(tab, "Torch rate", "{torch}")
+  enter(tab, "Truck cost", "{truck}")
+  enter(tab, "Target", "{target}")
+  for width in [320, 360, 430, 600, 840, 1280] {
+    tab.resize(width, 800)
+    wait(1s)
+    expect not tab.overflows_horizontally(css(".toolbar input, .column .figure, .rank"))
+    labels = tab.bounding_boxes(css(".column .figure, .guide span"))
+    for index, label in labels {
+      expect not labels[..index].any(other => other.overlaps(label))
+    }
+
+    tab.press_in("Try a job on this day", "enter")
+    wait(1s)
+    expect tab.bounding_boxes(css("dialog select")).all(box => box.width >= date_select_width)
+    tab.press("escape")
+  }
+}
