@@ -1,8 +1,9 @@
 // Whatever the window's size, the controls have to stay put, and what's written has to be legible.
 import test_tabs { BrowserTab, css, wait }
 import ./rules/county { Customer }
+import ./rules/diaries { five_jobs }
 import ./rules/season { Kind }
-import ./tabs { enter, open_five_jobs, scope }
+import ./tabs { enter, open_five_jobs, open_with, scope }
 
 with test_tabs
 
@@ -98,7 +99,9 @@ test "a target as high as the torch rate isn't written over a chart's first figu
 
 test "no price, figure or date is cut off or written over, whatever the prices and the window" {
   set_time_limit(120s)
-  tab = open_five_jobs()
+
+  // A touch screen's fields have larger text.
+  tab = open_with(five_jobs(), has_touch: each(true, false))
 
   // These put the target and $0 at the top of the scale, at its foot, and next to each other.
   (torch, truck, target) = each((500, 0, 500), (1, 500, 1), (100, 200, 1), (100, 50, 60))

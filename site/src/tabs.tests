@@ -6,8 +6,9 @@ import ./rules/earnings { Prices }
 import ./rules/season { Season }
 
 // The prices are round, so that the figures can be checked by hand.
-pub fn open_with(season: Season) -> BrowserTab {
+pub fn open_with(season: Season, has_touch: Bool = false) -> BrowserTab {
   tab = open_blank_tab()
+  if has_touch { tab.add_touch_screen() }
   tab.visit("/")
   tab.store(:local, "season", json.encode(season))
   tab.store(:local, "prices", json.encode(Prices { torch_rate: 100, truck_cost: 50, target: 60 }))

@@ -57,7 +57,13 @@
 .target { border-top: 1px dashed var(--foreground) }
 .zero { border-top: 1px solid var(--input) }
 .guide span { position: absolute; bottom: 0; font-size: 0.73rem; font-weight: 600 }
+.high span { top: 0; bottom: auto }
+.zero span { right: 0 }
 
 .marks { display: flex; justify-content: space-between; color: var(--muted-foreground); font-size: 0.8rem }
 .marks span { display: flex; justify-content: center; width: 0 }
 .unit { margin: -0.7rem 0 -0.3rem; color: var(--muted-foreground); font-size: 0.8rem; text-align: center }
+
+@media (max-width: 30rem) {
+  .figure { font-size: 3.2vw }
+}

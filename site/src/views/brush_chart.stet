@@ -116,11 +116,16 @@ view Column(measure: Measure, band: Band, is_brushed: Bool) {
 
 view Guides() {
   // The chart's floor is $0, unless some job loses money.
-  if selection.scale.low < 0 {
-    <div class="guide zero" style.bottom="{selection.scale.percent(0)}%"><span>"$0"</span></div>
-  }
-  <div class="guide target" style.bottom="{selection.scale.percent(books.prices.target * 100)}%">
-    <span>"Target"</span>
+  if selection.scale.low < 0 { <Guide cents={0} label="$0" class="zero"/> }
+  <Guide cents={books.prices.target * 100} label="Target" class="target"/>
+}
+
+// Near the top, a label hangs under its line, to keep clear of the figures.
+view Guide(cents: Int, label: Str, ...div) {
+  height = selection.scale.percent(cents)
+
+  <div class="guide" class.high={height > 85.0} style.bottom="{height}%" ...>
+    <span>{label}</span>
   </div>
 }
 

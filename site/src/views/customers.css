@@ -41,3 +41,7 @@ figcaption { display: flex; flex-wrap: wrap; gap: 0 1rem; margin-top: 0.4rem; co
   .hourly { grid-column: 4 }
   .target { inset-block: -0.15rem }
 }
+
+@media (max-width: 22rem) {
+  .rank, .headings { grid-template-columns: 6.8rem 1.7rem minmax(0, 1fr) 3.3rem 3rem; column-gap: 0.3rem; font-size: 0.8rem }
+}

@@ -8,3 +8,13 @@ select { width: 100%; min-width: 0 }
 strong { color: var(--tone); font-size: 1.25rem }
 footer { justify-content: end }
 .remove { margin-right: auto }
+
+@media (max-width: 30rem) {
+  .fields { grid-template-columns: minmax(0, 1fr); gap: 0.4rem }
+
+  /* With the words beside the fields, the forecast is still in sight. */
+  label { font-size: 0.83rem; line-height: 1.2 }
+  label:not(.whole-row) { grid-template-columns: 4.7rem minmax(0, 1fr); align-items: center; gap: 0.3rem }
+  label:not(.whole-row) select { grid-area: 1 / 2 }
+  select { font-size: 1rem }
+}

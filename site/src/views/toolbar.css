@@ -7,6 +7,9 @@ button { margin-left: auto }
 @media (max-width: 36rem) {
   .toolbar { display: grid; grid-template-columns: repeat(3, minmax(0, 1fr)); gap: 0.4rem 0.5rem }
   label { display: grid; gap: 0.15rem }
-  .input { width: auto; min-width: 0 }
+  .input { width: auto; min-width: 0; gap: 0.2rem; padding-inline: 0.4rem }
+  .input > span { padding: 0; margin: 0 }
+  input { padding-inline: 0; appearance: textfield }
+  input::-webkit-inner-spin-button { display: none }
   button { grid-column: 1 / -1; margin: 0 }
 }
