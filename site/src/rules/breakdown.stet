@@ -154,9 +154,7 @@ pub fn scale_for(accounts: [Account], prices: Prices) -> Scale {
 }
 
 // How far along the scale a rate is, from 0 to 100.
-pub fn Scale.percent(self, cents: Int) -> F64 {
-  F64(cents.clamp(@low, @high) - @low) * 100.0 / F64(@high - @low)
-}
+pub fn Scale.percent(self, cents: Int) -> F64 { F64(cents - @low) * 100.0 / F64(@high - @low) }
 
 // Where a bar from one rate to another starts, and how long it is, as percentages.
 pub fn Scale.bar(self, from: Int, to: Int) -> (F64, F64) {

@@ -47,3 +47,17 @@ test "a loss is drawn back from zero" {
   expect scale.bar(0, 5000) == (25.0, 50.0)
   expect scale.bar(0, -1000) == (15.0, 10.0)
 }
+
+test "the scale covers every bar, whatever is selected" (
+  jobs: List<Job>,
+  kinds_picked: List<Kind>,
+  rates: Prices,
+) {
+  accounts = ledger.accounts(season_of(jobs))
+  filter = Filter { kinds: kinds_picked }
+  scale = scale_for(accounts, rates)
+  summaries = Measure.all.flat_map(
+    measure => bands(accounts, filter, measure, rates).map(it => it.summary)
+  ) + customers(accounts, filter, rates).map(it => it.summary)
+  for cents in summaries.filter_map(it => it.hourly) { expect 0.0 <= scale.percent(cents) <= 100.0 }
+}
