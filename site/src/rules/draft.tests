@@ -1,4 +1,7 @@
+import ./county { Place }
 import ./diaries { five_jobs, season_of }
+import ./orders
+import ./sample
 
 const prices = Prices { torch_rate: 100, truck_cost: 50, target: 60 }
 
@@ -48,4 +51,42 @@ test "a forecast is for the job itself, whichever one is being changed" {
   season = five_jobs()
   expect season.jobs.map(job => Draft.from_job(job).forecast(season, prices))
     == [:pays(7346, 0), :pays(5687, 5), :pays(7578, 0), :pays(1381, 303), :pays(9034, 0)]
+}
+
+// The seconds that it takes to drive a new stop's share of a day, averaged over a list of the
+// orders.
+fn seconds_added(season: Season, day: Int, place: Place) -> Int {
+  places = [place] + season.jobs.filter_map(job => job.stop_on(day)?.place)
+  all = orders.every_order(places)
+  all.sum(order => order.added[0]) * 120 / all.size
+}
+
+test "a forecast counts the job's work, supply run and return, in any made-up season" (
+  seed: u8,
+  job: Job,
+  rates: Prices,
+) {
+  season = sample.made_up(seed)
+  forecast = Draft { ..Draft.from_job(job), original: none }.forecast(season, rates)
+  var stops: List<(Int, Place, Int)> = [(job.day, job.customer.place(), job.minutes)]
+  if job.supplier is some(supplier) {
+    stops.push((job.day - 1, supplier.place(), supplier.counter_minutes))
+  }
+
+  if job.return_visit is some(visit) {
+    stops.push((visit.day, job.customer.place(), visit.minutes))
+  }
+
+  if stops.any(((day, _, _)) => stop_count(season.jobs, day) == max_stops) {
+    expect forecast is :refused(:day_is_full(_))
+    return
+  }
+
+  // Sums are in 120ths of a cent here, and a mile takes 120 seconds.
+  driving = stops.sum(((day, place, _)) => seconds_added(season, day, place))
+  seconds = driving + stops.sum(((_, _, minutes)) => minutes * 60)
+  kept = job.minutes * rates.torch_rate * 200 - driving * rates.truck_cost
+  var fee = 0
+  while (kept + fee * 12_000) * 3600 < rates.target * 12_000 * seconds { fee += 1 }
+  expect forecast == :pays((kept * 30).floor_div(seconds), fee)
 }
