@@ -76,7 +76,7 @@ pub view JobsTable() {
 
   <Panel
     title="The selected jobs"
-    hint="Times include each stop's share of the driving. Pick a name to change the job, or a time to see its day."
+    hint="Times include each stop's share of the driving. Pick a name to change the job, or an underlined date or time to see its day."
     class="whole-row"
     id="jobs"
   >
