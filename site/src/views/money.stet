@@ -1,4 +1,4 @@
-// A bill or a cost, with nothing rounded off. A fraction of a cent is shown as a fuel pump shows it.
+// A bill or a cost, with nothing rounded off. A part of a cent is shown as a fuel pump shows it.
 import ../rules/earnings { bits_per_cent }
 import ../words
 

@@ -67,11 +67,7 @@ view Working(trip: Trip, order: Order, number: Int) {
           "{if turn == 0 { "First" } else { "Then" }} {words.stop_name(trip.charges[position])}"
         </span>
         <strong>
-          if miles == 0 {
-            "adds nothing"
-          } else {
-            "adds {words.minutes(miles * ticks_per_mile)}"
-          }
+          if miles == 0 { "adds nothing" } else { "adds {words.minutes(miles * ticks_per_mile)}" }
         </strong>
       </li>
     }
