@@ -1,4 +1,5 @@
 import test_tabs { css, open_tab, wait }
+import ./rules/calendar { workday }
 import ./rules/county { Customer }
 import ./rules/diaries { season_of }
 import ./rules/season { Job, Season }
@@ -42,7 +43,9 @@ test "every figure in the verdict is for the selected jobs alone" {
 }
 
 test "a job that its fee brings exactly to the target isn't said to fall short" {
-  tab = open_with(season_of([Job { id: 1, day: 0, customer: :marina, kind: :gates, minutes: 15 }]))
+  tab = open_with(season_of([
+    Job { id: 1, day: workday(0), customer: :marina, kind: :gates, minutes: 15 },
+  ]))
   expect tab.texts(css("#fee-effect, #still-short"))
     == ["That brings in $125 more, and makes it $60.00 an hour."]
 }
@@ -153,7 +156,7 @@ test "on a phone the page fits, and the figures stay in sight while brushing" {
 test "a season with every day full can be brushed and changed" {
   set_time_limit(120s)
   tab = open_with(season_of(List.filled_by(200, id => {
-    Job { id, day: id / 5, customer: Customer.all[id % 10], kind: :gates, minutes: 60 }
+    Job { id, day: workday(id / 5), customer: Customer.all[id % 10], kind: :gates, minutes: 60 }
   })))
 
   tab.type("Distance up to", "4")

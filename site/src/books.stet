@@ -1,10 +1,13 @@
 // The season and the prices, which are saved in the browser, and the ledger that follows from them.
 import storage
+import ./rules/calendar { Day, date_of }
 import ./rules/draft { Draft, Problem }
 import ./rules/season { Job, Season }
 import ./rules/earnings { CentsPerMile, HourlyDollars, Prices }
 import ./rules/ledger
 import ./rules/sample
+import ./rules/weeks
+import ./words
 
 const first_seed = 3
 
@@ -14,6 +17,11 @@ live saved_prices = storage.slot("prices", Prices {})
 pub live season = @saved_season.value
 pub live prices = @saved_prices.value
 pub live accounts = ledger.accounts(@season)
+pub live days = weeks.days_for(@season.jobs)
+
+// Dates are written with their years once the stops fall in more than one.
+pub live spans_years =
+  Set.of(@season.jobs.flat_map(job => job.days().map(day => date_of(day).year))).size > 1
 
 // The sample stands in for what can't be read.
 pub live is_season_unreadable = @saved_season.is_unreadable
@@ -23,6 +31,9 @@ pub live are_prices_unreadable = @saved_prices.is_unreadable
 pub fn tone(cents: Int) -> Literal {
   if cents >= @prices.target * 100 { "met" } else { "short" }
 }
+
+pub fn date(day: Day) -> Text { words.date(day, @spans_years) }
+pub fn weekday_and_date(day: Day) -> Text { words.weekday_and_date(day, @spans_years) }
 
 pub fn set_torch_rate(dollars: HourlyDollars) {
   @saved_prices.change(it => it.torch_rate = dollars)

@@ -1,5 +1,5 @@
-import test_tabs { BrowserTab, css }
-import ./tabs { open_five_jobs, scope, verdict }
+import test_tabs { BrowserTab, css, open_tab }
+import ./tabs { job_rows, open_five_jobs, scope, verdict }
 
 with test_tabs
 
@@ -29,4 +29,23 @@ test "whatever can't be read is named, and is left alone until it's mended" {
   expect warnings(tab) == [warning] and saved(tab, key) == damaged
   tab.store(:local, key, good)
   expect warnings(tab) == [] and verdict(tab) == ["$51.74", "$26"]
+}
+
+// The five jobs as the page saved them before it had a calendar, moved on to cross a weekend.
+const old_jobs = `{"jobs":[{"id":1,"day":3,"customer":"dairy","kind":"stainless","minutes":120},{"id":2,"day":3,"customer":"dairy","kind":"gates","minutes":60},{"id":3,"day":4,"customer":"diner","kind":"stainless","minutes":30},{"id":4,"day":5,"customer":"marina","kind":"aluminum","minutes":90,"supplier":"gas","return_visit":{"day":6,"minutes":45}},{"id":5,"day":5,"customer":"school","kind":"gates","minutes":240}]}`
+
+test "jobs that the page saved before it had a calendar keep their dates and figures" {
+  tab = open_five_jobs()
+  tab.store(:local, "season", old_jobs)
+  tab.reload()
+  expect warnings(tab) == [] and verdict(tab) == ["$51.74", "$26"]
+  expect job_rows(tab)[0]
+    == "Loon Lake Marina | $13.81 | Mar 9 | 1 h 30 min | 1 h 26 min | 1 h 4 min | 2 h 33 min | $150.00 | $59.50"
+}
+
+test "the first made-up weeks keep their figures" {
+  tab = open_tab("/")
+  expect scope(tab) == ["All 89 jobs"] and verdict(tab) == ["$54.11", "$47"]
+  expect tab.texts(css("#workings"))
+    == ["$15,990.00 billed, less $1,936.20 for the truck, over 259 h 42 min."]
 }

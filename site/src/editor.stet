@@ -1,11 +1,11 @@
 // The job that's open in the form, and the changes to the season that can be undone.
 import widgets/toasts
 import ./books
+import ./rules/calendar { Day }
 import ./rules/draft as drafts { Draft }
-import ./rules/season { Day, Job }
+import ./rules/season { Job }
 import ./rules/trip
 import ./selection
-import ./words
 
 pub var opened: Draft? = none
 
@@ -24,14 +24,14 @@ pub fn save(draft: Draft) {
 
   // It doesn't say "Saved", since the browser may have refused that.
   done = if draft.original is none { "Added a job" } else { "Changed the job" }
-  offer_undo("{done} at {draft.customer.label} on {words.date(draft.day)}.", change)
+  offer_undo("{done} at {draft.customer.label} on {books.date(draft.day)}.", change)
 }
 
 pub fn remove(job: Job) {
   // The form stays open, and says that the job has changed.
   change = books.remove(job) catch _ { return }
   close()
-  offer_undo("Removed the job at {job.customer.label} on {words.date(job.day)}.", change)
+  offer_undo("Removed the job at {job.customer.label} on {books.date(job.day)}.", change)
 }
 
 pub fn make_up_season() {

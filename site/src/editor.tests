@@ -1,5 +1,5 @@
 import test_tabs { BrowserTab, css, open_tab, wait }
-import ./rules/season { day_count }
+import ./rules/calendar { date_of, workday, workday_count }
 import ./tabs { open_five_jobs, scope, verdict }
 
 with test_tabs
@@ -13,9 +13,9 @@ fn take_step(tab: BrowserTab, step: Step) {
       tab.press_in("Try a job on this day", "enter")
 
       // Made-up weeks may have no room on a day.
-      for day in 0..day_count {
+      for day in 0..workday_count {
         if tab.is_enabled("Save") { break }
-        tab.type("Done on", words.weekday_and_date(day))
+        tab.type("Done on", "{date_of(workday(day))}")
       }
 
       tab.press_in("Save", "enter")

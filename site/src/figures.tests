@@ -1,5 +1,6 @@
 // Reads the page's times and sums back as a person would, and adds them up.
 import test_tabs { BrowserTab, css }
+import ./rules/calendar { workday }
 import ./rules/county { Customer, Supplier }
 import ./rules/diaries { season_of }
 import ./rules/earnings { CentsPerMile }
@@ -44,12 +45,16 @@ type Calls = List<Call> where 3 <= it.size <= 5
 fn open_busy_week(calls: [Call], truck_cost: Int) -> BrowserTab {
   tab = open_with(season_of(List.filled_by(calls.size, id => Job {
     id,
-    day: 1,
+    day: workday(1),
     customer: calls[id].customer,
     kind: if calls[id].is_gate { :gates } else { :trailers },
     minutes: 15,
     supplier: calls[id].supplier,
-    return_visit: if calls[id].goes_back { ReturnVisit { day: 2, minutes: 30 } } else { none },
+    return_visit: if calls[id].goes_back {
+      ReturnVisit { day: workday(2), minutes: 30 }
+    } else {
+      none
+    },
   })))
 
   enter(tab, "Truck cost", "{truck_cost}")

@@ -7,8 +7,8 @@ import ./tabs { enter, open_five_jobs, open_with, scope }
 
 with test_tabs
 
-// A select cuts its text short without overflowing. "Wed, Mar 18" and its arrow need this width.
-const date_select_width = 150.0
+// A field cuts its text short without overflowing. A date and its button need this width.
+const date_width = 150.0
 
 test "on a phone, the chart stays under a finger that taps an empty band" {
   tab = open_five_jobs()
@@ -87,7 +87,7 @@ test "on a phone, the form shows the job's whole date" {
   tab = open_five_jobs()
   tab.resize(360, 740)
   tab.click("Try a job on this day")
-  expect tab.bounding_box("Done on").width >= date_select_width
+  expect tab.bounding_box("Done on").width >= date_width
 }
 
 test "a target as high as the torch rate isn't written over a chart's first figure" {
@@ -119,7 +119,8 @@ test "no price, figure or date is cut off or written over, whatever the prices a
 
     tab.press_in("Try a job on this day", "enter")
     wait(1s)
-    expect tab.bounding_boxes(css("dialog select")).all(box => box.width >= date_select_width)
+    expect tab.bounding_boxes(css("dialog :is(select, [type=date])"))
+      .all(box => box.width >= date_width)
     tab.press("escape")
   }
 }

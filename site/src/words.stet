@@ -1,7 +1,10 @@
 // How money, time and days are written.
+import time as dates
+import ./rules/calendar { Day, date_of }
 import ./rules/earnings { bits_per_cent }
 import ./rules/filter { Measure, Span }
-import ./rules/season { Day, days_per_week }
+import ./rules/season { Clash, max_days_apart }
+import ./rules/shares { max_stops }
 import ./rules/trip { Charge }
 
 pub fn dollars(amount: Int) -> Text { "${amount.with_commas()}" }
@@ -41,15 +44,23 @@ pub fn part_of_a_cent(bits: Int) -> Text? {
   "{left / divisor}/{bits_per_cent / divisor}"
 }
 
-// The season starts on Monday, March 2.
-pub fn date(day: Day) -> Text {
-  of_march = 2 + day / days_per_week * 7 + day % days_per_week
-  if of_march <= 31 { "Mar {of_march}" } else { "Apr {of_march - 31}" }
+pub fn date(day: Day, with_year: Bool) -> Text {
+  dates.Date { year, month, day: of_month } = date_of(day)
+  short = "{dates.month_names[month - 1][..3]} {of_month}"
+  if with_year { "{short}, {year}" } else { short }
 }
 
-pub fn weekday_and_date(day: Day) -> Text {
-  weekdays = ["Mon", "Tue", "Wed", "Thu", "Fri"]
-  "{weekdays[day % days_per_week]}, {date(day)}"
+pub fn weekday_and_date(day: Day, with_year: Bool) -> Text {
+  weekdays = ["Mon", "Tue", "Wed", "Thu", "Fri", "Sat", "Sun"]
+  "{weekdays[day % 7]}, {date(day, with_year)}"
+}
+
+pub fn clash(problem: Clash, with_year: Bool) -> Text {
+  match problem {
+    :day_is_full(day) =>
+      "{date(day, with_year)} already has {max_stops} stops, which is all that a day holds."
+    :too_far_apart(first, last) => "The stops on {date(first, true)} and {date(last, true)} would be over {max_days_apart} days apart."
+  }
 }
 
 pub fn stop_name(charge: Charge) -> Text {
@@ -60,12 +71,12 @@ pub fn stop_name(charge: Charge) -> Text {
   charge.job.customer.label
 }
 
-pub fn stop_reason(charge: Charge) -> Text {
+pub fn stop_reason(charge: Charge, with_year: Bool) -> Text {
   job = charge.job
   match charge.stop.purpose {
     :work => "{job.kind.label}, {time(job.minutes * 60)}"
     :supplies => "Supplies for {job.customer.label}"
-    :return_visit => "Unpaid return, for the {date(job.day)} job"
+    :return_visit => "Unpaid return, for the {date(job.day, with_year)} job"
   }
 }
 
@@ -97,7 +108,8 @@ expect time(0) == "0 min" and time(3599) == "59 min 59 s" and time(3600) == "1 h
 expect time(3620) == "1 h 0 min 20 s"
 expect minutes(80) == "1 min 20 s" and minutes(7200) == "120 min"
 expect part_of_a_cent(240) is none and part_of_a_cent(280) == "1/3" and part_of_a_cent(7) == "7/120"
-expect weekday_and_date(21) == "Tue, Mar 31" and weekday_and_date(22) == "Wed, Apr 1"
-expect weekday_and_date(39) == "Fri, Apr 24"
+expect weekday_and_date(calendar.workday(21), false) == "Tue, Mar 31"
+expect weekday_and_date(calendar.workday(22), false) == "Wed, Apr 1"
+expect weekday_and_date(calendar.workday(39), true) == "Fri, Apr 24, 2026"
 expect time(5400) == "1 h 30 min"
 expect span(:size, Span { low: 30, high: 150 }) == "Over ½, up to 2½ h"

@@ -1,4 +1,4 @@
-import ./diaries { five_jobs, season_of }
+import ./diaries { Sketch, five_jobs, season_from, season_of }
 import ./ledger
 import ./season { Job }
 
@@ -19,8 +19,8 @@ test "a chart ignores its own brush, and heeds the other's" {
   expect counts(far, :size) == [0, 1, 1, 1, 0, 0, 0, 0]
 }
 
-test "every job is in just one band" (jobs: List<Job>, measure: Measure) {
-  accounts = ledger.accounts(season_of(jobs))
+test "every job is in just one band" (jobs: List<Sketch>, measure: Measure) {
+  accounts = ledger.accounts(season_from(jobs))
   expect bands(accounts, Filter {}, measure, prices).sum(band => band.summary.totals.jobs)
     == accounts.size
 }
@@ -49,11 +49,11 @@ test "a loss is drawn back from zero" {
 }
 
 test "the scale covers every bar, whatever is selected" (
-  jobs: List<Job>,
+  jobs: List<Sketch>,
   kinds_picked: List<Kind>,
   rates: Prices,
 ) {
-  accounts = ledger.accounts(season_of(jobs))
+  accounts = ledger.accounts(season_from(jobs))
   filter = Filter { kinds: kinds_picked }
   scale = scale_for(accounts, rates)
   summaries = Measure.all.flat_map(

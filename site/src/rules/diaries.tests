@@ -1,5 +1,7 @@
 // Seasons for the tests to share.
-import ./season { Job, ReturnVisit, Season }
+import ./calendar { made_up_monday, workday }
+import ./county { Customer, Supplier }
+import ./season { Job, Kind, Minutes, ReturnVisit, Season }
 
 // Leaves out any job that wouldn't fit its day.
 pub fn season_of(jobs: [Job]) -> Season {
@@ -11,6 +13,38 @@ pub fn season_of(jobs: [Job]) -> Season {
   season
 }
 
+// A job in the made-up weeks, for tests to draw. Jobs drawn from all time would seldom share a day,
+// or fit in one season.
+pub type DaysLater = Int where 0 <= it < 56
+
+pub data Sketch {
+  id: Int,
+  day: DaysLater,
+  customer: Customer,
+  kind: Kind,
+  minutes: Minutes,
+  supplier: Supplier?,
+  goes_back: (DaysLater, Minutes)?,
+}
+
+pub fn Sketch.job(self) -> Job {
+  day = made_up_monday + @day
+  Job {
+    id: @id,
+    day,
+    customer: @customer,
+    kind: @kind,
+    minutes: @minutes,
+    supplier: @supplier,
+    return_visit: @goes_back.map(((later, minutes)) => ReturnVisit {
+      day: day + 1 + later,
+      minutes,
+    }),
+  }
+}
+
+pub fn season_from(sketches: [Sketch]) -> Season { season_of(sketches.map(it => it.job())) }
+
 // Five jobs that are small enough to work out by hand. Each day's miles are shared like this:
 //
 //     Day 0  The dairy twice, 18 miles out.                  36 = 18 + 18
@@ -19,18 +53,18 @@ pub fn season_of(jobs: [Job]) -> Season {
 //     Day 3  Back to the marina, alone.                      54
 pub fn five_jobs() -> Season {
   season_of([
-    Job { id: 1, day: 0, customer: :dairy, kind: :stainless, minutes: 120 },
-    Job { id: 2, day: 0, customer: :dairy, kind: :gates, minutes: 60 },
-    Job { id: 3, day: 1, customer: :diner, kind: :stainless, minutes: 30 },
+    Job { id: 1, day: workday(0), customer: :dairy, kind: :stainless, minutes: 120 },
+    Job { id: 2, day: workday(0), customer: :dairy, kind: :gates, minutes: 60 },
+    Job { id: 3, day: workday(1), customer: :diner, kind: :stainless, minutes: 30 },
     Job {
       id: 4,
-      day: 2,
+      day: workday(2),
       customer: :marina,
       kind: :aluminum,
       minutes: 90,
       supplier: :gas,
-      return_visit: ReturnVisit { day: 3, minutes: 45 },
+      return_visit: ReturnVisit { day: workday(3), minutes: 45 },
     },
-    Job { id: 5, day: 2, customer: :school, kind: :gates, minutes: 240 },
+    Job { id: 5, day: workday(2), customer: :school, kind: :gates, minutes: 240 },
   ])
 }

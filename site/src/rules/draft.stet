@@ -1,8 +1,9 @@
 // A job as it's being filled in. Its fields needn't agree with each other until it's booked.
+import ./calendar { Day, day_count, weekday_before }
 import ./county { Customer, Supplier }
 import ./earnings { Prices }
 import ./ledger
-import ./season { Day, DayIsFull, Job, Kind, Minutes, ReturnVisit, Season, day_count, stop_count }
+import ./season { Clash, Job, Kind, Minutes, ReturnVisit, Season, max_days_apart, stop_count }
 import ./shares { max_stops }
 
 part proofs/draft
@@ -19,7 +20,7 @@ pub data Draft {
   return_minutes: Minutes = 30,
 }
 
-pub type Problem = changed_elsewhere | no_day_for_supplies | return_too_soon | day_is_full(Day)
+pub type Problem = changed_elsewhere | no_day_for_supplies | return_too_soon | clashes(Clash)
 
 pub fn Draft.from_job(job: Job) -> Draft {
   claim result.original == job and result.describes(job)
@@ -51,13 +52,22 @@ pub spec fn Draft.describes(self, job: Job) -> Bool {
 pub spec fn Draft.bystanders(self, jobs: [Job]) -> [Job] { jobs.filter(job => @original != job) }
 
 pub spec fn Draft.stops_on(self, day: Int) -> Bool {
-  day == @day or (@supplier is not none and day == @day - 1) or @return_day == day
+  day == @day or (@supplier is not none and day == weekday_before(@day)) or @return_day == day
+}
+
+pub spec fn Draft.is_in_reach(self, jobs: [Job]) -> Bool {
+  first = if @supplier is none { @day } else { weekday_before(@day) }
+  last = @return_day else @day
+  last - first <= max_days_apart and every job in jobs {
+    last - job.first_day() <= max_days_apart and job.last_day() - first <= max_days_apart
+  }
 }
 
 pub spec fn Draft.fits(self, jobs: [Job]) -> Bool {
   (@original is not some(opened) or jobs.has(opened))
     and (@supplier is none or @day > 0)
     and (@return_day is not some(return_day) or return_day > @day)
+    and @is_in_reach(@bystanders(jobs))
     and every day in 0..day_count {
       if @stops_on(day) { stop_count(@bystanders(jobs), day) < max_stops }
     }
@@ -99,7 +109,7 @@ pub fn Draft.book(self, edit season: Season) -> Int {
   }
 
   proof room_for(self, season, job)
-  season.put(job) catch DayIsFull(full) { fail Problem.day_is_full(full.day) }
+  season.put(job) catch clash { fail Problem.clashes(clash) }
   job.id
 }
 
@@ -109,7 +119,7 @@ pub type Forecast = pays(hourly: Int, fee: Int) | refused(Problem)
 pub fn Draft.forecast(self, season: Season, prices: Prices) -> Forecast {
   var trial = copy season
   id = @book(edit trial) catch problem { return :refused(problem) }
-  booked = ledger.accounts(trial).filter(account => account.job.id == id)
+  booked = [ledger.account_for(trial, trial.job(id) else panic("the job was just booked"))]
   hourly = earnings.hourly_cents(booked, prices) else panic("the job was just booked")
   :pays(hourly, earnings.callout_fee(booked, prices) else panic("the job was just booked"))
 }

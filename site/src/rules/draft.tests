@@ -1,11 +1,13 @@
+import ./calendar { Workday, workday }
 import ./county { Place }
-import ./diaries { five_jobs, season_of }
+import ./diaries { Sketch, five_jobs, season_from, season_of }
 import ./orders
 import ./sample
 
 const prices = Prices { torch_rate: 100, truck_cost: 50, target: 60 }
 
-test "a job that's opened and booked again is unchanged" (job: Job) {
+test "a job that's opened and booked again is unchanged" (sketch: Sketch) {
+  job = sketch.job()
   var season = season_of([job])
   expect Draft.from_job(job).book(edit season) == job.id
   expect season.jobs == [job]
@@ -13,8 +15,8 @@ test "a job that's opened and booked again is unchanged" (job: Job) {
 
 test "an hour at the dairy pays more on a day when he's going there anyway" {
   // Alone, it bears 36 miles and keeps $82 over 132 minutes. With two others it bears 12.
-  expect Draft { day: 9 }.forecast(five_jobs(), prices) == :pays(3727, 50)
-  expect Draft { day: 0 }.forecast(five_jobs(), prices) == :pays(6714, 0)
+  expect Draft { day: workday(9) }.forecast(five_jobs(), prices) == :pays(3727, 50)
+  expect Draft { day: workday(0) }.forecast(five_jobs(), prices) == :pays(6714, 0)
 }
 
 test "a draft whose days don't fit together is refused" {
@@ -28,12 +30,16 @@ test "a job that's tried after an early one was changed replaces nothing" {
   var season = five_jobs()
   _ = Draft { ..Draft.from_job(season.jobs[0]), minutes: 15 }.book(edit season)
   before = copy season.jobs
-  expect Draft { day: 9 }.book(edit season) == 6
+  expect Draft { day: workday(9) }.book(edit season) == 6
   expect season.jobs[..5] == before and season.jobs.size == 6
 }
 
-test "a new job joins any season, and leaves its jobs as they were" (jobs: List<Job>, day: Day) {
-  var season = season_of(jobs)
+test "a new job joins any season, and leaves its jobs as they were" (
+  sketches: List<Sketch>,
+  number: Workday,
+) {
+  day = workday(number)
+  var season = season_from(sketches)
   before = copy season.jobs
   if stop_count(before, day) == max_stops { return }
   id = Draft { day }.book(edit season)
@@ -63,14 +69,16 @@ fn seconds_added(season: Season, day: Int, place: Place) -> Int {
 
 test "a forecast counts the job's work, supply run and return, in any made-up season" (
   seed: u8,
-  job: Job,
+  sketch: Sketch,
   rates: Prices,
 ) {
+  job = sketch.job()
   season = sample.made_up(seed)
   forecast = Draft { ..Draft.from_job(job), original: none }.forecast(season, rates)
   var stops: List<(Int, Place, Int)> = [(job.day, job.customer.place(), job.minutes)]
   if job.supplier is some(supplier) {
-    stops.push((job.day - 1, supplier.place(), supplier.counter_minutes))
+    supply_day = job.day - [3, 1, 1, 1, 1, 1, 2][job.day % 7]
+    stops.push((supply_day, supplier.place(), supplier.counter_minutes))
   }
 
   if job.return_visit is some(visit) {
@@ -78,7 +86,7 @@ test "a forecast counts the job's work, supply run and return, in any made-up se
   }
 
   if stops.any(((day, _, _)) => stop_count(season.jobs, day) == max_stops) {
-    expect forecast is :refused(:day_is_full(_))
+    expect forecast is :refused(:clashes(:day_is_full(_)))
     return
   }
 

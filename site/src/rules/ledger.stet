@@ -1,8 +1,9 @@
 // Charges each day's driving to the jobs that caused it. The ledger is worked out from the whole
 // season and knows nothing of filters, so a filter can't move a share.
+import ./calendar { day_count, weekday_before }
 import ./county { Place }
 import ./route { shortest }
-import ./season { Job, ReturnVisit, Season, day_count, stop_count }
+import ./season { Job, ReturnVisit, Season, stop_count }
 import ./shares { fair_share, max_stops, ticks_per_mile }
 
 part proofs/ledger
@@ -53,7 +54,7 @@ pub spec fn due(jobs: [Job], job: Job, day: Int) -> Int {
 pub spec fn is_fair(jobs: [Job], account: Account) -> Bool {
   job = account.job
   account.travel == due(jobs, job, job.day)
-    and account.supply_run == due(jobs, job, job.day - 1)
+    and account.supply_run == due(jobs, job, weekday_before(job.day))
     and account.return_trip
       == if job.return_visit is some(visit) { due(jobs, job, visit.day) } else { 0 }
 }
@@ -128,14 +129,14 @@ pub spec fn seconds_on(account: Account, day: Int) -> Int {
   (account.job.stop_on(day)?.minutes else 0) * 60 + account.ticks_on(day)
 }
 
-fn account_for(season: Season, job: Job) -> Account {
+pub fn account_for(season: Season, job: Job) -> Account {
   proved require season.jobs.has(job)
   claim result.job == job and is_fair(season.jobs, result)
 
   Account {
     job,
     travel: charge(season, job, job.day),
-    supply_run: charge(season, job, job.day - 1),
+    supply_run: charge(season, job, weekday_before(job.day)),
     return_trip: if job.return_visit is some(visit) { charge(season, job, visit.day) } else { 0 },
   }
 }

@@ -1,4 +1,4 @@
-import ./diaries { five_jobs, season_of }
+import ./diaries { Sketch, five_jobs, season_from, season_of }
 
 fn miles_borne(account: Account) -> (Int, Int, Int) {
   (account.travel / 120, account.supply_run / 120, account.return_trip / 120)
@@ -28,7 +28,7 @@ test "a supply run for one of two jobs at an address leaves their travel equal" 
   expect found.map(miles_borne) == [(18, 22, 0), (18, 0, 0)]
 }
 
-test "the order in which jobs were written down makes no difference" (jobs: List<Job>) {
-  season = season_of(jobs)
+test "the order in which jobs were written down makes no difference" (jobs: List<Sketch>) {
+  season = season_from(jobs)
   expect accounts(season_of(season.jobs.reversed())) == accounts(season).reversed()
 }

@@ -1,7 +1,8 @@
 // Makes up a season. The same seed always gives the same one.
 import random { Rng }
+import ./calendar { Workday, workday, workday_count }
 import ./county { Customer, Supplier, miles_between }
-import ./season { Day, Job, Kind, Minutes, ReturnVisit, Season, day_count }
+import ./season { Job, Kind, Minutes, ReturnVisit, Season }
 
 // He stops taking work for a day once it holds this much.
 const most_torch_minutes = 300
@@ -41,7 +42,7 @@ table snags_of(kind: Kind) -> (Supplier, F64, F64) {
 
 pub fn made_up(seed: Int) -> Season {
   var rng = random.new(seed), season = Season()
-  for day in 0..day_count {
+  for day in 0..workday_count {
     var previous: Customer? = none, booked = 0
     for _ in 0..rng.between(2, 3) {
       customer = next_customer(edit rng, previous)
@@ -68,7 +69,7 @@ fn next_customer(edit rng: Rng, previous: Customer?) -> Customer {
   Customer.all[rng.weighted(weights) else panic("every customer calls now and then")]
 }
 
-fn made_up_job(edit rng: Rng, id: Int, day: Day, customer: Customer) -> Job {
+fn made_up_job(edit rng: Rng, id: Int, day: Workday, customer: Customer) -> Job {
   usual = habits_of(customer)
   kind = if rng.chance(0.7) { usual.kinds.0 } else { usual.kinds.1 }
   minutes: Minutes = 15 * rng.between(usual.quarter_hours.0, usual.quarter_hours.1)
@@ -77,7 +78,7 @@ fn made_up_job(edit rng: Rng, id: Int, day: Day, customer: Customer) -> Job {
   return_visit = if rng.chance(return_chance) { made_up_return(edit rng, day) } else { none }
   Job {
     id,
-    day,
+    day: workday(day),
     customer,
     kind,
     minutes,
@@ -86,6 +87,7 @@ fn made_up_job(edit rng: Rng, id: Int, day: Day, customer: Customer) -> Job {
   }
 }
 
-fn made_up_return(edit rng: Rng, job_day: Day) -> ReturnVisit? {
-  ReturnVisit { day: try Day.of(job_day + rng.between(2, 7)), minutes: 15 * rng.between(2, 5) }
+fn made_up_return(edit rng: Rng, job_day: Workday) -> ReturnVisit? {
+  day = try Workday.of(job_day + rng.between(2, 7))
+  ReturnVisit { day: workday(day), minutes: 15 * rng.between(2, 5) }
 }

@@ -1,16 +1,13 @@
-// The welder's diary, which is eight working weeks of jobs. A supply run or a return visit is a
-// part of the job that caused it, so there's no way to record one that counts against nothing.
+// The welder's diary. A supply run or a return visit is a part of the job that caused it, so
+// there's no way to record one that counts against nothing.
 import json { Json }
+import ./calendar { Day, day_count, weekday_before }
 import ./county { Customer, Place, Supplier }
+import ./old_season { OldSeason }
 import ./shares { max_stops }
 
-pub const week_count = 8
-pub const days_per_week = 5
-pub const day_count = week_count * days_per_week
 pub const max_minutes = 240
-
-// Working days are numbered from 0.
-pub type Day = Int where 0 <= it < day_count
+pub const max_days_apart = 400
 
 // Time is booked by the quarter hour.
 pub type Minutes = Int where 15 <= it <= max_minutes and it % 15 == 0
@@ -26,7 +23,8 @@ pub table Kind | label: Str {
 
 pub data ReturnVisit { day: Day, minutes: Minutes }
 
-// Only `minutes`, the time at the torch, is billed. Supplies are fetched on the working day before.
+// Only `minutes`, the time at the torch, is billed. Supplies are fetched on the last weekday
+// before.
 pub data Job {
   key id: Int,
   day: Day,
@@ -38,7 +36,17 @@ pub data Job {
 } where (supplier is none or day > 0) and (return_visit?.day else day_count) > day
 
 pub fn Job.supply_day(self) -> Day? {
-  if @supplier is none { none } else { @day - 1 }
+  if @supplier is none { none } else { weekday_before(@day) }
+}
+
+pub fn Job.first_day(self) -> Day { @supply_day() else @day }
+pub fn Job.last_day(self) -> Day { @return_visit?.day else @day }
+
+// The days on which the job has a stop. One may be listed more than once.
+pub fn Job.days(self) -> [Day; 3] {
+  claim every day: Int { result.any(it => it == day) == (@stop_on(day) is not none) }
+
+  [@first_day(), @day, @last_day()]
 }
 
 pub type Purpose = work | supplies | return_visit
@@ -50,7 +58,7 @@ pub fn Job.stop_on(self, day: Int) -> Stop? {
     return Stop { purpose: :work, place: @customer.place(), minutes: @minutes }
   }
 
-  if day == @day - 1 and @supplier is some(supplier) {
+  if @supplier is some(supplier) and day == weekday_before(@day) {
     return Stop { purpose: :supplies, place: supplier.place(), minutes: supplier.counter_minutes }
   }
 
@@ -63,16 +71,33 @@ pub fn Job.stop_on(self, day: Int) -> Stop? {
 
 pub fn stop_count(jobs: [Job], day: Int) -> Int { jobs.count(job => job.stop_on(day) is not none) }
 
+// No stop of one job is over 400 days after a stop of the other.
+pub fn Job.ends_in_reach_of(self, other: Job) -> Bool {
+  @last_day() - other.first_day() <= max_days_apart
+}
+
 pub type Season { pub readonly jobs: List<Job> = [] }
-  claim every day in 0..day_count { stop_count(@jobs, day) <= max_stops }
-  // allow(slow-guard): The claim above keeps a season to 200 jobs.
+  // allow(slow-guard): These two claims keep a season to 2,005 jobs.
+  claim every job in @jobs {
+    every day in job.days() { stop_count(@jobs, day) <= max_stops }
+  }
+  // allow(slow-guard): The same.
+  claim every job in @jobs {
+    every other in @jobs { job.ends_in_reach_of(other) }
+  }
+  // allow(slow-guard): The same.
   claim every later in 0..@jobs.size {
     every earlier in 0..later { @jobs[earlier].id != @jobs[later].id }
   }
 
-pub Season is Json
+pub Season is Json {
+  is_saved = true
+  version = 2
+  fn upgrade(take old: OldSeason) -> Season { Season { jobs: old.dated_jobs() } }
+}
 
-pub data DayIsFull { day: Day }
+// Why a job doesn't fit in a season.
+pub type Clash = day_is_full(Day) | too_far_apart(first: Day, last: Day)
 
 pub fn Season.new() -> Season { Season {} }
 
@@ -95,32 +120,40 @@ pub fn Season.free_id(self) -> Int {
   id
 }
 
-// Adds the job, in place of any that has its id. It fails if that would overfill a day.
+// Adds the job, in place of any that has its id. It fails if that would overfill a day, or put two
+// stops too far apart.
 pub fn Season.put(edit self, job: Job) {
-  claim if fails { identical(self, old self) }
-  claim if succeeds {
-    @jobs == (old @jobs).filter(other => other.id != job.id) + [job]
-  }
-
-  claim fails == any day in 0..day_count {
-    stop_count((old @jobs).filter(other => other.id != job.id) + [job], day) > max_stops
-  }
+  spec others = (old @jobs).filter(other => other.id != job.id)
+  claim if fails { identical(self, old self) } else { @jobs == others + [job] }
+  claim fails
+    == ((any day in 0..day_count { stop_count(others + [job], day) > max_stops })
+      or not is_in_reach(job, others + [job]))
 
   // The day that's named is one that the job would overfill.
-  claim if fails DayIsFull(full) {
-    job.stop_on(full.day) is not none
-      and stop_count((old @jobs).filter(other => other.id != job.id), full.day) == max_stops
+  claim if fails Clash.day_is_full(day) {
+    job.stop_on(day) is not none and stop_count(others, day) == max_stops
   }
 
   jobs = @jobs.filter(other => other.id != job.id) + [job]
-  for day in 0..day_count {
-    spec others = @jobs.filter(other => other.id != job.id)
-    prove stop_count(others, day) <= stop_count(@jobs, day) <= max_stops
-    prove stop_count(jobs, day) == stop_count(others, day) + Int(job.stop_on(day) is not none)
-    if stop_count(jobs, day) > max_stops { fail DayIsFull { day } }
+  for other in jobs {
+    if not job.ends_in_reach_of(other) {
+      fail Clash.too_far_apart(other.first_day(), job.last_day())
+    }
+
+    if not other.ends_in_reach_of(job) {
+      fail Clash.too_far_apart(job.first_day(), other.last_day())
+    }
+  }
+
+  for day in job.days() {
+    if stop_count(jobs, day) > max_stops { fail Clash.day_is_full(day) }
   }
 
   @jobs = jobs
+}
+
+pub spec fn is_in_reach(job: Job, jobs: [Job]) -> Bool {
+  every other in jobs { job.ends_in_reach_of(other) and other.ends_in_reach_of(job) }
 }
 
 // Returns false if the job has been changed or removed since the caller saw it.

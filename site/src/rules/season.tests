@@ -1,5 +1,7 @@
 import json
 
+fn read_saved(text: Str) -> Season? { json.try_decode<Season>(text) }
+
 fn job_on(id: Int, day: Day) -> Job { Job { id, day, customer: :dairy, kind: :gates, minutes: 60 } }
 
 fn with_full_day(day: Day) -> Season {
@@ -19,10 +21,10 @@ test "a job has a stop for its supplies, its work and its return visit" {
 
 test "a sixth stop is refused, whatever it's for" {
   var season = with_full_day(3)
-  expect season.put(job_on(6, 3)) fails DayIsFull { day: 3 }
-  expect season.put(Job { ..job_on(6, 4), supplier: :steel }) fails DayIsFull { day: 3 }
+  expect season.put(job_on(6, 3)) fails Clash.day_is_full(3)
+  expect season.put(Job { ..job_on(6, 4), supplier: :steel }) fails Clash.day_is_full(3)
   visit = ReturnVisit { day: 3, minutes: 15 }
-  expect season.put(Job { ..job_on(6, 0), return_visit: visit }) fails DayIsFull { day: 3 }
+  expect season.put(Job { ..job_on(6, 0), return_visit: visit }) fails Clash.day_is_full(3)
   expect season.jobs.size == 5
 }
 
@@ -41,16 +43,16 @@ test "removing a job makes room for another" {
 
 test "a saved season is refused if it repeats an id" {
   text = json.encode(with_full_day(3))
-  expect json.try_decode<Season>(text) == with_full_day(3)
-  expect json.try_decode<Season>(text.replace(`"id":2`, `"id":1`)) is none
+  expect read_saved(text) == with_full_day(3)
+  expect read_saved(text.replace(`"id":2`, `"id":1`)) is none
 }
 
 test "a saved season is refused if it overfills a day" {
   var season = with_full_day(3)
   season.put(job_on(6, 4))
   text = json.encode(season)
-  expect json.try_decode<Season>(text.replace(`"day":4`, `"day":5`)) is not none
-  expect json.try_decode<Season>(text.replace(`"day":4`, `"day":3`)) is none
+  expect read_saved(text.replace(`"day":4`, `"day":5`)) is not none
+  expect read_saved(text.replace(`"day":4`, `"day":3`)) is none
 }
 
 test "a saved job is refused if its errands don't fit around its day" {
@@ -62,12 +64,33 @@ test "a saved job is refused if its errands don't fit around its day" {
   })
 
   text = json.encode(season)
-  expect json.try_decode<Season>(text.replace(`"day":3`, each(`"day":1`, `"day":8`))) is not none
-  expect json.try_decode<Season>(text.replace(`"day":3`, each(`"day":0`, `"day":9`))) is none
+  expect read_saved(text.replace(`"day":3`, each(`"day":1`, `"day":8`))) is not none
+  expect read_saved(text.replace(`"day":3`, each(`"day":0`, `"day":9`))) is none
 }
 
 test "an id is found even when the largest is taken" {
   var season = with_full_day(3)
   season.put(job_on(Int.max_value(), 4))
   expect season.free_id() == 6
+}
+
+test "supplies are fetched on the last weekday before the job" {
+  // Day 7 is a Monday.
+  expect [7, 8, 11, 12, 13].map(day => Job { ..job_on(1, day), supplier: :gas }.supply_day())
+    == [some(4), some(7), some(10), some(11), some(11)]
+}
+
+test "stops may be 400 days apart and no more, whatever they're for" {
+  var season = Season()
+  season.put(job_on(1, 500))
+  expect season.put(job_on(2, 901)) fails Clash.too_far_apart(500, 901)
+  expect season.put(Job { ..job_on(2, 100), supplier: :gas }) fails Clash.too_far_apart(99, 500)
+  late = Job { ..job_on(1, 500), return_visit: ReturnVisit { day: 901, minutes: 15 } }
+  expect season.put(late) fails Clash.too_far_apart(500, 901)
+  season.put(job_on(2, 900))
+  expect read_saved(json.encode(season).replace(`"day":900`, `"day":901`)) is none
+
+  // A job isn't held back by where it used to be.
+  season.put(job_on(1, 1300))
+  expect read_saved(json.encode(season)) == season
 }

@@ -1,9 +1,11 @@
 // One day of the ledger, read back as the round trip that it was.
+import ./calendar { Day }
 import ./county { Place, miles_between, shop }
 import ./ledger { Account, places_on }
 import ./route { miles_along, shortest }
-import ./season { Day, Job, Stop, day_count }
+import ./season { Job, Stop }
 import ./shares { ticks_per_mile }
+import ./weeks
 
 pub data Charge { job: Job, stop: Stop, ticks: Int }
 
@@ -61,8 +63,9 @@ pub fn trip_on(accounts: [Account], day: Day) -> Trip {
 // A good day to show first has four stops, two of them at one address. Failing that, it's a busy
 // one.
 pub fn showcase_day(accounts: [Account]) -> Day {
-  var best: Day = 0, best_score = 0
-  for day in 0..day_count {
+  days = weeks.days_for(accounts.map(account => account.job))
+  var best = days[0], best_score = 0
+  for day in days {
     places = charges_on(accounts, day).map(charge => charge.stop.place)
     score = if places.size == 4 and Set.of(places).size == 3 { 9 } else { places.size }
     if score > best_score { (best, best_score) = (day, score) }

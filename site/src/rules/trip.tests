@@ -1,10 +1,11 @@
+import ./calendar { workday, workday_count }
 import ./county { Customer }
 import ./diaries { five_jobs, season_of }
 import ./ledger
 import ./sample
 
 test "a supply run is listed on the day before its job, under that job" {
-  trip = trip_on(ledger.accounts(five_jobs()), 1)
+  trip = trip_on(ledger.accounts(five_jobs()), workday(1))
   expect trip.miles == 26
   expect trip.charges.map(charge => (charge.job.id, charge.stop.purpose.name, charge.ticks / 120))
     == [(3, "work", 4), (4, "supplies", 22)]
@@ -22,13 +23,13 @@ test "two jobs at an address that he passes twice are listed together" {
 }
 
 test "a day off has no trip" {
-  expect trip_on(ledger.accounts(five_jobs()), 9) == Trip { charges: [], miles: 0 }
+  expect trip_on(ledger.accounts(five_jobs()), workday(9)) == Trip { charges: [], miles: 0 }
 }
 
 test "driving to the stops as they're listed takes the miles that are shared" {
   accounts = ledger.accounts(sample.made_up(each(1..=5)))
-  for day in 0..day_count {
-    trip = trip_on(accounts, day)
+  for day in 0..workday_count {
+    trip = trip_on(accounts, workday(day))
     path = [shop] + trip.places() + [shop]
     expect List.filled_by(path.size - 1, i => miles_between(path[i], path[i + 1])).sum()
       == trip.miles

@@ -141,7 +141,7 @@ view Dot(measure: Measure, account: Account, is_selected: Bool) {
   <span
     class="dot {books.tone(cents)}"
     class.left-out={not is_selected}
-    data-tip="{job.customer.label}, {words.date(job.day)}: {words.cents(cents)} an hour"
+    data-tip="{job.customer.label}, {books.date(job.day)}: {words.cents(cents)} an hour"
     style.left="{left}%"
     style.bottom="{selection.scale.percent(cents)}%"
   ></span>

@@ -2,10 +2,9 @@
 import icons { Icon }
 import ../books
 import ../editor
-import ../rules/season { Day }
+import ../rules/calendar { Day }
 import ../rules/trip
 import ../selection
-import ../words
 import ./day_strip { DayStrip }
 import ./order_chart { OrderChart }
 import ./panel { Panel }
@@ -26,7 +25,7 @@ pub view DayPanel() {
     <div class="heading">
       <Step by={-1} label="Previous day"><Icon name={icons.chevron_left}/></Step>
       <Step by={1} label="Next day"><Icon name={icons.chevron_right}/></Step>
-      <h3 aria-live="polite">{words.weekday_and_date(selection.day)}</h3>
+      <h3 aria-live="polite">{books.weekday_and_date(selection.day)}</h3>
       <button class="small" on.click={editor.open_new(selection.day)}>
         <Icon name={icons.plus}/>"Try a job on this day"
       </button>
@@ -45,12 +44,16 @@ pub view DayPanel() {
   </Panel>
 }
 
+fn day_after(steps: Int) -> Day? { books.days.get((try books.days.find(selection.day)) + steps) }
+
 view Step(by: Int, label: Str, children: view()) {
+  live next = day_after(by)
+
   <button
     class="icon small"
     aria-label={label}
-    disabled={Day.of(selection.day + by) is none}
-    on.click={if Day.of(selection.day + by) is some(day) { selection.open_day(day) }}
+    disabled={@next is none}
+    on.click={if @next is some(day) { selection.open_day(day) }}
   >
     children()
   </button>

@@ -1,4 +1,5 @@
 import test_tabs { BrowserTab, css, wait }
+import ../rules/calendar { workday }
 import ../rules/diaries { season_of }
 import ../rules/season { Job }
 import ../tabs { enter, open_five_jobs, open_with, scope, shares }
@@ -37,7 +38,7 @@ test "a supply run and a return visit name the job that they count against" {
 test "jobs at one address bear the same even when the cents don't divide" {
   tab = open_with(season_of([1, 2, 3].map(id => Job {
     id,
-    day: 0,
+    day: workday(0),
     customer: :diner,
     kind: :gates,
     minutes: 15 * id,
@@ -99,4 +100,23 @@ test "the days stop at each end of the season, and a day off says so" {
   expect tab.is_disabled("Previous day") and not tab.is_disabled("Next day")
   tab.click("Fri, Apr 24")
   expect tab.is_disabled("Next day") and tab.is_visible("The truck stayed at the shop.")
+}
+
+test "a job on a Sunday next year can be opened, and its supplies are fetched on the Friday" {
+  tab = open_five_jobs()
+  expect not tab.is_visible("Weeks") and not tab.is_visible("Sat, Mar 7")
+  tab.click("Try a job on this day")
+  tab.type("Done on", "2027-03-07")
+  tab.type("Supplies fetched the weekday before", "Gas depot, 20 min at the counter")
+  tab.click("Save")
+  expect tab.is_checked("Sun, Mar 7, 2027") and shares(tab)[0].starts_with("Hollis Dairy")
+  for _ in 0..2 { tab.click("Previous day") }
+  expect tab.is_checked("Fri, Mar 5, 2027") and shares(tab)[0].starts_with("Gas depot")
+  tab.type("Weeks", "Mar 2, 2026 to Apr 26, 2026")
+  expect tab.is_checked("Mon, Mar 2, 2026") and tab.is_visible("Sat, Mar 7, 2026")
+
+  // The open day goes with the job that it was there for.
+  tab.type("Weeks", "Feb 1, 2027 to Mar 28, 2027")
+  tab.click("Undo")
+  expect tab.is_checked("Mon, Mar 2")
 }

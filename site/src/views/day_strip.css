@@ -1,6 +1,8 @@
 .strip { display: grid; grid-template-columns: repeat(8, minmax(0, 1fr)); gap: 0.4rem 0.6rem }
-.week { display: grid; grid-template-columns: repeat(5, minmax(0, 1fr)) }
-small { grid-column: 1 / -1; padding-left: 2px; color: var(--muted-foreground); font-size: 0.75rem }
+.pages { display: flex; align-items: center; gap: 0.5rem }
+.pages select { width: auto; min-width: 0 }
+.days { display: grid; grid-auto-flow: column; grid-auto-columns: minmax(0, 1fr) }
+small { display: block; padding-left: 2px; color: var(--muted-foreground); font-size: 0.75rem }
 
 .day {
   position: relative;
@@ -22,5 +24,6 @@ small { grid-column: 1 / -1; padding-left: 2px; color: var(--muted-foreground); 
 
 @media (max-width: 40rem) {
   .strip { grid-template-columns: repeat(4, minmax(0, 1fr)) }
+  .strip:has(.day:nth-child(7)) { grid-template-columns: repeat(2, minmax(0, 1fr)) }
   .day { height: 2.8rem }
 }

@@ -1,24 +1,40 @@
-// The season's days, each as a bar of how it was spent. Choosing one opens it.
+// Eight weeks of days, each as a bar of how it was spent. Choosing one opens it.
 import ../books
-import ../rules/season { Day, day_count, days_per_week, week_count }
+import ../rules/calendar { Day }
 import ../rules/trip { Charge }
+import ../rules/weeks { days_per_page }
 import ../selection
 import ../words
 import ./time_use { TimeUse }
 
 pub view DayStrip() {
-  live days = List.filled_by(day_count, day => trip.charges_on(books.accounts, day))
+  live pages = weeks.runs_of(days_per_page, books.days)
+  live page = @pages.find_where(days => days.has(selection.day)) else panic("the day can be opened")
+  live charges = Map.of(@pages[@page], day => (day, trip.charges_on(books.accounts, day)))
   live longest =
-    @days.map(charges => charges.sum(it => it.ticks + it.stop.minutes * 60)).max() else 0
+    @charges.map((_, stops) => stops.sum(it => it.ticks + it.stop.minutes * 60)).max() else 0
 
-  <div class="strip" role="radiogroup" aria-label="Day">
-    for week in 0..week_count {
-      monday = week * days_per_week
-      <div class="week">
-        for day in monday..monday + days_per_week {
-          <DayBar day={day} charges={@days[day]} longest={max(@longest, 1)}/>
+  if @pages.size > 1 {
+    <label class="pages">
+      "Weeks"
+      <select value={@page} on.change={selection.open_day(@pages[value][0])}>
+        for index, days in @pages key index {
+          <option value="{index}">
+            "{books.date(days[0])} to {books.date(days[days.size - 1])}"
+          </option>
         }
-        <small>{words.date(monday)}</small>
+      </select>
+    </label>
+  }
+  <div class="strip" role="radiogroup" aria-label="Day">
+    for week in weeks.runs_of(7, @pages[@page]) key week[0] {
+      <div class="week">
+        <div class="days">
+          for day in week {
+            <DayBar day={day} charges={@charges[day]} longest={max(@longest, 1)}/>
+          }
+        </div>
+        <small>{words.date(week[0], false)}</small>
       </div>
     }
   </div>
@@ -27,13 +43,13 @@ pub view DayStrip() {
 view DayBar(day: Day, charges: List<Charge>, longest: Int) {
   <label
     class="day"
-    data-tip={words.weekday_and_date(day)}
+    data-tip={books.weekday_and_date(day)}
     class.left-out={not charges.any(it => selection.filter.admits(it.job))}
   >
     <input
       type="radio"
       name="day"
-      aria-label={words.weekday_and_date(day)}
+      aria-label={books.weekday_and_date(day)}
       checked={selection.day == day}
       on.change={selection.open_day(day)}
     />

@@ -4,8 +4,8 @@ import ../books
 import ../editor
 import ../rules/county { Customer, Supplier }
 import ../rules/draft as drafts { Draft, Forecast, Problem }
-import ../rules/season { Job, Kind, day_count, max_minutes }
-import ../rules/shares { max_stops }
+import ../rules/entries as typed { Entries, Mistake }
+import ../rules/season { Job, Kind, max_minutes }
 import ../words
 
 pub view JobLink(job: Job, children: view(), ...button) {
@@ -14,32 +14,41 @@ pub view JobLink(job: Job, children: view(), ...button) {
   </button>
 }
 
+type Reading = mistyped(Mistake) | complete(Draft, Forecast)
+
+fn read_form(entries: Entries, picked: Draft) -> Reading {
+  draft = entries.read(picked) catch mistake { return :mistyped(mistake) }
+  :complete(draft, draft.forecast(books.season, books.prices))
+}
+
 pub view JobForm(first: Draft) {
-  var draft = first
-  live forecast = @draft.forecast(books.season, books.prices)
+  var picked = first
+  var entries = Entries.for_draft(first)
+  live reading = read_form(@entries, @picked)
 
   // A stray click outside an AlertDialog doesn't throw the form away.
   <dialog.AlertDialog role="dialog" aria-labelledby="job-heading" on.close={editor.close()}>
-    <form on.submit={editor.save(@draft)}>
+    <form on.submit={if @reading is :complete(draft, _) { editor.save(draft) }}>
       <h2 id="job-heading">
         if first.original is none { "Try a job" } else { "Change this job" }
       </h2>
-      <Fields draft={edit @draft}/>
-      <Outlook forecast={@forecast}/>
+      <Fields draft={edit @picked} entries={edit @entries}/>
+      <Outlook reading={@reading}/>
       <footer>
-        if first.original is some(job) and @forecast is not :refused(:changed_elsewhere) {
+        if first.original is some(job)
+            and @reading is not :complete(_, :refused(:changed_elsewhere)) {
           <button type="button" class="ghost danger remove" on.click={editor.remove(job)}>
             "Remove"
           </button>
         }
         <button type="button" on.click={editor.close()}>"Cancel"</button>
-        <button class="primary" disabled={@forecast is :refused(_)}>"Save"</button>
+        <button class="primary" disabled={@reading is not :complete(_, :pays(_, _))}>"Save"</button>
       </footer>
     </form>
   </dialog.AlertDialog>
 }
 
-view Fields(edit draft: Draft) {
+view Fields(edit draft: Draft, edit entries: Entries) {
   <div class="fields">
     <label>
       "Customer"
@@ -55,10 +64,10 @@ view Fields(edit draft: Draft) {
         for kind in Kind.all { <option value={kind.name}>{kind.label}</option> }
       </select>
     </label>
-    <label>"Done on" <select value={edit @draft.day}><DayOptions/></select></label>
+    <label>"Done on" <input type="date" value={edit @entries.date}/></label>
     <label>"Time at the torch" <select value={edit @draft.minutes}><MinuteOptions/></select></label>
     <label class="whole-row">
-      "Supplies fetched the day before"
+      "Supplies fetched the weekday before"
       <select value={edit @draft.supplier}>
         <option value="">"None"</option>
         for supplier in Supplier.all {
@@ -70,21 +79,15 @@ view Fields(edit draft: Draft) {
     </label>
     <label>
       "Unpaid return visit"
-      <select value={edit @draft.return_day}><option value="">"None"</option><DayOptions/></select>
+      <input type="date" value={edit @entries.return_date}/>
     </label>
     <label>
       "Time on the return"
-      <select disabled={@draft.return_day is none} value={edit @draft.return_minutes}>
+      <select disabled={@entries.return_date.is_empty()} value={edit @draft.return_minutes}>
         <MinuteOptions/>
       </select>
     </label>
   </div>
-}
-
-view DayOptions() {
-  for day in 0..day_count {
-    <option value="{day}">{words.weekday_and_date(day)}</option>
-  }
 }
 
 view MinuteOptions() {
@@ -93,10 +96,10 @@ view MinuteOptions() {
   }
 }
 
-view Outlook(forecast: Forecast) {
+view Outlook(reading: Reading) {
   <p id="forecast" role="status">
-    match forecast {
-      :pays(hourly, fee) => {
+    match reading {
+      :complete(_, :pays(hourly, fee)) => {
         "It really pays "
         <strong class={books.tone(hourly)}>{words.cents(hourly)}</strong>
         " an hour"
@@ -106,7 +109,8 @@ view Outlook(forecast: Forecast) {
           ", and needs a {words.dollars(fee)} callout."
         }
       }
-      :refused(problem) => <span class="danger">{explain(problem)}</span>
+      :complete(_, :refused(problem)) => <span class="danger">{explain(problem)}</span>
+      :mistyped(mistake) => <span class="danger">{advice_for(mistake)}</span>
     }
   </p>
 }
@@ -114,9 +118,13 @@ view Outlook(forecast: Forecast) {
 fn explain(problem: Problem) -> Text {
   match problem {
     :changed_elsewhere => "This job has been changed or removed since you opened it."
-    :no_day_for_supplies => "The season has no earlier day on which to fetch supplies."
+    :no_day_for_supplies => "The calendar has no earlier day on which to fetch supplies."
     :return_too_soon => "A return visit has to be on a later day than the job."
-    :day_is_full(day) =>
-      "{words.date(day)} already has {max_stops} stops, which is all that a day holds."
+    :clashes(clash) => words.clash(clash, books.spans_years)
   }
+}
+
+table advice_for(mistake: Mistake) -> Str {
+  :date        => "Enter the date on which the job was done."
+  :return_date => "Enter the date of the return visit, or leave it blank."
 }

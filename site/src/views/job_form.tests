@@ -1,5 +1,6 @@
 import json
 import test_tabs { BrowserTab, css, open_tab }
+import ../rules/calendar { workday }
 import ../rules/diaries { five_jobs }
 import ../rules/season { Job }
 import ../tabs { job_rows, open_five_jobs, scope, shares, verdict }
@@ -24,7 +25,7 @@ test "a third job at the dairy is forecast, and then takes a third of the trip" 
   tab.click("Mon, Mar 9")
   tab.click("Try a job on this day")
   expect forecast(tab) == "It really pays $37.27 an hour, and needs a $50 callout."
-  tab.type("Done on", "Mon, Mar 2")
+  tab.type("Done on", "2026-03-02")
   expect forecast(tab) == "It really pays $67.14 an hour, which meets the target."
   tab.click("Save")
   expect tab.texts(css(".shares .share")) == ["24 min", "24 min", "24 min", "72 min"]
@@ -56,7 +57,7 @@ test "trying a job after changing an early one leaves the rest as they were" {
 test "a return visit counts against the job that's gone back to" {
   tab = open_five_jobs()
   tab.click(css(".jobs button", text: "St. Anne School"))
-  tab.type("Unpaid return visit", "Thu, Mar 5")
+  tab.type("Unpaid return visit", "2026-03-05")
   tab.type("Time on the return", "1 h")
   tab.click("Save")
 
@@ -110,12 +111,20 @@ test "a form that's abandoned changes nothing, and isn't remembered" {
 test "days that don't fit together are explained, and can't be saved" {
   tab = open_five_jobs()
   tab.click(css(".jobs button", text: "Loon Lake Marina"))
-  tab.type("Done on", "Thu, Mar 5")
+  tab.type("Done on", "2026-03-05")
   expect forecast(tab) == "A return visit has to be on a later day than the job."
   expect tab.is_disabled("Save")
-  tab.type("Done on", "Mon, Mar 2")
-  expect forecast(tab) == "The season has no earlier day on which to fetch supplies."
-  tab.type("Supplies fetched the day before", "None")
+  tab.type("Done on", "0001-01-01")
+  expect forecast(tab) == "The calendar has no earlier day on which to fetch supplies."
+  tab.type("Done on", "")
+  expect forecast(tab) == "Enter the date on which the job was done." and tab.is_disabled("Save")
+
+  // The marina's supplies would be fetched on January 24, 402 days before the dairy's jobs.
+  tab.type("Done on", "2025-01-27")
+  expect forecast(tab) == "The stops on Jan 24, 2025 and Mar 2, 2026 would be over 400 days apart."
+  tab.type("Done on", "2025-01-29")
+  expect tab.is_disabled("Save")
+  tab.type("Supplies fetched the weekday before", "None")
   expect not tab.is_disabled("Save")
 }
 
@@ -159,7 +168,7 @@ test "a form in a tab that hasn't heard of a change can't remove or overwrite an
 
   // Elsewhere, the school's job has been changed into one at the quarry.
   var season = five_jobs()
-  season.put(Job { id: 5, day: 9, customer: :quarry, kind: :heavy, minutes: 60 })
+  season.put(Job { id: 5, day: workday(9), customer: :quarry, kind: :heavy, minutes: 60 })
   tab.store(:local, "season", json.encode(season), is_heard: false)
   tab.click(each("Save", "Remove"))
   expect tab.stored(:local, "season") == json.encode(season)

@@ -2,9 +2,10 @@
 import fields
 import extra/data_table { Query }
 import ../books
+import ../rules/calendar { Day }
 import ../rules/earnings
 import ../rules/ledger { Account }
-import ../rules/season { Day, Job }
+import ../rules/season { Job }
 import ../selection
 import ../words
 import ./job_form { JobLink }
@@ -102,7 +103,7 @@ view Cell(job: Job, row: Row, field: Str) {
     "customer" => <JobLink job={job} class="figure">{row.customer}</JobLink><small>
       {row.kind}
     </small>
-    "day" => <DayLink day={job.day} text={words.date(job.day)}/>
+    "day" => <DayLink day={job.day} text={books.date(job.day)}/>
     "torch" => <span class="figure">{words.time(row.torch)}</span>
     "travel" => <span class="figure">{words.time(row.travel)}</span>
     "supplies" => <Errand day={job.supply_day()} seconds={row.supplies}/>
@@ -125,7 +126,7 @@ view DayLink(day: Day, text: Str) {
   <a
     class="figure"
     href="#day"
-    data-tip="Open {words.weekday_and_date(day)}"
+    data-tip="Open {books.weekday_and_date(day)}"
     on.click={selection.open_day(day)}
   >
     {text}

@@ -1,4 +1,5 @@
 import test_tabs { css, open_tab }
+import ../rules/calendar { workday }
 import ../rules/diaries { season_of }
 import ../rules/season { Job }
 import ../tabs { enter, job_rows, open_five_jobs, open_with, shares }
@@ -46,7 +47,7 @@ test "a new selection starts at its first page" {
 
 test "three jobs' rows add up to their day's 16 minutes and $5.60" {
   tab = open_with(season_of([1, 2, 3].map(id => {
-    Job { id, day: 0, customer: :diner, kind: :gates, minutes: 15 }
+    Job { id, day: workday(0), customer: :diner, kind: :gates, minutes: 15 }
   })))
 
   enter(tab, "Truck cost", "70")

@@ -1,4 +1,5 @@
 import test_tabs { BrowserTab, css }
+import ../rules/calendar { workday }
 import ../rules/county { Customer }
 import ../rules/diaries { season_of }
 import ../rules/season { Job }
@@ -33,7 +34,7 @@ test "the columns are drawn from the orders, and the last from their average" {
 
 test "the last of a full day's 120 orders isn't carried over to a quieter day" {
   tab = open_with(season_of(List.filled_by(7, id => {
-    Job { id, day: id / 5, customer: Customer.all[id], kind: :gates, minutes: 30 }
+    Job { id, day: workday(id / 5), customer: Customer.all[id], kind: :gates, minutes: 30 }
   })))
 
   tab.click("Mon, Mar 2")

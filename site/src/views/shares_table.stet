@@ -18,7 +18,7 @@ fn rows_of(trip: Trip) -> List<Row> {
     Row {
       position,
       name: words.stop_name(charge),
-      reason: words.stop_reason(charge),
+      reason: words.stop_reason(charge, books.spans_years),
       alone: charge.ticks_alone(),
       share: charge.ticks,
       cost: books.prices.cost_of(charge.ticks),

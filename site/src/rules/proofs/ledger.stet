@@ -36,7 +36,7 @@ proof fn days_of_account(jobs: [Job], account: Account, days: Int) {
   decreases days
   claim range_list(0, days).sum(day => account.ticks_on(day))
     == (if account.job.day < days { account.travel } else { 0 })
-      + (if account.job.day - 1 < days { account.supply_run } else { 0 })
+      + (if weekday_before(account.job.day) < days { account.supply_run } else { 0 })
       + (if (account.job.return_visit?.day else 0) < days { account.return_trip } else { 0 })
 
   if days > 0 { days_of_account(jobs, account, days - 1) }
@@ -49,7 +49,7 @@ proof fn seconds_so_far(jobs: [Job], account: Account, days: Int) {
   spec job = account.job
   claim range_list(0, days).sum(day => seconds_on(account, day))
     == (if job.day < days { job.minutes * 60 + account.travel } else { 0 })
-      + (if job.day - 1 < days { account.supply_seconds() } else { 0 })
+      + (if weekday_before(job.day) < days { account.supply_seconds() } else { 0 })
       + (if (job.return_visit?.day else 0) < days { account.return_seconds() } else { 0 })
 
   if days > 0 { seconds_so_far(jobs, account, days - 1) }

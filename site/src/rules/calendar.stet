@@ -1,0 +1,50 @@
+// Days, as numbers that can be counted and compared.
+import time
+
+// Day 0 is Monday, January 1 of the year 1, and the last is December 31, 9999.
+pub const day_count = 3_652_059
+pub type Day = Int where 0 <= it < day_count
+
+const first_of_1970 = 719_162
+
+// Monday, March 2, 2026, when the made-up weeks begin.
+pub const made_up_monday: Day = 739_676
+
+pub fn date_of(day: Day) -> time.Date { time.Date.from_day_number(day - first_of_1970) }
+
+// Reads a date such as 2026-06-06.
+pub fn read_day(text: Str) -> Day? {
+  date = try time.Date.parse(text)
+  Day.of(date.day_number() + first_of_1970)
+}
+
+pub fn is_weekend(day: Int) -> Bool { day.floor_mod(7) >= 5 }
+
+pub fn monday_of(day: Day) -> Day { day - day % 7 }
+
+pub fn weekday_before(day: Day) -> Int {
+  claim result < day and not is_weekend(result)
+  claim every between in result + 1..day { is_weekend(between) }
+
+  match day % 7 {
+    0 => day - 3
+    6 => day - 2
+    else => day - 1
+  }
+}
+
+// The made-up weeks have forty working days, which are counted from 0.
+pub const workday_count = 40
+pub type Workday = Int where 0 <= it < workday_count
+
+pub fn workday(number: Workday) -> Day { made_up_monday + number / 5 * 7 + number % 5 }
+
+expect "{date_of(workday(0))} {date_of(workday(39))}" == "2026-03-02 2026-04-24"
+expect read_day("0001-01-01") == 0 and read_day("9999-12-31") == day_count - 1
+expect read_day(each("2026-06-31", "2026-02-29", "2026-6-6", "6/6/2026", "0000-12-31", "")) is none
+
+test "a day is written as the date that reads back as it, and has that date's weekday" (day: Day) {
+  expect read_day("{date_of(day)}") == day
+  expect is_weekend(day) == (date_of(day).weekday() > 5)
+  expect date_of(monday_of(day)) == date_of(day).monday()
+}

@@ -1,0 +1,48 @@
+// A season as the page saved it when it had only made-up weeks, whose days were the working days.
+import json { Json }
+import ./calendar { Workday, workday, workday_count }
+import ./county { Customer, Supplier }
+import ./season { Job, Kind, Minutes, ReturnVisit }
+import ./shares { max_stops }
+
+data OldVisit { day: Workday, minutes: Minutes }
+
+data OldJob {
+  key id: Int,
+  day: Workday,
+  customer: Customer,
+  kind: Kind,
+  minutes: Minutes,
+  supplier: Supplier? = none,
+  return_visit: OldVisit? = none,
+} where (supplier is none or day > 0) and (return_visit?.day else workday_count) > day
+
+fn OldJob.stops_on(self, day: Int) -> Bool {
+  day == @day or (@supplier is not none and day == @day - 1) or @return_visit?.day == day
+}
+
+fn OldJob.dated(self) -> Job {
+  Job {
+    id: @id,
+    day: workday(@day),
+    customer: @customer,
+    kind: @kind,
+    minutes: @minutes,
+    supplier: @supplier,
+    return_visit: @return_visit.map(it => ReturnVisit {
+      day: workday(it.day),
+      minutes: it.minutes,
+    }),
+  }
+}
+
+pub type OldSeason { jobs: List<OldJob> = [] }
+  claim every day in 0..workday_count { @jobs.count(job => job.stops_on(day)) <= max_stops }
+  // allow(slow-guard): The claim above keeps a season to 200 jobs.
+  claim every later in 0..@jobs.size {
+    every earlier in 0..later { @jobs[earlier].id != @jobs[later].id }
+  }
+
+pub OldSeason is Json
+
+pub fn OldSeason.dated_jobs(self) -> List<Job> { @jobs.map(job => job.dated()) }
