@@ -12,7 +12,7 @@ fn saved(tab: BrowserTab, key: Str) -> Text { tab.stored(:local, key) else panic
 
 test "he's told when the sample is shown in place of his own jobs" {
   tab = open_five_jobs()
-  tab.store(:local, "season", saved(tab, "season").replace(`"minutes":240`, `"minutes":250`))
+  tab.store(:local, "season", saved(tab, "season").replace(`"minutes":240`, `"minutes":721`))
   tab.reload()
   expect scope(tab) == ["All 89 jobs"]
   expect warnings(tab) == [jobs_warning]

@@ -22,7 +22,7 @@ fn take_step(tab: BrowserTab, step: Step) {
     }
     :lengthen => {
       tab.press_in(first_job, "enter")
-      tab.type("Time at the torch", "3 h 45 min")
+      tab.type("Minutes at the torch", "225")
       tab.press_in("Save", "enter")
     }
     :remove => {

@@ -5,9 +5,9 @@ import ./rules/calendar { Day }
 import ./rules/county { Customer }
 import ./rules/season { Kind }
 import ./rules/trip
-import ./rules/filter as filters { Filter, Measure, Span }
+import ./rules/filter as filters { Axis, Filter, Measure, Span }
 
-pub var filter = Filter {}
+var chosen = Filter {}
 var chosen_day = trip.showcase_day(books.accounts)
 
 // The jobs can move away from the day that was chosen, as when they're replaced in another tab.
@@ -17,18 +17,31 @@ pub live day = if books.days.has(@chosen_day) {
   trip.showcase_day(books.accounts)
 }
 
+live distances = Measure.distance.axis_for(books.season.jobs)
+live sizes = Measure.size.axis_for(books.season.jobs)
+
+pub live filter = @chosen.fitted_to(@distances).fitted_to(@sizes)
 pub live accounts = @filter.select(books.accounts)
 pub live is_filtered = @filter != Filter {}
 pub live scale = breakdown.scale_for(books.accounts, books.prices)
 
-pub fn brush(measure: Measure, span: Span) { @filter = @filter.with_span(measure, span) }
-
-pub fn toggle_customer(customer: Customer) {
-  @filter.customers = filters.toggled(@filter.customers, customer)
+pub fn axis(measure: Measure) -> Axis {
+  match measure {
+    :distance => @distances
+    :size => @sizes
+  }
 }
 
-pub fn toggle_kind(kind: Kind) { @filter.kinds = filters.toggled(@filter.kinds, kind) }
+pub fn brush(measure: Measure, span: Span?) { @chosen = @filter.with_span(measure, span) }
 
-pub fn open_day(chosen: Day) { @chosen_day = chosen }
+pub fn toggle_customer(customer: Customer) {
+  @chosen = Filter { ..@filter, customers: filters.toggled(@filter.customers, customer) }
+}
 
-pub fn clear() { @filter = Filter {} }
+pub fn toggle_kind(kind: Kind) {
+  @chosen = Filter { ..@filter, kinds: filters.toggled(@filter.kinds, kind) }
+}
+
+pub fn open_day(wanted: Day) { @chosen_day = wanted }
+
+pub fn clear() { @chosen = Filter {} }

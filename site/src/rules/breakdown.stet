@@ -2,7 +2,7 @@
 // outside a selection can still be seen, and chosen.
 import ./county { Customer }
 import ./earnings { Earnings, Prices, is_hourly, is_least_fee, seconds_spent }
-import ./filter { Filter, Measure, Span }
+import ./filter { Axis, Filter, Measure, Span }
 import ./ledger { Account }
 import ./season { Kind }
 
@@ -44,27 +44,26 @@ pub data Band { span: Span, is_selected: Bool, summary: Summary }
 
 // The jobs that a measure's chart is drawn from.
 pub fn charted(accounts: [Account], filter: Filter, measure: Measure) -> List<Account> {
-  filter.with_span(measure, measure.whole()).select(accounts)
+  filter.with_span(measure, none).select(accounts)
 }
 
-pub fn bands(accounts: [Account], filter: Filter, measure: Measure, prices: Prices) -> List<Band> {
-  claim result.size == measure.band_count
+pub fn bands(accounts: [Account], filter: Filter, axis: Axis, prices: Prices) -> List<Band> {
+  claim result.size == axis.measure.band_count
   claim every index, band in result {
-    band.span.low == index * measure.band_width
-      and band.span.high == (index + 1) * measure.band_width
+    band.span.low == index * axis.band_width and band.span.high == (index + 1) * axis.band_width
   }
 
   // A band shows what the verdict would, if that band alone were brushed.
   claim every band in result {
-    band.summary.is_for(filter.with_span(measure, band.span), accounts, prices)
+    band.summary.is_for(filter.with_span(axis.measure, band.span), accounts, prices)
   }
 
-  List.filled_by(measure.band_count, index => {
-    span = measure.bands(index, index)
-    inside = filter.with_span(measure, span).select(accounts)
+  List.filled_by(axis.measure.band_count, index => {
+    span = axis.bands(index, index)
+    inside = filter.with_span(axis.measure, span).select(accounts)
     Band {
       span,
-      is_selected: filter.span(measure).holds(span.high),
+      is_selected: filter.span(axis.measure)?.holds(span.high) else true,
       summary: summarize(inside, prices),
     }
   })

@@ -5,7 +5,8 @@ import ./season { Job }
 const prices = Prices { torch_rate: 100, truck_cost: 50, target: 60 }
 
 fn counts(filter: Filter, measure: Measure) -> List<Size> {
-  bands(ledger.accounts(five_jobs()), filter, measure, prices).map(band => band.summary.totals.jobs)
+  axis = measure.axis_for(five_jobs().jobs)
+  bands(ledger.accounts(five_jobs()), filter, axis, prices).map(band => band.summary.totals.jobs)
 }
 
 test "a value on the edge of a band is in the lower one" {
@@ -21,7 +22,8 @@ test "a chart ignores its own brush, and heeds the other's" {
 
 test "every job is in just one band" (jobs: List<Sketch>, measure: Measure) {
   accounts = ledger.accounts(season_from(jobs))
-  expect bands(accounts, Filter {}, measure, prices).sum(band => band.summary.totals.jobs)
+  axis = measure.axis_for(accounts.map(it => it.job))
+  expect bands(accounts, Filter {}, axis, prices).sum(band => band.summary.totals.jobs)
     == accounts.size
 }
 
@@ -53,11 +55,12 @@ test "the scale covers every bar, whatever is selected" (
   kinds_picked: List<Kind>,
   rates: Prices,
 ) {
-  accounts = ledger.accounts(season_from(jobs))
+  season = season_from(jobs)
+  accounts = ledger.accounts(season)
   filter = Filter { kinds: kinds_picked }
   scale = scale_for(accounts, rates)
   summaries = Measure.all.flat_map(
-    measure => bands(accounts, filter, measure, rates).map(it => it.summary)
+    measure => bands(accounts, filter, measure.axis_for(season.jobs), rates).map(it => it.summary)
   ) + customers(accounts, filter, rates).map(it => it.summary)
   for cents in summaries.filter_map(it => it.hourly) { expect 0.0 <= scale.percent(cents) <= 100.0 }
 }

@@ -1,16 +1,19 @@
 // What's typed into the form for a job.
 import ./calendar { date_of, read_day }
+import ./cells { read_minutes }
 import ./draft { Draft }
 
-pub data Entries { date: Text, return_date: Text }
+pub data Entries { date: Text, minutes: Text, return_date: Text, return_minutes: Text }
 
 // The entry that can't be read.
-pub type Mistake = date | return_date
+pub type Mistake = date | minutes | return_date | return_minutes
 
 pub fn Entries.for_draft(draft: Draft) -> Entries {
   Entries {
     date: "{date_of(draft.day)}",
+    minutes: "{draft.minutes}",
     return_date: draft.return_day.map(day => "{date_of(day)}") else "",
+    return_minutes: "{draft.return_minutes}",
   }
 }
 
@@ -18,8 +21,10 @@ pub fn Entries.for_draft(draft: Draft) -> Entries {
 pub fn Entries.read(self, picked: Draft) -> Draft {
   var draft = Draft { ..picked, return_day: none }
   draft.day = read_day(@date) else fail Mistake.date
+  draft.minutes = read_minutes(@minutes) else fail Mistake.minutes
   if not @return_date.is_empty() {
     draft.return_day = read_day(@return_date) else fail Mistake.return_date
+    draft.return_minutes = read_minutes(@return_minutes) else fail Mistake.return_minutes
   }
 
   draft

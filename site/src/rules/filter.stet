@@ -1,12 +1,13 @@
 // Which jobs are selected. A filter only picks among finished accounts, and never changes one.
 import ./county { Customer }
 import ./ledger { Account }
-import ./season { Job, Kind }
+import ./season { Job, Kind, max_minutes }
 
-// A measure is charted in bands of equal width. Distance is in miles, and size in minutes.
-pub table Measure | band_width: Int | band_count: Int {
-  distance        | 4               | 7
-  size            | 30              | 8
+// A measure is charted in bands of equal width, which widen a step at a time to reach every job.
+// Distance is in miles, and size in minutes.
+pub table Measure | band_count: Int | least_width: Int | step: Int {
+  distance        | 7               | 4                | 1
+  size            | 8               | 30               | 30
 }
 
 pub fn Measure.of_job(self, job: Job) -> Int {
@@ -16,31 +17,53 @@ pub fn Measure.of_job(self, job: Job) -> Int {
   }
 }
 
-// The values that are over `low`, up to and including `high`.
+// The values that are over `low`, up to and including `high`. One that starts at 0 includes that
+// too, so work at the shop is in the first band.
 pub data Span { low: Int, high: Int } where low <= high
 
-pub fn Span.holds(self, value: Int) -> Bool { @low < value <= @high }
+pub fn Span.holds(self, value: Int) -> Bool { (@low == 0 or @low < value) and value <= @high }
 
-pub fn Measure.whole(self) -> Span { Span { low: 0, high: @band_width * @band_count } }
+pub data Axis { measure: Measure, band_width: Int } where 1 <= band_width <= max_minutes
+
+pub fn Measure.axis_for(self, jobs: [Job]) -> Axis {
+  claim result.measure == self
+
+  // No job is too far away or too large to be on the chart.
+  claim every job in jobs { result.whole().holds(@of_job(job)) }
+
+  most = jobs.map(job => @of_job(job)).max() else 0
+  Axis { measure: self, band_width: max(most.ceil_div(@band_count * @step) * @step, @least_width) }
+}
+
+pub fn Axis.whole(self) -> Span { Span { low: 0, high: @band_width * @measure.band_count } }
 
 // The bands from one to another, whichever of them comes first.
-pub fn Measure.bands(self, from: Int, to: Int) -> Span {
-  claim every value in 1..=@band_width * @band_count {
-    result.holds(value) == (min(from, to) <= (value - 1) / @band_width <= max(from, to))
+pub fn Axis.bands(self, from: Int, to: Int) -> Span {
+  require from >= 0, to >= 0
+  claim every value in 0..=@band_width * @measure.band_count {
+    result.holds(value) == (min(from, to) <= max(value - 1, 0) / @band_width <= max(from, to))
   }
 
   Span { low: min(from, to) * @band_width, high: (max(from, to) + 1) * @band_width }
 }
 
-// With no customers chosen, any customer will do, and likewise for kinds.
+// A brush covers whole bands, and leaves at least one out.
+pub fn Axis.is_brush(self, span: Span) -> Bool {
+  span.low % @band_width == 0
+    and span.high % @band_width == 0
+    and span.high <= @whole().high
+    and span != @whole()
+}
+
+// With no customers chosen, any customer will do, and likewise for kinds and the two brushes.
 pub data Filter {
-  distance: Span = Measure.distance.whole(),
-  size: Span = Measure.size.whole(),
+  distance: Span? = none,
+  size: Span? = none,
   customers: List<Customer> = [],
   kinds: List<Kind> = [],
 }
 
-pub fn Filter.span(self, measure: Measure) -> Span {
+pub fn Filter.span(self, measure: Measure) -> Span? {
   match measure {
     :distance => @distance
     :size => @size
@@ -48,7 +71,7 @@ pub fn Filter.span(self, measure: Measure) -> Span {
 }
 
 // Brushing one chart leaves the rest of the selection alone.
-pub fn Filter.with_span(self, measure: Measure, span: Span) -> Filter {
+pub fn Filter.with_span(self, measure: Measure, span: Span?) -> Filter {
   claim result.customers == @customers and result.kinds == @kinds
   claim every chart: Measure {
     result.span(chart) == if chart == measure { span } else { @span(chart) }
@@ -58,6 +81,12 @@ pub fn Filter.with_span(self, measure: Measure, span: Span) -> Filter {
     :distance => Filter { ..self, distance: span }
     :size => Filter { ..self, size: span }
   }
+}
+
+// Lets go of a brush that this axis can't show, as when a longer job has widened the bands.
+pub fn Filter.fitted_to(self, axis: Axis) -> Filter {
+  span = @span(axis.measure) else return self
+  if axis.is_brush(span) { self } else { @with_span(axis.measure, none) }
 }
 
 // Chooses the item, or lets it go if it was chosen.
@@ -71,12 +100,16 @@ pub fn toggled<T: Equal + Copy + Owned>(chosen: [T], item: T) -> List<T> {
 pub fn Filter.admits(self, job: Job) -> Bool {
   // A job is selected just when both charts draw it inside their brushes, and no pick excludes it.
   claim result
-    == ((every chart: Measure { @span(chart).low < chart.of_job(job) <= @span(chart).high })
+    == ((every chart: Measure {
+      if @span(chart) is some(span) {
+        (span.low == 0 or span.low < chart.of_job(job)) and chart.of_job(job) <= span.high
+      }
+    })
       and (@customers.size == 0 or any who in @customers { who == job.customer })
       and (@kinds.size == 0 or any kind in @kinds { kind == job.kind }))
 
-  @distance.holds(job.customer.miles_out())
-    and @size.holds(job.minutes)
+  (@distance?.holds(job.customer.miles_out()) else true)
+    and (@size?.holds(job.minutes) else true)
     and (@customers.is_empty() or @customers.has(job.customer))
     and (@kinds.is_empty() or @kinds.has(job.kind))
 }

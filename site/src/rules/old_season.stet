@@ -2,17 +2,19 @@
 import json { Json }
 import ./calendar { Workday, workday, workday_count }
 import ./county { Customer, Supplier }
-import ./season { Job, Kind, Minutes, ReturnVisit }
+import ./season { Job, Kind, ReturnVisit }
 import ./shares { max_stops }
 
-data OldVisit { day: Workday, minutes: Minutes }
+type OldMinutes = Int where 15 <= it <= 240 and it % 15 == 0
+
+data OldVisit { day: Workday, minutes: OldMinutes }
 
 data OldJob {
   key id: Int,
   day: Workday,
   customer: Customer,
   kind: Kind,
-  minutes: Minutes,
+  minutes: OldMinutes,
   supplier: Supplier? = none,
   return_visit: OldVisit? = none,
 } where (supplier is none or day > 0) and (return_visit?.day else workday_count) > day

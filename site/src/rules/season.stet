@@ -6,11 +6,10 @@ import ./county { Customer, Place, Supplier }
 import ./old_season { OldSeason }
 import ./shares { max_stops }
 
-pub const max_minutes = 240
+pub const max_minutes = 720
 pub const max_days_apart = 400
 
-// Time is booked by the quarter hour.
-pub type Minutes = Int where 15 <= it <= max_minutes and it % 15 == 0
+pub type Minutes = Int where 1 <= it <= max_minutes
 
 pub table Kind | label: Str {
   gates        | "Gates and rails"

@@ -4,7 +4,7 @@ import widgets/range_slider { Range }
 import ../books
 import ../rules/breakdown { Band }
 import ../rules/earnings
-import ../rules/filter { Measure, Span }
+import ../rules/filter { Axis, Measure, Span }
 import ../rules/ledger { Account }
 import ../selection
 import ../words
@@ -15,8 +15,9 @@ data Drag { pointer: Int, anchor: Int, before: Span, has_spread: Bool = false }
 
 pub view BrushChart(measure: Measure, title: Str, unit: Str) {
   var drag: Drag? = none
-  live span = selection.filter.span(measure)
-  live bands = breakdown.bands(books.accounts, selection.filter, measure, books.prices)
+  live axis = selection.axis(measure)
+  live span = selection.filter.span(measure) else @axis.whole()
+  live bands = breakdown.bands(books.accounts, selection.filter, @axis, books.prices)
   live charted = breakdown.charted(books.accounts, selection.filter, measure)
 
   fn band_under(pointer: PointerEvent) -> Int {
@@ -31,7 +32,7 @@ pub view BrushChart(measure: Measure, title: Str, unit: Str) {
 
     // A finger may only be scrolling the page, so it selects nothing until it moves across or
     // lifts.
-    if not pointer.touch { selection.brush(measure, measure.bands(anchor, anchor)) }
+    if not pointer.touch { selection.brush(measure, @axis.bands(anchor, anchor)) }
   }
 
   fn follow(pointer: PointerEvent) {
@@ -39,7 +40,7 @@ pub view BrushChart(measure: Measure, title: Str, unit: Str) {
     band = band_under(pointer)
     if pointer.id != held.pointer or (band == held.anchor and not held.has_spread) { return }
     @drag = Drag { ..held, has_spread: true }
-    selection.brush(measure, measure.bands(held.anchor, band))
+    selection.brush(measure, @axis.bands(held.anchor, band))
   }
 
   // A click on the one band that's selected lets it go.
@@ -48,8 +49,8 @@ pub view BrushChart(measure: Measure, title: Str, unit: Str) {
     if pointer.id != held.pointer { return }
     @drag = none
     if held.has_spread { return }
-    clicked = measure.bands(held.anchor, held.anchor)
-    selection.brush(measure, if clicked == held.before { measure.whole() } else { clicked })
+    clicked = @axis.bands(held.anchor, held.anchor)
+    selection.brush(measure, if clicked == held.before { @axis.whole() } else { clicked })
   }
 
   fn call_off() {
@@ -77,13 +78,13 @@ pub view BrushChart(measure: Measure, title: Str, unit: Str) {
           <Column
             measure={measure}
             band={band}
-            is_brushed={band.is_selected and @span != measure.whole()}
+            is_brushed={band.is_selected and @span != @axis.whole()}
           />
         }
         <Guides/>
         for account in @charted key account.job.id {
           <Dot
-            measure={measure}
+            axis={@axis}
             account={account}
             is_selected={@span.holds(measure.of_job(account.job))}
           />
@@ -91,11 +92,11 @@ pub view BrushChart(measure: Measure, title: Str, unit: Str) {
       </div>
       <div class="marks" aria-hidden="true">
         for edge in 0..=measure.band_count {
-          <span>{words.mark(measure, edge * measure.band_width)}</span>
+          <span>{words.mark(measure, edge * @axis.band_width)}</span>
         }
       </div>
     </div>
-    <SpanSlider measure={measure} title={title}/>
+    <SpanSlider axis={@axis} span={@span} title={title} key={@axis.band_width}/>
     <p class="unit">{unit}</p>
   </Panel>
 }
@@ -129,14 +130,16 @@ view Guide(cents: Int, label: Str, ...div) {
   </div>
 }
 
-view Dot(measure: Measure, account: Account, is_selected: Bool) {
+view Dot(axis: Axis, account: Account, is_selected: Bool) {
   job = account.job
   cents = earnings.job_hourly_cents(account, books.prices)
 
-  // Jobs of one distance or size are spread out a little, so that they don't hide each other.
-  step = if measure == :distance { 1.0 } else { 15.0 }
+  // Jobs of one distance or size are spread out a little, so that they don't hide each other, but
+  // never out of their band.
+  value = max(axis.measure.of_job(job), 1)
+  room = min(if axis.measure == :distance { 1 } else { 15 }, (value - 1) % axis.band_width + 1)
   spread = 0.2 + 0.06 * F64(job.id.floor_mod(11) * 7 % 11)
-  left = (F64(measure.of_job(job)) - step * spread) * 100.0 / F64(measure.whole().high)
+  left = (F64(value) - F64(room) * spread) * 100.0 / F64(axis.whole().high)
 
   <span
     class="dot {books.tone(cents)}"
@@ -148,23 +151,22 @@ view Dot(measure: Measure, account: Account, is_selected: Bool) {
 }
 
 // The same selection as the chart's, for the keyboard and for fine changes.
-view SpanSlider(measure: Measure, title: Str) {
-  var range = Range { low: 0, high: measure.whole().high }
-  live span = selection.filter.span(measure)
+view SpanSlider(axis: Axis, span: Span, title: Str) {
+  var range = Range { low: span.low, high: span.high }
 
   task follow_the_chart {
-    restart on @span
+    restart on span
 
-    @range = Range { low: @span.low, high: @span.high }
+    @range = Range { low: span.low, high: span.high }
   }
 
   <range_slider.Slider
     aria-label={title}
     low_label="{title} over"
     high_label="{title} up to"
-    max={measure.whole().high}
-    step={measure.band_width}
+    max={axis.whole().high}
+    step={axis.band_width}
     value={edit @range}
-    on.input={selection.brush(measure, Span { low: @range.low, high: @range.high })}
+    on.input={selection.brush(axis.measure, Span { low: @range.low, high: @range.high })}
   />
 }

@@ -168,3 +168,33 @@ test "brushes that leave no jobs say so, and can be dropped" {
   tab.click("Show all")
   expect scope(tab) == ["All 5 jobs"] and tab.value("Job size over") == "0"
 }
+
+fn set_minutes(tab: BrowserTab, customer: Str, minutes: Int) {
+  tab.click(css(".jobs button", text: customer))
+  tab.type("Minutes at the torch", "{minutes}")
+  tab.click("Save")
+}
+
+test "the size chart reaches a twelve-hour job, and keeps each dot in its band" {
+  tab = open_five_jobs()
+  set_minutes(tab, "Main St Diner", 1)
+  set_minutes(tab, "Loon Lake Marina", 91)
+  set_minutes(tab, "St. Anne School", 720)
+  expect tab.texts(css("#by-size .marks span"))
+    == ["0", "1½", "3", "4½", "6", "7½", "9", "10½", "12"]
+  plot = tab.bounding_box(css("#by-size .plot"))
+  dots = tab.bounding_boxes(css("#by-size .dot"))
+  expect dots.map(dot => ((dot.x + 3.0 - plot.x) / plot.width * 8.0).ceil())
+    == [2.0, 1.0, 1.0, 2.0, 8.0]
+  tab.type("Job size over", "630")
+  expect scope(tab) == ["1 of 5 jobs", "Over 10½, up to 12 h"]
+}
+
+test "when the bands widen, a brush is kept only if it still covers whole ones" {
+  tab = open_five_jobs()
+  (over, kept) = each(("60", "2 of 5 jobs, Over 1, up to 4 h"), ("30", "All 5 jobs"))
+  tab.type("Job size over", over)
+  set_minutes(tab, "St. Anne School", 241)
+  expect scope(tab).join(", ") == kept
+  expect tab.value("Job size up to") == if over == "60" { "240" } else { "480" }
+}

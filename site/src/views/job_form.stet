@@ -65,7 +65,7 @@ view Fields(edit draft: Draft, edit entries: Entries) {
       </select>
     </label>
     <label>"Done on" <input type="date" value={edit @entries.date}/></label>
-    <label>"Time at the torch" <select value={edit @draft.minutes}><MinuteOptions/></select></label>
+    <label>"Minutes at the torch" <input inputmode="numeric" value={edit @entries.minutes}/></label>
     <label class="whole-row">
       "Supplies fetched the weekday before"
       <select value={edit @draft.supplier}>
@@ -82,18 +82,14 @@ view Fields(edit draft: Draft, edit entries: Entries) {
       <input type="date" value={edit @entries.return_date}/>
     </label>
     <label>
-      "Time on the return"
-      <select disabled={@entries.return_date.is_empty()} value={edit @draft.return_minutes}>
-        <MinuteOptions/>
-      </select>
+      "Minutes on the return"
+      <input
+        inputmode="numeric"
+        disabled={@entries.return_date.is_empty()}
+        value={edit @entries.return_minutes}
+      />
     </label>
   </div>
-}
-
-view MinuteOptions() {
-  for minutes in 15..=max_minutes by 15 {
-    <option value="{minutes}">{words.time(minutes * 60)}</option>
-  }
 }
 
 view Outlook(reading: Reading) {
@@ -124,7 +120,12 @@ fn explain(problem: Problem) -> Text {
   }
 }
 
-table advice_for(mistake: Mistake) -> Str {
-  :date        => "Enter the date on which the job was done."
-  :return_date => "Enter the date of the return visit, or leave it blank."
+fn advice_for(mistake: Mistake) -> Text {
+  in_range = "as a whole number from 1 to {max_minutes}."
+  match mistake {
+    :date => "Enter the date on which the job was done."
+    :minutes => "Enter the minutes at the torch, {in_range}"
+    :return_date => "Enter the date of the return visit, or leave it blank."
+    :return_minutes => "Enter the minutes on the return, {in_range}"
+  }
 }

@@ -16,7 +16,7 @@ fn add_an_hour_at_the_dairy(tab: BrowserTab) {
 
 fn lengthen(tab: BrowserTab, customer: Str) {
   tab.click(css(".jobs button", text: customer))
-  tab.type("Time at the torch", "3 h")
+  tab.type("Minutes at the torch", "180")
   tab.click("Save")
 }
 
@@ -58,7 +58,7 @@ test "a return visit counts against the job that's gone back to" {
   tab = open_five_jobs()
   tab.click(css(".jobs button", text: "St. Anne School"))
   tab.type("Unpaid return visit", "2026-03-05")
-  tab.type("Time on the return", "1 h")
+  tab.type("Minutes on the return", "60")
   tab.click("Save")
 
   // It bears 11 miles of that day's trip to the marina, whose own return now bears 43.
@@ -101,7 +101,7 @@ test "Undo doesn't erase a later change that left as many jobs as before" {
 test "a form that's abandoned changes nothing, and isn't remembered" {
   tab = open_five_jobs()
   tab.click(css(".jobs button", text: "Main St Diner"))
-  tab.type("Time at the torch", "4 h")
+  tab.type("Minutes at the torch", "240")
   if each(true, false) { tab.press("escape") } else { tab.click("Cancel") }
   expect verdict(tab) == ["$51.74", "$26"]
   tab.click(css(".jobs button", text: "Main St Diner"))
@@ -173,4 +173,15 @@ test "a form in a tab that hasn't heard of a change can't remove or overwrite an
   tab.click(each("Save", "Remove"))
   expect tab.stored(:local, "season") == json.encode(season)
   expect forecast(tab) == "This job has been changed or removed since you opened it."
+}
+
+test "minutes that a job can't have are explained, and can't be saved" {
+  tab = open_five_jobs()
+  tab.click(css(".jobs button", text: "Loon Lake Marina"))
+  what = each("at the torch", "on the return")
+  tab.type("Minutes {what}", each("", "0", "721", "7.5"))
+  expect forecast(tab) == "Enter the minutes {what}, as a whole number from 1 to 720."
+  expect tab.is_disabled("Save")
+  tab.type("Minutes {what}", "7")
+  expect tab.is_enabled("Save")
 }

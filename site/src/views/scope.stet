@@ -19,12 +19,8 @@ pub view Scope() {
     }
     <div class="pills">
       for measure in Measure.all {
-        span = selection.filter.span(measure)
-        if span != measure.whole() {
-          <Chip
-            label={words.span(measure, span)}
-            on.remove={selection.brush(measure, measure.whole())}
-          />
+        if selection.filter.span(measure) is some(span) {
+          <Chip label={words.span(measure, span)} on.remove={selection.brush(measure, none)}/>
         }
       }
       for customer in selection.filter.customers {
