@@ -18,6 +18,7 @@ pub live season = @saved_season.value
 pub live prices = @saved_prices.value
 pub live accounts = ledger.accounts(@season)
 pub live days = weeks.days_for(@season.jobs)
+pub live is_billed_alike = @season.jobs.all(job => job.bill is none)
 
 // Dates are written with their years once the stops fall in more than one.
 pub live spans_years =

@@ -138,7 +138,7 @@ fn best_first<T: Copy + Owned>(standings: [Standing<T>]) -> List<Standing<T>> {
 // length means the same before and after brushing.
 pub data Scale { low: Int, high: Int } where low <= 0 < high
 
-// No job can earn more than the torch rate, but one can lose money.
+// A job can lose money, and one with a recorded bill can earn more than the torch rate.
 pub fn scale_for(accounts: [Account], prices: Prices) -> Scale {
   // No dot is cut off at an end of the scale, and nor is the target's line.
   claim result.high >= prices.target * 100
@@ -148,8 +148,9 @@ pub fn scale_for(accounts: [Account], prices: Prices) -> Scale {
     }
   }
 
-  worst = accounts.map(account => earnings.job_hourly_cents(account, prices)).min() else 0
-  Scale { low: min(worst, 0), high: max(prices.torch_rate, prices.target) * 100 }
+  rates = accounts.map(account => earnings.job_hourly_cents(account, prices))
+  highest_price = max(prices.torch_rate, prices.target) * 100
+  Scale { low: min(rates.min() else 0, 0), high: max(rates.max() else 0, highest_price) }
 }
 
 // How far along the scale a rate is, from 0 to 100.

@@ -1,7 +1,7 @@
 // Seasons for the tests to share.
 import ./calendar { made_up_monday, workday }
 import ./county { Customer, Supplier }
-import ./season { Job, Kind, Minutes, ReturnVisit, Season }
+import ./season { Bill, Job, Kind, Minutes, ReturnVisit, Season }
 
 // Leaves out any job that wouldn't fit its day.
 pub fn season_of(jobs: [Job]) -> Season {
@@ -23,6 +23,7 @@ pub data Sketch {
   customer: Customer,
   kind: Kind,
   minutes: Minutes,
+  bill: Bill?,
   supplier: Supplier?,
   goes_back: (DaysLater, Minutes)?,
 }
@@ -35,6 +36,7 @@ pub fn Sketch.job(self) -> Job {
     customer: @customer,
     kind: @kind,
     minutes: @minutes,
+    bill: @bill,
     supplier: @supplier,
     return_visit: @goes_back.map(((later, minutes)) => ReturnVisit {
       day: day + 1 + later,

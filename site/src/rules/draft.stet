@@ -3,7 +3,7 @@ import ./calendar { Day, day_count, weekday_before }
 import ./county { Customer, Supplier }
 import ./earnings { Prices }
 import ./ledger
-import ./season { Clash, Job, Kind, Minutes, ReturnVisit, Season, max_days_apart, stop_count }
+import ./season { Bill, Clash, Job, Kind, Minutes, ReturnVisit, Season, max_days_apart, stop_count }
 import ./shares { max_stops }
 
 part proofs/draft
@@ -15,6 +15,7 @@ pub data Draft {
   customer: Customer = :dairy,
   kind: Kind = :machinery,
   minutes: Minutes = 60,
+  bill: Bill? = none,
   supplier: Supplier? = none,
   return_day: Day? = none,
   return_minutes: Minutes = 30,
@@ -31,6 +32,7 @@ pub fn Draft.from_job(job: Job) -> Draft {
     customer: job.customer,
     kind: job.kind,
     minutes: job.minutes,
+    bill: job.bill,
     supplier: job.supplier,
     return_day: job.return_visit?.day,
     return_minutes: job.return_visit?.minutes else 30,
@@ -43,6 +45,7 @@ pub spec fn Draft.describes(self, job: Job) -> Bool {
     and job.customer == @customer
     and job.kind == @kind
     and job.minutes == @minutes
+    and job.bill == @bill
     and job.supplier == @supplier
     and job.return_visit?.day == @return_day
     and (job.return_visit is not some(visit) or visit.minutes == @return_minutes)
@@ -104,6 +107,7 @@ pub fn Draft.book(self, edit season: Season) -> Int {
     customer: @customer,
     kind: @kind,
     minutes: @minutes,
+    bill: @bill,
     supplier: @supplier,
     return_visit: @return_day.map(day => ReturnVisit { day, minutes: @return_minutes }),
   }

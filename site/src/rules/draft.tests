@@ -93,7 +93,8 @@ test "a forecast counts the job's work, supply run and return, in any made-up se
   // Sums are in 120ths of a cent here, and a mile takes 120 seconds.
   driving = stops.sum(((day, place, _)) => seconds_added(season, day, place))
   seconds = driving + stops.sum(((_, _, minutes)) => minutes * 60)
-  kept = job.minutes * rates.torch_rate * 200 - driving * rates.truck_cost
+  billed = if job.bill is some(cents) { cents * 120 } else { job.minutes * rates.torch_rate * 200 }
+  kept = billed - driving * rates.truck_cost
   var fee = 0
   while (kept + fee * 12_000) * 3600 < rates.target * 12_000 * seconds { fee += 1 }
   expect forecast == :pays((kept * 30).floor_div(seconds), fee)

@@ -1,6 +1,7 @@
 // What jobs paid for each hour that they really took, and the callout fee that would mend it.
 import json { Json }
 import ./ledger { Account }
+import ./season { Job }
 import ./shares { ticks_per_mile }
 
 // Money is counted in bits. A tick's driving at a cent a mile costs one bit, so a share of a day's
@@ -20,10 +21,15 @@ pub data Prices {
 pub Prices is Json
 
 // These two are in bits.
-pub fn Prices.bill_for(self, minutes: Int) -> Int {
-  claim result * 60 == minutes * @torch_rate * bits_per_dollar
+pub fn Prices.bill_for(self, job: Job) -> Int {
+  claim if job.bill is some(cents) {
+    result == cents * bits_per_cent
+  } else {
+    result * 60 == job.minutes * @torch_rate * bits_per_dollar
+  }
 
-  minutes * @torch_rate * (bits_per_dollar / 60)
+  if job.bill is some(cents) { return cents * bits_per_cent }
+  job.minutes * @torch_rate * (bits_per_dollar / 60)
 }
 
 pub fn Prices.cost_of(self, ticks: Int) -> Int {
@@ -51,9 +57,16 @@ pub data Earnings {
   truck_cost: Int,
 }
 
+pub spec fn charged(job: Job, prices: Prices) -> Int {
+  match job.bill {
+    some(cents) => cents * bits_per_cent
+    none => job.minutes * prices.torch_rate * (bits_per_dollar / 60)
+  }
+}
+
 // What's left of the bills, with a fee in dollars added to each, once the truck has been paid for.
 pub spec fn take_home(accounts: [Account], prices: Prices, fee: Int) -> Int {
-  accounts.sum(account => account.job.minutes) * prices.torch_rate * (bits_per_dollar / 60)
+  accounts.sum(account => charged(account.job, prices))
     + fee * bits_per_dollar * accounts.size
     - accounts.sum(account => account.ticks()) * prices.truck_cost
 }
@@ -77,21 +90,36 @@ pub spec fn is_least_fee(accounts: [Account], prices: Prices, fee: Int) -> Bool 
     and every less in 0..fee { not reaches_target(accounts, prices, less) }
 }
 
+pub spec fn beats_torch_rate(job: Job, prices: Prices) -> Bool {
+  job.bill is some(cents) and cents * 60 > job.minutes * prices.torch_rate * 100
+}
+
+// What he has already charged doesn't change when he changes his rate.
+pub proof fn recorded_bills_stay(
+  accounts: [Account],
+  prices: Prices,
+  rate: HourlyDollars,
+  fee: Int,
+) {
+  require every account in accounts { account.job.bill is not none }
+  claim take_home(accounts, Prices { ..prices, torch_rate: rate }, fee)
+    == take_home(accounts, prices, fee)
+}
+
 pub fn tally(accounts: [Account], prices: Prices) -> Earnings {
   claim result.jobs == accounts.size and result.seconds == seconds_spent(accounts)
   claim result.billed - result.truck_cost == take_home(accounts, prices, 0)
   claim result.seconds
     == result.torch_seconds + result.travel_seconds + result.supply_seconds + result.return_seconds
 
-  torch_minutes = accounts.sum(account => account.job.minutes)
   Earnings {
     jobs: accounts.size,
     seconds: accounts.sum(account => account.seconds()),
-    torch_seconds: torch_minutes * 60,
+    torch_seconds: accounts.sum(account => account.job.minutes) * 60,
     travel_seconds: accounts.sum(account => account.travel),
     supply_seconds: accounts.sum(account => account.supply_seconds()),
     return_seconds: accounts.sum(account => account.return_seconds()),
-    billed: prices.bill_for(torch_minutes),
+    billed: accounts.sum(account => prices.bill_for(account.job)),
     truck_cost: prices.cost_of(accounts.sum(account => account.ticks())),
   }
 }
@@ -105,13 +133,15 @@ pub fn hourly_cents(accounts: [Account], prices: Prices, fee: Int = 0) -> Int? {
     (cents >= prices.target * 100) == reaches_target(accounts, prices, fee)
   }
 
-  // He's never told that he earned more than he charged.
-  claim if result is some(cents) and fee == 0 { cents <= prices.torch_rate * 100 }
+  // He's never told that he earned more than the torch rate, unless a recorded bill beats it.
+  claim if result is some(cents) and fee == 0 {
+    cents <= prices.torch_rate * 100
+      or any account in accounts { beats_torch_rate(account.job, prices) }
+  }
 
   if accounts.is_empty() { return none }
   totals = tally(accounts, prices)
   prove totals.torch_seconds <= totals.seconds and totals.truck_cost >= 0
-  prove totals.billed * 3600 == totals.torch_seconds * prices.torch_rate * bits_per_dollar
   kept = totals.billed + fee * bits_per_dollar * totals.jobs - totals.truck_cost
   (kept * 3600).floor_div(totals.seconds * bits_per_cent)
 }

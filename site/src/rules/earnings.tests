@@ -56,3 +56,15 @@ test "a job that's exactly on the target doesn't fall short, and one that's just
   // One tick more of driving leaves it at $59.98.
   expect count_short([Account { ..quick_job(54), supply_run: 1 }], prices, 125) == 1
 }
+
+test "a recorded bill stands whatever the torch rate, and the fee goes on top of it" {
+  // He keeps $49.50 for 17 minutes, which at $200 an hour should pay $56.67.
+  billed = Account { ..quick_job(1), job: Job { ..quick_job(1).job, bill: 5000 } }
+  rates = Prices { ..prices, torch_rate: each(1, 100, 500), target: 200 }
+  expect hourly_cents([billed], rates) == 17_470 and callout_fee([billed], rates) == 8
+}
+
+test "a bill of nothing isn't a blank one" {
+  free = Account { ..quick_job(1), job: Job { ..quick_job(1).job, bill: 0 } }
+  expect tally([free, quick_job(1)], prices).billed == 25 * bits_per_dollar
+}

@@ -11,6 +11,9 @@ pub const max_days_apart = 400
 
 pub type Minutes = Int where 1 <= it <= max_minutes
 
+// What he charged for a job, without materials, in cents.
+pub type Bill = Int where 0 <= it <= 9_999_999
+
 pub table Kind | label: Str {
   gates        | "Gates and rails"
   machinery    | "Farm machinery"
@@ -22,14 +25,15 @@ pub table Kind | label: Str {
 
 pub data ReturnVisit { day: Day, minutes: Minutes }
 
-// Only `minutes`, the time at the torch, is billed. Supplies are fetched on the last weekday
-// before.
+// With no recorded bill, a job is billed for `minutes`, its time at the torch. Supplies are fetched
+// on the last weekday before.
 pub data Job {
   key id: Int,
   day: Day,
   customer: Customer,
   kind: Kind,
   minutes: Minutes,
+  bill: Bill? = none,
   supplier: Supplier? = none,
   return_visit: ReturnVisit? = none,
 } where (supplier is none or day > 0) and (return_visit?.day else day_count) > day

@@ -12,7 +12,7 @@ pub view Customers() {
 
   <Panel
     title="Customers"
-    hint="All are billed at the same rate. Pick some to see what they really pay."
+    hint="{if books.is_billed_alike { "All are billed at the same rate. " } else { "" }}Pick some to see what they really pay."
     class="whole-row"
     id="customers"
   >

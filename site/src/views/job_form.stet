@@ -67,6 +67,10 @@ view Fields(edit draft: Draft, edit entries: Entries) {
     <label>"Done on" <input type="date" value={edit @entries.date}/></label>
     <label>"Minutes at the torch" <input inputmode="numeric" value={edit @entries.minutes}/></label>
     <label class="whole-row">
+      "Billed, without materials"
+      <input inputmode="decimal" placeholder="Blank for the torch rate" value={edit @entries.bill}/>
+    </label>
+    <label class="whole-row">
       "Supplies fetched the weekday before"
       <select value={edit @draft.supplier}>
         <option value="">"None"</option>
@@ -125,6 +129,7 @@ fn advice_for(mistake: Mistake) -> Text {
   match mistake {
     :date => "Enter the date on which the job was done."
     :minutes => "Enter the minutes at the torch, {in_range}"
+    :bill => "Enter a bill from $0 to $99,999.99, or leave it blank for the torch rate."
     :return_date => "Enter the date of the return visit, or leave it blank."
     :return_minutes => "Enter the minutes on the return, {in_range}"
   }

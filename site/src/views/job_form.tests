@@ -185,3 +185,29 @@ test "minutes that a job can't have are explained, and can't be saved" {
   tab.type("Minutes {what}", "7")
   expect tab.is_enabled("Save")
 }
+
+test "a bill is recorded, can beat the torch rate, and can be blanked again" {
+  tab = open_five_jobs()
+  diner = css(".jobs button", text: "Main St Diner")
+  tab.click(diner)
+  tab.type("Billed, without materials", "1,00")
+  expect forecast(tab)
+    == "Enter a bill from $0 to $99,999.99, or leave it blank for the torch rate."
+  expect tab.is_disabled("Save")
+
+  // He keeps $190 for 38 minutes.
+  tab.type("Billed, without materials", "$192")
+  expect forecast(tab) == "It really pays $300.00 an hour, which meets the target."
+  tab.click("Save")
+  expect job_rows(tab)[4]
+    == "Main St Diner | $300.00 | Mar 3 | 30 min | 8 min | – | – | $192.00 | $2.00"
+  expect tab.attribute(css("#by-size .dot:last-child"), "style") is some(style)
+    and style.contains("bottom: 100%")
+  expect not tab.screen().contains("same rate") and not tab.screen().contains("He charges")
+  tab.click(diner)
+  expect tab.value("Billed, without materials") == "192.00"
+  tab.type("Billed, without materials", "")
+  tab.click("Save")
+  expect verdict(tab) == ["$51.74", "$26"]
+  expect tab.screen().contains("same rate") and tab.screen().contains("He charges")
+}

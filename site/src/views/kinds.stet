@@ -13,7 +13,7 @@ pub view Kinds() {
 
   <Panel
     title="Kinds of work"
-    hint="Each ring shows where the time went. Only the yellow part is billed."
+    hint="Each ring shows where the time went. Only the yellow part is {if books.is_billed_alike { "billed" } else { "at the torch" }}."
     class="whole-row"
     id="kinds"
   >

@@ -12,7 +12,11 @@ pub view Verdict(accounts: List<Account>) {
 
   if @hourly is some(cents) {
     <div class="rate {books.tone(cents)}">
-      <p>"He charges {words.dollars(books.prices.torch_rate)} an hour, and really earns"</p>
+      if books.is_billed_alike {
+        <p>"He charges {words.dollars(books.prices.torch_rate)} an hour, and really earns"</p>
+      } else {
+        <p>"For all the time it takes, this work earns"</p>
+      }
       <p><strong id="hourly">{words.cents(cents)}</strong> " an hour"</p>
       <p id="workings">
         <Money bits={@totals.billed}/>
