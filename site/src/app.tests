@@ -1,6 +1,6 @@
 import test_tabs { css, open_tab, wait }
 import ./rules/calendar { workday }
-import ./rules/county { Customer }
+import ./rules/cast { Customer, name_of, site_of }
 import ./rules/diaries { season_of }
 import ./rules/season { Job, Season }
 import ./tabs { enter, open_five_jobs, open_with, scope, verdict }
@@ -44,7 +44,7 @@ test "every figure in the verdict is for the selected jobs alone" {
 
 test "a job that its fee brings exactly to the target isn't said to fall short" {
   tab = open_with(season_of([
-    Job { id: 1, day: workday(0), customer: :marina, kind: :gates, minutes: 15 },
+    Job { id: 1, day: workday(0), customer: site_of(:marina), kind: name_of(:gates), minutes: 15 },
   ]))
   expect tab.texts(css("#fee-effect, #still-short"))
     == ["That brings in $125 more, and makes it $60.00 an hour."]
@@ -81,11 +81,14 @@ test "everything is colored by whether it meets the target" {
   }
 
   tab.type("Job size up to", "60")
-  tab.click(css(".rank[data-customer=dairy]"))
+  tab.click(css(".rank[data-customer='Hollis Dairy']"))
   for (target, tone) in [("56", "met"), ("57", "short")] {
     enter(tab, "Target", target)
     for place in [
-      ".tile", ".phone-bar", ".rank[data-customer=dairy]", ".pin[data-customer=dairy]",
+      ".tile",
+      ".phone-bar",
+      ".rank[data-customer='Hollis Dairy']",
+      ".pin[data-customer='Hollis Dairy']",
     ] {
       expect tab.count(css("{place} .{tone}")) == 1
     }
@@ -115,7 +118,7 @@ test "a price that makes no sense changes nothing" {
 }
 
 test "a season with no jobs has no rate and no fee" {
-  tab = open_with(Season())
+  tab = open_with(Season(cast.names))
   expect verdict(tab) == []
   expect tab.is_visible("There are no jobs to add up.")
 }
@@ -156,7 +159,13 @@ test "on a phone the page fits, and the figures stay in sight while brushing" {
 test "a season with every day full can be brushed and changed" {
   set_time_limit(120s)
   tab = open_with(season_of(List.filled_by(200, id => {
-    Job { id, day: workday(id / 5), customer: Customer.all[id % 10], kind: :gates, minutes: 60 }
+    Job {
+      id,
+      day: workday(id / 5),
+      customer: site_of(Customer.all[id % 10]),
+      kind: name_of(:gates),
+      minutes: 60,
+    }
   })))
 
   tab.type("Distance up to", "4")

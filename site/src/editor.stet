@@ -12,7 +12,7 @@ pub var opened: Draft? = none
 // Changes that came in quick succession, oldest first, each with its notice.
 var undoable: List<(Text, books.Change)> = []
 
-pub fn open_new(day: Day) { @opened = Draft { day } }
+pub fn open_new(day: Day) { @opened = Draft.on_day(day, books.season.names) }
 pub fn open(job: Job) { @opened = Draft.from_job(job) }
 pub fn close() { @opened = none }
 
@@ -24,14 +24,14 @@ pub fn save(draft: Draft) {
 
   // It doesn't say "Saved", since the browser may have refused that.
   done = if draft.original is none { "Added a job" } else { "Changed the job" }
-  offer_undo("{done} at {draft.customer.label} on {books.date(draft.day)}.", change)
+  offer_undo("{done} at {draft.customer.name} on {books.date(draft.day)}.", change)
 }
 
 pub fn remove(job: Job) {
   // The form stays open, and says that the job has changed.
   change = books.remove(job) catch _ { return }
   close()
-  offer_undo("Removed the job at {job.customer.label} on {books.date(job.day)}.", change)
+  offer_undo("Removed the job at {job.customer.name} on {books.date(job.day)}.", change)
 }
 
 pub fn make_up_season() {

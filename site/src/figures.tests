@@ -1,7 +1,7 @@
 // Reads the page's times and sums back as a person would, and adds them up.
 import test_tabs { BrowserTab, css }
 import ./rules/calendar { workday }
-import ./rules/county { Customer, Supplier }
+import ./rules/cast { Customer, Supplier, name_of, run_to, site_of }
 import ./rules/diaries { season_of }
 import ./rules/earnings { CentsPerMile }
 import ./rules/season { Job, ReturnVisit }
@@ -46,10 +46,10 @@ fn open_busy_week(calls: [Call], truck_cost: Int) -> BrowserTab {
   tab = open_with(season_of(List.filled_by(calls.size, id => Job {
     id,
     day: workday(1),
-    customer: calls[id].customer,
-    kind: if calls[id].is_gate { :gates } else { :trailers },
+    customer: site_of(calls[id].customer),
+    kind: name_of(if calls[id].is_gate { :gates } else { :trailers }),
     minutes: 15,
-    supplier: calls[id].supplier,
+    supplies: calls[id].supplier.map(run_to),
     return_visit: if calls[id].goes_back {
       ReturnVisit { day: workday(2), minutes: 30 }
     } else {
@@ -81,7 +81,9 @@ test "what's shown adds up, from the days' round trips to the jobs and the verdi
   expect column(tab, 9, bits_in) == miles.sum() * truck_cost * 120
 
   // Part of a day has the verdict of just its rows.
-  tab.click(css(".tile[data-kind={if calls[0].is_gate { "gates" } else { "trailers" }}]"))
+  tab.click(
+    css(".tile[data-kind='{if calls[0].is_gate { "Gates and rails" } else { "Trailers" }}']")
+  )
   times = [4, 5, 6, 7].map(position => column(tab, position, seconds_in))
   expect tab.texts(css(".time-spent dd")).map(text => seconds_in(text)) == times
   workings = tab.texts(css("#workings"))[0].replace(" billed, less ", "|")

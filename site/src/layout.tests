@@ -1,8 +1,7 @@
 // Whatever the window's size, the controls have to stay put, and what's written has to be legible.
 import test_tabs { BrowserTab, css, wait }
-import ./rules/county { Customer }
+import ./rules/cast { Customer, Kind }
 import ./rules/diaries { five_jobs }
-import ./rules/season { Kind }
 import ./tabs { enter, open_five_jobs, open_with, scope }
 
 with test_tabs
@@ -43,12 +42,12 @@ test "no selection moves the charts, at any size of window" {
   // These events don't scroll, as a click would. The selection has no jobs, then needs no fee, then
   // needs one, and ends with more labels than fit on a line.
   for customer in Customer.all[1..] {
-    expect shift(tab, () => tab.fire_event(css(".rank[data-customer={customer.name}]"), "click"))
+    expect shift(tab, () => tab.fire_event(css(".rank[data-customer='{customer.label}']"), "click"))
       <= 1.0
   }
 
   for kind in Kind.all {
-    expect shift(tab, () => tab.fire_event(css(".tile[data-kind={kind.name}]"), "click")) <= 1.0
+    expect shift(tab, () => tab.fire_event(css(".tile[data-kind='{kind.label}']"), "click")) <= 1.0
   }
 
   expect tab.count(css(".pill")) == 17

@@ -2,8 +2,7 @@
 import ./books
 import ./rules/breakdown
 import ./rules/calendar { Day }
-import ./rules/county { Customer }
-import ./rules/season { Kind }
+import ./rules/names { Name, Site }
 import ./rules/trip
 import ./rules/filter as filters { Axis, Filter, Measure, Span }
 
@@ -20,7 +19,7 @@ pub live day = if books.days.has(@chosen_day) {
 live distances = Measure.distance.axis_for(books.season.jobs)
 live sizes = Measure.size.axis_for(books.season.jobs)
 
-pub live filter = @chosen.fitted_to(@distances).fitted_to(@sizes)
+pub live filter = @chosen.among(books.season.names).fitted_to(@distances).fitted_to(@sizes)
 pub live accounts = @filter.select(books.accounts)
 pub live is_filtered = @filter != Filter {}
 pub live scale = breakdown.scale_for(books.accounts, books.prices)
@@ -34,11 +33,11 @@ pub fn axis(measure: Measure) -> Axis {
 
 pub fn brush(measure: Measure, span: Span?) { @chosen = @filter.with_span(measure, span) }
 
-pub fn toggle_customer(customer: Customer) {
+pub fn toggle_customer(customer: Site) {
   @chosen = Filter { ..@filter, customers: filters.toggled(@filter.customers, customer) }
 }
 
-pub fn toggle_kind(kind: Kind) {
+pub fn toggle_kind(kind: Name) {
   @chosen = Filter { ..@filter, kinds: filters.toggled(@filter.kinds, kind) }
 }
 

@@ -57,6 +57,8 @@ pub fn weekday_and_date(day: Day, with_year: Bool) -> Text {
 
 pub fn clash(problem: Clash, with_year: Bool) -> Text {
   match problem {
+    :unknown_name =>
+      "The jobs have been replaced since you opened this, and don't have these names."
     :day_is_full(day) =>
       "{date(day, with_year)} already has {max_stops} stops, which is all that a day holds."
     :too_far_apart(first, last) => "The stops on {date(first, true)} and {date(last, true)} would be over {max_days_apart} days apart."
@@ -64,18 +66,18 @@ pub fn clash(problem: Clash, with_year: Bool) -> Text {
 }
 
 pub fn stop_name(charge: Charge) -> Text {
-  if charge.stop.purpose == :supplies and charge.job.supplier is some(supplier) {
-    return supplier.label
+  if charge.stop.purpose == :supplies and charge.job.supplies is some(run) {
+    return run.supplier.name
   }
 
-  charge.job.customer.label
+  charge.job.customer.name
 }
 
 pub fn stop_reason(charge: Charge, with_year: Bool) -> Text {
   job = charge.job
   match charge.stop.purpose {
-    :work => "{job.kind.label}, {time(job.minutes * 60)}"
-    :supplies => "Supplies for {job.customer.label}"
+    :work => "{job.kind}, {time(job.minutes * 60)}"
+    :supplies => "Supplies for {job.customer.name}"
     :return_visit => "Unpaid return, for the {date(job.day, with_year)} job"
   }
 }

@@ -1,10 +1,9 @@
 // What each chart shows. A chart heeds every part of the filter but its own, so that what's just
 // outside a selection can still be seen, and chosen.
-import ./county { Customer }
 import ./earnings { Earnings, Prices, is_hourly, is_least_fee, seconds_spent }
 import ./filter { Axis, Filter, Measure, Span }
 import ./ledger { Account }
-import ./season { Kind }
+import ./names { Name, Site }
 
 part proofs/breakdown
 
@@ -72,8 +71,13 @@ pub fn bands(accounts: [Account], filter: Filter, axis: Axis, prices: Prices) ->
 // How a customer or a kind of work stands.
 pub data Standing<T> { who: T, summary: Summary }
 
-pub fn customers(accounts: [Account], filter: Filter, prices: Prices) -> List<Standing<Customer>> {
-  claim is_permutation(result.map(it => it.who), Customer.all) and is_best_first(result)
+pub fn customers(
+  all: [Site],
+  accounts: [Account],
+  filter: Filter,
+  prices: Prices,
+) -> List<Standing<Site>> {
+  claim is_permutation(result.map(it => it.who), all) and is_best_first(result)
 
   // A customer's row shows what the verdict would, if that customer alone were picked.
   claim every it in result {
@@ -81,11 +85,11 @@ pub fn customers(accounts: [Account], filter: Filter, prices: Prices) -> List<St
   }
 
   ranked = Filter { ..filter, customers: [] }.select(accounts)
-  standings = Customer.all.map(who => {
+  standings = all.map(who => {
     Standing { who, summary: summarize(ranked.filter(it => it.job.customer == who), prices) }
   })
 
-  prove standings.map(it => it.who) == Customer.all
+  prove standings.map(it => it.who) == all
   prove every it in standings {
     it.summary.is_for(Filter { ..filter, customers: [it.who] }, accounts, prices)
   } by {
@@ -96,18 +100,23 @@ pub fn customers(accounts: [Account], filter: Filter, prices: Prices) -> List<St
   best_first(standings)
 }
 
-pub fn kinds(accounts: [Account], filter: Filter, prices: Prices) -> List<Standing<Kind>> {
-  claim is_permutation(result.map(it => it.who), Kind.all) and is_best_first(result)
+pub fn kinds(
+  all: [Name],
+  accounts: [Account],
+  filter: Filter,
+  prices: Prices,
+) -> List<Standing<Name>> {
+  claim is_permutation(result.map(it => it.who), all) and is_best_first(result)
   claim every it in result {
     it.summary.is_for(Filter { ..filter, kinds: [it.who] }, accounts, prices)
   }
 
   ranked = Filter { ..filter, kinds: [] }.select(accounts)
-  standings = Kind.all.map(who => {
+  standings = all.map(who => {
     Standing { who, summary: summarize(ranked.filter(it => it.job.kind == who), prices) }
   })
 
-  prove standings.map(it => it.who) == Kind.all
+  prove standings.map(it => it.who) == all
   prove every it in standings {
     it.summary.is_for(Filter { ..filter, kinds: [it.who] }, accounts, prices)
   } by {

@@ -1,11 +1,11 @@
 // Seasons for the tests to share.
 import ./calendar { made_up_monday, workday }
-import ./county { Customer, Supplier }
-import ./season { Bill, Job, Kind, Minutes, ReturnVisit, Season }
+import ./cast { Customer, Kind, Supplier, name_of, run_to, site_of }
+import ./season { Bill, Job, Minutes, ReturnVisit, Season }
 
 // Leaves out any job that wouldn't fit its day.
 pub fn season_of(jobs: [Job]) -> Season {
-  var season = Season()
+  var season = Season(cast.names)
   for job in jobs {
     _ = season.put(job) catch _ { continue }
   }
@@ -33,11 +33,11 @@ pub fn Sketch.job(self) -> Job {
   Job {
     id: @id,
     day,
-    customer: @customer,
-    kind: @kind,
+    customer: site_of(@customer),
+    kind: name_of(@kind),
     minutes: @minutes,
     bill: @bill,
-    supplier: @supplier,
+    supplies: @supplier.map(run_to),
     return_visit: @goes_back.map(((later, minutes)) => ReturnVisit {
       day: day + 1 + later,
       minutes,
@@ -55,18 +55,30 @@ pub fn season_from(sketches: [Sketch]) -> Season { season_of(sketches.map(it => 
 //     Day 3  Back to the marina, alone.                      54
 pub fn five_jobs() -> Season {
   season_of([
-    Job { id: 1, day: workday(0), customer: :dairy, kind: :stainless, minutes: 120 },
-    Job { id: 2, day: workday(0), customer: :dairy, kind: :gates, minutes: 60 },
-    Job { id: 3, day: workday(1), customer: :diner, kind: :stainless, minutes: 30 },
+    Job {
+      id: 1,
+      day: workday(0),
+      customer: site_of(:dairy),
+      kind: name_of(:stainless),
+      minutes: 120,
+    },
+    Job { id: 2, day: workday(0), customer: site_of(:dairy), kind: name_of(:gates), minutes: 60 },
+    Job {
+      id: 3,
+      day: workday(1),
+      customer: site_of(:diner),
+      kind: name_of(:stainless),
+      minutes: 30,
+    },
     Job {
       id: 4,
       day: workday(2),
-      customer: :marina,
-      kind: :aluminum,
+      customer: site_of(:marina),
+      kind: name_of(:aluminum),
       minutes: 90,
-      supplier: :gas,
+      supplies: run_to(:gas),
       return_visit: ReturnVisit { day: workday(3), minutes: 45 },
     },
-    Job { id: 5, day: workday(2), customer: :school, kind: :gates, minutes: 240 },
+    Job { id: 5, day: workday(2), customer: site_of(:school), kind: name_of(:gates), minutes: 240 },
   ])
 }

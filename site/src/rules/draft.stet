@@ -1,9 +1,12 @@
 // A job as it's being filled in. Its fields needn't agree with each other until it's booked.
 import ./calendar { Day, day_count, weekday_before }
-import ./county { Customer, Supplier }
+import ./cast
 import ./earnings { Prices }
 import ./ledger
-import ./season { Bill, Clash, Job, Kind, Minutes, ReturnVisit, Season, max_days_apart, stop_count }
+import ./names as naming { Name, Names, Site }
+import ./season {
+  Bill, Clash, Job, Minutes, ReturnVisit, Season, Supplies, max_days_apart, stop_count,
+}
 import ./shares { max_stops }
 
 part proofs/draft
@@ -12,16 +15,30 @@ part proofs/draft
 pub data Draft {
   original: Job? = none,
   day: Day,
-  customer: Customer = :dairy,
-  kind: Kind = :machinery,
+  customer: Site = cast.site_of(:dairy),
+  kind: Name = cast.name_of(:machinery),
   minutes: Minutes = 60,
   bill: Bill? = none,
-  supplier: Supplier? = none,
+  supplies: Supplies? = none,
   return_day: Day? = none,
   return_minutes: Minutes = 30,
 }
 
 pub type Problem = changed_elsewhere | no_day_for_supplies | return_too_soon | clashes(Clash)
+
+// A new job. It's none if there's nobody to do one for.
+pub fn Draft.on_day(day: Day, names: Names) -> Draft? {
+  usual = Draft { day }
+  Draft {
+    day,
+    customer: if names.customers.has(usual.customer) {
+      usual.customer
+    } else {
+      try names.customers.first()
+    },
+    kind: if names.kinds.has(usual.kind) { usual.kind } else { try names.kinds.first() },
+  }
+}
 
 pub fn Draft.from_job(job: Job) -> Draft {
   claim result.original == job and result.describes(job)
@@ -33,7 +50,7 @@ pub fn Draft.from_job(job: Job) -> Draft {
     kind: job.kind,
     minutes: job.minutes,
     bill: job.bill,
-    supplier: job.supplier,
+    supplies: job.supplies,
     return_day: job.return_visit?.day,
     return_minutes: job.return_visit?.minutes else 30,
   }
@@ -46,7 +63,7 @@ pub spec fn Draft.describes(self, job: Job) -> Bool {
     and job.kind == @kind
     and job.minutes == @minutes
     and job.bill == @bill
-    and job.supplier == @supplier
+    and job.supplies == @supplies
     and job.return_visit?.day == @return_day
     and (job.return_visit is not some(visit) or visit.minutes == @return_minutes)
 }
@@ -55,20 +72,23 @@ pub spec fn Draft.describes(self, job: Job) -> Bool {
 pub spec fn Draft.bystanders(self, jobs: [Job]) -> [Job] { jobs.filter(job => @original != job) }
 
 pub spec fn Draft.stops_on(self, day: Int) -> Bool {
-  day == @day or (@supplier is not none and day == weekday_before(@day)) or @return_day == day
+  day == @day or (@supplies is not none and day == weekday_before(@day)) or @return_day == day
 }
 
 pub spec fn Draft.is_in_reach(self, jobs: [Job]) -> Bool {
-  first = if @supplier is none { @day } else { weekday_before(@day) }
+  first = if @supplies is none { @day } else { weekday_before(@day) }
   last = @return_day else @day
   last - first <= max_days_apart and every job in jobs {
     last - job.first_day() <= max_days_apart and job.last_day() - first <= max_days_apart
   }
 }
 
-pub spec fn Draft.fits(self, jobs: [Job]) -> Bool {
+pub spec fn Draft.fits(self, names: Names, jobs: [Job]) -> Bool {
   (@original is not some(opened) or jobs.has(opened))
-    and (@supplier is none or @day > 0)
+    and names.customers.has(@customer)
+    and names.kinds.has(@kind)
+    and (@supplies is not some(run) or names.suppliers.has(run.supplier))
+    and (@supplies is none or @day > 0)
     and (@return_day is not some(return_day) or return_day > @day)
     and @is_in_reach(@bystanders(jobs))
     and every day in 0..day_count {
@@ -78,7 +98,7 @@ pub spec fn Draft.fits(self, jobs: [Job]) -> Bool {
 
 // Puts the job in the season, and returns its id.
 pub fn Draft.book(self, edit season: Season) -> Int {
-  claim succeeds == @fits(old season.jobs)
+  claim succeeds == @fits(old season.names, old season.jobs)
   claim if fails { identical(season, old season) }
   claim if succeeds {
     season.jobs.last() is some(job)
@@ -99,7 +119,7 @@ pub fn Draft.book(self, edit season: Season) -> Int {
 
   // By now the original's id may belong to quite another job, which mustn't be overwritten.
   if @original is some(opened) and not season.jobs.has(opened) { fail Problem.changed_elsewhere }
-  if @supplier is not none and @day == 0 { fail Problem.no_day_for_supplies }
+  if @supplies is not none and @day == 0 { fail Problem.no_day_for_supplies }
   if @return_day is some(day) and day <= @day { fail Problem.return_too_soon }
   job = Job {
     id: @original?.id else season.free_id(),
@@ -108,7 +128,7 @@ pub fn Draft.book(self, edit season: Season) -> Int {
     kind: @kind,
     minutes: @minutes,
     bill: @bill,
-    supplier: @supplier,
+    supplies: @supplies,
     return_visit: @return_day.map(day => ReturnVisit { day, minutes: @return_minutes }),
   }
 

@@ -1,4 +1,5 @@
 import ./calendar { Workday, workday }
+import ./cast { name_of, run_to, site_of }
 import ./county { Place }
 import ./diaries { Sketch, five_jobs, season_from, season_of }
 import ./orders
@@ -20,9 +21,9 @@ test "an hour at the dairy pays more on a day when he's going there anyway" {
 }
 
 test "a draft whose days don't fit together is refused" {
-  expect Draft { day: 0, supplier: :gas }.forecast(Season(), prices)
+  expect Draft { day: 0, supplies: run_to(:gas) }.forecast(Season(cast.names), prices)
     == :refused(:no_day_for_supplies)
-  expect Draft { day: 5, return_day: each(4, 5) }.forecast(Season(), prices)
+  expect Draft { day: 5, return_day: each(4, 5) }.forecast(Season(cast.names), prices)
     == :refused(:return_too_soon)
 }
 
@@ -43,7 +44,8 @@ test "a new job joins any season, and leaves its jobs as they were" (
   before = copy season.jobs
   if stop_count(before, day) == max_stops { return }
   id = Draft { day }.book(edit season)
-  expect season.jobs == before + [Job { id, day, customer: :dairy, kind: :machinery, minutes: 60 }]
+  expect season.jobs
+    == before + [Job { id, day, customer: site_of(:dairy), kind: name_of(:machinery), minutes: 60 }]
 }
 
 test "a job that's been changed since it was opened is refused, though its id is still there" {
@@ -75,15 +77,13 @@ test "a forecast counts the job's work, supply run and return, in any made-up se
   job = sketch.job()
   season = sample.made_up(seed)
   forecast = Draft { ..Draft.from_job(job), original: none }.forecast(season, rates)
-  var stops: List<(Int, Place, Int)> = [(job.day, job.customer.place(), job.minutes)]
-  if job.supplier is some(supplier) {
+  var stops: List<(Int, Place, Int)> = [(job.day, job.customer.place, job.minutes)]
+  if job.supplies is some(run) {
     supply_day = job.day - [3, 1, 1, 1, 1, 1, 2][job.day % 7]
-    stops.push((supply_day, supplier.place(), supplier.counter_minutes))
+    stops.push((supply_day, run.supplier.place, run.minutes))
   }
 
-  if job.return_visit is some(visit) {
-    stops.push((visit.day, job.customer.place(), visit.minutes))
-  }
+  if job.return_visit is some(visit) { stops.push((visit.day, job.customer.place, visit.minutes)) }
 
   if stops.any(((day, _, _)) => stop_count(season.jobs, day) == max_stops) {
     expect forecast is :refused(:clashes(:day_is_full(_)))
@@ -98,4 +98,16 @@ test "a forecast counts the job's work, supply run and return, in any made-up se
   var fee = 0
   while (kept + fee * 12_000) * 3600 < rates.target * 12_000 * seconds { fee += 1 }
   expect forecast == :pays((kept * 30).floor_div(seconds), fee)
+}
+
+test "a form that has outlasted the names in it is refused" {
+  others = Names { customers: [site_of(:diner)], kinds: [name_of(:gates)] }
+  fresh = Draft.on_day(9, others) else panic("there's a customer")
+  expect fresh.forecast(Season(others), prices) is :pays(_, _)
+  stale = each(
+    Draft { ..fresh, customer: Site { ..fresh.customer, place: county.shop } },
+    Draft { ..fresh, kind: name_of(:heavy) },
+    Draft { ..fresh, supplies: run_to(:gas) },
+  )
+  expect stale.forecast(Season(others), prices) == :refused(:clashes(:unknown_name))
 }

@@ -1,3 +1,4 @@
+import ./cast { name_of, site_of }
 import ./diaries { five_jobs }
 import ./ledger
 import ./season { Job }
@@ -6,7 +7,7 @@ const prices = Prices { torch_rate: 100, truck_cost: 50, target: 60 }
 
 // A 15-minute job that bears this many miles.
 fn quick_job(miles: Int) -> Account {
-  job = Job { id: 1, day: 0, customer: :marina, kind: :gates, minutes: 15 }
+  job = Job { id: 1, day: 0, customer: site_of(:marina), kind: name_of(:gates), minutes: 15 }
   Account { job, travel: miles * 120, supply_run: 0, return_trip: 0 }
 }
 

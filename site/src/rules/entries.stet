@@ -2,28 +2,45 @@
 import ./calendar { date_of, read_day }
 import ./cells { bill_text, read_bill, read_minutes }
 import ./draft { Draft }
+import ./names { Site }
+import ./season { Supplies }
 
-pub data Entries { date: Text, minutes: Text, bill: Text, return_date: Text, return_minutes: Text }
+pub data Entries {
+  date: Text,
+  minutes: Text,
+  bill: Text,
+  supplier: Site?,
+  supplier_minutes: Text,
+  return_date: Text,
+  return_minutes: Text,
+}
 
 // The entry that can't be read.
-pub type Mistake = date | minutes | bill | return_date | return_minutes
+pub type Mistake = date | minutes | bill | supplier_minutes | return_date | return_minutes
 
 pub fn Entries.for_draft(draft: Draft) -> Entries {
   Entries {
     date: "{date_of(draft.day)}",
     minutes: "{draft.minutes}",
     bill: bill_text(draft.bill),
+    supplier: draft.supplies?.supplier,
+    supplier_minutes: draft.supplies.map(run => "{run.minutes}") else "",
     return_date: draft.return_day.map(day => "{date_of(day)}") else "",
     return_minutes: "{draft.return_minutes}",
   }
 }
 
-// `picked` has what's chosen from lists.
+// `picked` has the job that was opened, the customer and the kind of work.
 pub fn Entries.read(self, picked: Draft) -> Draft {
-  var draft = Draft { ..picked, bill: none, return_day: none }
+  var draft = Draft { ..picked, bill: none, supplies: none, return_day: none }
   draft.day = read_day(@date) else fail Mistake.date
   draft.minutes = read_minutes(@minutes) else fail Mistake.minutes
   if not @bill.is_blank() { draft.bill = read_bill(@bill) else fail Mistake.bill }
+  if @supplier is some(supplier) {
+    minutes = read_minutes(@supplier_minutes) else fail Mistake.supplier_minutes
+    draft.supplies = Supplies { supplier, minutes }
+  }
+
   if not @return_date.is_empty() {
     draft.return_day = read_day(@return_date) else fail Mistake.return_date
     draft.return_minutes = read_minutes(@return_minutes) else fail Mistake.return_minutes

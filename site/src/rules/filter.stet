@@ -1,7 +1,7 @@
 // Which jobs are selected. A filter only picks among finished accounts, and never changes one.
-import ./county { Customer }
 import ./ledger { Account }
-import ./season { Job, Kind, max_minutes }
+import ./names as naming { Name, Names, Site }
+import ./season { Job, max_minutes }
 
 // A measure is charted in bands of equal width, which widen a step at a time to reach every job.
 // Distance is in miles, and size in minutes.
@@ -59,8 +59,8 @@ pub fn Axis.is_brush(self, span: Span) -> Bool {
 pub data Filter {
   distance: Span? = none,
   size: Span? = none,
-  customers: List<Customer> = [],
-  kinds: List<Kind> = [],
+  customers: List<Site> = [],
+  kinds: List<Name> = [],
 }
 
 pub fn Filter.span(self, measure: Measure) -> Span? {
@@ -87,6 +87,15 @@ pub fn Filter.with_span(self, measure: Measure, span: Span?) -> Filter {
 pub fn Filter.fitted_to(self, axis: Axis) -> Filter {
   span = @span(axis.measure) else return self
   if axis.is_brush(span) { self } else { @with_span(axis.measure, none) }
+}
+
+// Lets go of any picks that aren't among these names.
+pub fn Filter.among(self, names: Names) -> Filter {
+  Filter {
+    ..self,
+    customers: @customers.filter(it => names.customers.has(it)),
+    kinds: @kinds.filter(it => names.kinds.has(it)),
+  }
 }
 
 // Chooses the item, or lets it go if it was chosen.

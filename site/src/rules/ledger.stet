@@ -17,9 +17,7 @@ pub data Account { job: Job, travel: Ticks, supply_run: Ticks, return_trip: Tick
 pub fn Account.ticks(self) -> Int { @travel + @supply_run + @return_trip }
 
 // A tick takes a second to drive, so ticks can be added to seconds.
-pub fn Account.supply_seconds(self) -> Int {
-  @supply_run + (@job.supplier?.counter_minutes else 0) * 60
-}
+pub fn Account.supply_seconds(self) -> Int { @supply_run + (@job.supplies?.minutes else 0) * 60 }
 
 pub fn Account.return_seconds(self) -> Int {
   @return_trip + (@job.return_visit?.minutes else 0) * 60
@@ -106,7 +104,7 @@ pub fn accounts(season: Season) -> List<Account> {
 pub proof fn return_counts_against_its_job(jobs: [Job], account: Account, visit: ReturnVisit) {
   require is_fair(jobs, account), account.job.return_visit == visit
 
-  spec ticks = fair_share(places_on(jobs, visit.day), account.job.customer.place())
+  spec ticks = fair_share(places_on(jobs, visit.day), account.job.customer.place)
   spec without_it = Account {
     ..account,
     job: Job { ..account.job, return_visit: none },

@@ -1,8 +1,8 @@
 // A season as the page saved it when it had only made-up weeks, whose days were the working days.
 import json { Json }
 import ./calendar { Workday, workday, workday_count }
-import ./county { Customer, Supplier }
-import ./season { Job, Kind, ReturnVisit }
+import ./cast { Customer, Kind, Supplier, name_of, run_to, site_of }
+import ./season { Job, ReturnVisit }
 import ./shares { max_stops }
 
 type OldMinutes = Int where 15 <= it <= 240 and it % 15 == 0
@@ -27,10 +27,10 @@ fn OldJob.dated(self) -> Job {
   Job {
     id: @id,
     day: workday(@day),
-    customer: @customer,
-    kind: @kind,
+    customer: site_of(@customer),
+    kind: name_of(@kind),
     minutes: @minutes,
-    supplier: @supplier,
+    supplies: @supplier.map(run_to),
     return_visit: @return_visit.map(it => ReturnVisit {
       day: workday(it.day),
       minutes: it.minutes,

@@ -1,4 +1,4 @@
-import ./county { Customer }
+import ./cast { Customer }
 import ./shares
 
 test "whichever of two stops comes first bears the miles that they have in common" {

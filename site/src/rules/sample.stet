@@ -1,8 +1,9 @@
 // Makes up a season. The same seed always gives the same one.
 import random { Rng }
 import ./calendar { Workday, workday, workday_count }
-import ./county { Customer, Supplier, miles_between }
-import ./season { Job, Kind, Minutes, ReturnVisit, Season }
+import ./cast { Customer, Kind, Supplier, name_of, run_to, site_of }
+import ./county { miles_between }
+import ./season { Job, Minutes, ReturnVisit, Season }
 
 // He stops taking work for a day once it holds this much.
 const most_torch_minutes = 300
@@ -41,7 +42,7 @@ table snags_of(kind: Kind) -> (Supplier, F64, F64) {
 }
 
 pub fn made_up(seed: Int) -> Season {
-  var rng = random.new(seed), season = Season()
+  var rng = random.new(seed), season = Season(cast.names)
   for day in 0..workday_count {
     var previous: Customer? = none, booked = 0
     for _ in 0..rng.between(2, 3) {
@@ -79,10 +80,10 @@ fn made_up_job(edit rng: Rng, id: Int, day: Workday, customer: Customer) -> Job 
   Job {
     id,
     day: workday(day),
-    customer,
-    kind,
+    customer: site_of(customer),
+    kind: name_of(kind),
     minutes,
-    supplier: if needs_supplies { supplier } else { none },
+    supplies: if needs_supplies { run_to(supplier) } else { none },
     return_visit,
   }
 }

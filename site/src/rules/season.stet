@@ -2,7 +2,9 @@
 // there's no way to record one that counts against nothing.
 import json { Json }
 import ./calendar { Day, day_count, weekday_before }
-import ./county { Customer, Place, Supplier }
+import ./cast
+import ./county { Place }
+import ./names as naming { Name, Names, Site }
 import ./old_season { OldSeason }
 import ./shares { max_stops }
 
@@ -14,15 +16,8 @@ pub type Minutes = Int where 1 <= it <= max_minutes
 // What he charged for a job, without materials, in cents.
 pub type Bill = Int where 0 <= it <= 9_999_999
 
-pub table Kind | label: Str {
-  gates        | "Gates and rails"
-  machinery    | "Farm machinery"
-  trailers     | "Trailers"
-  heavy        | "Heavy equipment"
-  stainless    | "Stainless"
-  aluminum     | "Aluminum"
-}
-
+// `minutes` are spent at the counter.
+pub data Supplies { supplier: Site, minutes: Minutes }
 pub data ReturnVisit { day: Day, minutes: Minutes }
 
 // With no recorded bill, a job is billed for `minutes`, its time at the torch. Supplies are fetched
@@ -30,16 +25,16 @@ pub data ReturnVisit { day: Day, minutes: Minutes }
 pub data Job {
   key id: Int,
   day: Day,
-  customer: Customer,
-  kind: Kind,
+  customer: Site,
+  kind: Name,
   minutes: Minutes,
   bill: Bill? = none,
-  supplier: Supplier? = none,
+  supplies: Supplies? = none,
   return_visit: ReturnVisit? = none,
-} where (supplier is none or day > 0) and (return_visit?.day else day_count) > day
+} where (supplies is none or day > 0) and (return_visit?.day else day_count) > day
 
 pub fn Job.supply_day(self) -> Day? {
-  if @supplier is none { none } else { weekday_before(@day) }
+  if @supplies is none { none } else { weekday_before(@day) }
 }
 
 pub fn Job.first_day(self) -> Day { @supply_day() else @day }
@@ -58,15 +53,15 @@ pub data Stop { purpose: Purpose, place: Place, minutes: Int }
 // A job's stops all fall on different days, so it has at most one on each.
 pub fn Job.stop_on(self, day: Int) -> Stop? {
   if day == @day {
-    return Stop { purpose: :work, place: @customer.place(), minutes: @minutes }
+    return Stop { purpose: :work, place: @customer.place, minutes: @minutes }
   }
 
-  if @supplier is some(supplier) and day == weekday_before(@day) {
-    return Stop { purpose: :supplies, place: supplier.place(), minutes: supplier.counter_minutes }
+  if @supplies is some(run) and day == weekday_before(@day) {
+    return Stop { purpose: :supplies, place: run.supplier.place, minutes: run.minutes }
   }
 
   if @return_visit is some(visit) and visit.day == day {
-    return Stop { purpose: :return_visit, place: @customer.place(), minutes: visit.minutes }
+    return Stop { purpose: :return_visit, place: @customer.place, minutes: visit.minutes }
   }
 
   none
@@ -79,7 +74,15 @@ pub fn Job.ends_in_reach_of(self, other: Job) -> Bool {
   @last_day() - other.first_day() <= max_days_apart
 }
 
-pub type Season { pub readonly jobs: List<Job> = [] }
+pub fn Job.is_named_in(self, names: Names) -> Bool {
+  names.customers.has(@customer)
+    and names.kinds.has(@kind)
+    and (@supplies is not some(run) or names.suppliers.has(run.supplier))
+}
+
+// A name stays when its last job goes, so that it can still be picked in the form.
+pub type Season { pub readonly names: Names, pub readonly jobs: List<Job> = [] }
+  claim every job in @jobs { job.is_named_in(@names) }
   // allow(slow-guard): These two claims keep a season to 2,005 jobs.
   claim every job in @jobs {
     every day in job.days() { stop_count(@jobs, day) <= max_stops }
@@ -96,13 +99,13 @@ pub type Season { pub readonly jobs: List<Job> = [] }
 pub Season is Json {
   is_saved = true
   version = 2
-  fn upgrade(take old: OldSeason) -> Season { Season { jobs: old.dated_jobs() } }
+  fn upgrade(take old: OldSeason) -> Season { Season { names: cast.names, jobs: old.dated_jobs() } }
 }
 
 // Why a job doesn't fit in a season.
-pub type Clash = day_is_full(Day) | too_far_apart(first: Day, last: Day)
+pub type Clash = unknown_name | day_is_full(Day) | too_far_apart(first: Day, last: Day)
 
-pub fn Season.new() -> Season { Season {} }
+pub fn Season.new(names: Names) -> Season { Season { names } }
 
 pub fn Season.job(self, id: Int) -> Job? {
   claim every job in @jobs {
@@ -123,20 +126,27 @@ pub fn Season.free_id(self) -> Int {
   id
 }
 
-// Adds the job, in place of any that has its id. It fails if that would overfill a day, or put two
-// stops too far apart.
+// Adds the job, in place of any that has its id. It fails if the job has a name that the season
+// doesn't, or would overfill a day, or put two stops too far apart.
 pub fn Season.put(edit self, job: Job) {
   spec others = (old @jobs).filter(other => other.id != job.id)
-  claim if fails { identical(self, old self) } else { @jobs == others + [job] }
+  claim if fails {
+    identical(self, old self)
+  } else {
+    @jobs == others + [job] and @names == old @names
+  }
+
   claim fails
     == ((any day in 0..day_count { stop_count(others + [job], day) > max_stops })
-      or not is_in_reach(job, others + [job]))
+      or not is_in_reach(job, others + [job])
+      or not job.is_named_in(@names))
 
   // The day that's named is one that the job would overfill.
   claim if fails Clash.day_is_full(day) {
     job.stop_on(day) is not none and stop_count(others, day) == max_stops
   }
 
+  if not job.is_named_in(@names) { fail Clash.unknown_name }
   jobs = @jobs.filter(other => other.id != job.id) + [job]
   for other in jobs {
     if not job.ends_in_reach_of(other) {

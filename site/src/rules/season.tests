@@ -1,17 +1,25 @@
 import json
+import ./cast { Customer, Supplier, name_of, run_to, site_of }
 
 fn read_saved(text: Str) -> Season? { json.try_decode<Season>(text) }
 
-fn job_on(id: Int, day: Day) -> Job { Job { id, day, customer: :dairy, kind: :gates, minutes: 60 } }
+fn job_on(id: Int, day: Day) -> Job {
+  Job { id, day, customer: site_of(:dairy), kind: name_of(:gates), minutes: 60 }
+}
 
 fn with_full_day(day: Day) -> Season {
-  var season = Season()
+  var season = Season(cast.names)
   for id in 1..=5 { season.put(job_on(id, day)) }
   season
 }
 
 test "a job has a stop for its supplies, its work and its return visit" {
-  job = Job { ..job_on(1, 3), supplier: :gas, return_visit: ReturnVisit { day: 9, minutes: 30 } }
+  job = Job {
+    ..job_on(1, 3),
+    supplies: run_to(:gas),
+    return_visit: ReturnVisit { day: 9, minutes: 30 },
+  }
+
   dairy = Customer.dairy.place()
   expect job.stop_on(2) == Stop { purpose: :supplies, place: Supplier.gas.place(), minutes: 20 }
   expect job.stop_on(3) == Stop { purpose: :work, place: dairy, minutes: 60 }
@@ -22,7 +30,7 @@ test "a job has a stop for its supplies, its work and its return visit" {
 test "a sixth stop is refused, whatever it's for" {
   var season = with_full_day(3)
   expect season.put(job_on(6, 3)) fails Clash.day_is_full(3)
-  expect season.put(Job { ..job_on(6, 4), supplier: :steel }) fails Clash.day_is_full(3)
+  expect season.put(Job { ..job_on(6, 4), supplies: run_to(:steel) }) fails Clash.day_is_full(3)
   visit = ReturnVisit { day: 3, minutes: 15 }
   expect season.put(Job { ..job_on(6, 0), return_visit: visit }) fails Clash.day_is_full(3)
   expect season.jobs.size == 5
@@ -56,10 +64,10 @@ test "a saved season is refused if it overfills a day" {
 }
 
 test "a saved job is refused if its errands don't fit around its day" {
-  var season = Season()
+  var season = Season(cast.names)
   season.put(Job {
     ..job_on(1, 3),
-    supplier: :gas,
+    supplies: run_to(:gas),
     return_visit: ReturnVisit { day: 9, minutes: 30 },
   })
 
@@ -76,15 +84,19 @@ test "an id is found even when the largest is taken" {
 
 test "supplies are fetched on the last weekday before the job" {
   // Day 7 is a Monday.
-  expect [7, 8, 11, 12, 13].map(day => Job { ..job_on(1, day), supplier: :gas }.supply_day())
-    == [some(4), some(7), some(10), some(11), some(11)]
+  expect [7, 8, 11, 12, 13].map(
+    day => Job { ..job_on(1, day), supplies: run_to(:gas) }.supply_day()
+  ) == [some(4), some(7), some(10), some(11), some(11)]
 }
 
 test "stops may be 400 days apart and no more, whatever they're for" {
-  var season = Season()
+  var season = Season(cast.names)
   season.put(job_on(1, 500))
   expect season.put(job_on(2, 901)) fails Clash.too_far_apart(500, 901)
-  expect season.put(Job { ..job_on(2, 100), supplier: :gas }) fails Clash.too_far_apart(99, 500)
+  expect season.put(Job { ..job_on(2, 100), supplies: run_to(:gas) }) fails Clash.too_far_apart(
+    99,
+    500,
+  )
   late = Job { ..job_on(1, 500), return_visit: ReturnVisit { day: 901, minutes: 15 } }
   expect season.put(late) fails Clash.too_far_apart(500, 901)
   season.put(job_on(2, 900))

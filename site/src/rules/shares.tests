@@ -1,3 +1,4 @@
+import ./cast
 import ./county
 
 fn at(east: county.Offset, north: county.Offset) -> Place { Place { east, north } }
@@ -39,7 +40,7 @@ fn plain_shares(places: [Place]) -> List<Int> {
   totals.map(total => total * 120 / orders.size)
 }
 
-test "a share is the average over every order" (customers: List<county.Customer>) {
+test "a share is the average over every order" (customers: List<cast.Customer>) {
   places = customers[..min(customers.size, max_stops)].map(customer => customer.place())
   expect shares_of(places) == plain_shares(places)
 }

@@ -1,5 +1,5 @@
 import ./calendar { workday, workday_count }
-import ./county { Customer }
+import ./cast { Customer, name_of, site_of }
 import ./diaries { five_jobs, season_of }
 import ./ledger
 import ./sample
@@ -15,7 +15,7 @@ test "two jobs at an address that he passes twice are listed together" {
   // The school is on the way to the marina, so it'd be as short to do one of its jobs coming back.
   customers = [Customer.school, :marina, :school]
   season = season_of(List.filled_by(3, id => {
-    Job { id, day: 0, customer: customers[id], kind: :gates, minutes: 60 }
+    Job { id, day: 0, customer: site_of(customers[id]), kind: name_of(:gates), minutes: 60 }
   }))
 
   trip = trip_on(ledger.accounts(season), 0)

@@ -144,7 +144,7 @@ view Dot(axis: Axis, account: Account, is_selected: Bool) {
   <span
     class="dot {books.tone(cents)}"
     class.left-out={not is_selected}
-    data-tip="{job.customer.label}, {books.date(job.day)}: {words.cents(cents)} an hour"
+    data-tip="{job.customer.name}, {books.date(job.day)}: {words.cents(cents)} an hour"
     style.left="{left}%"
     style.bottom="{selection.scale.percent(cents)}%"
   ></span>

@@ -65,7 +65,7 @@ test "a selection that leaves out the loss keeps the scale" {
   wait(1s)
   diner = css("#by-distance .column:nth-child(1) .bar")
   before = tab.bounding_box(diner).height
-  tab.click(css(".rank[data-customer=diner]"))
+  tab.click(css(".rank[data-customer='Main St Diner']"))
   wait(1s)
   expect tab.bounding_box(diner).height.round() == before.round()
 }
@@ -94,11 +94,11 @@ test "dragging either way selects the far jobs, and redraws the other chart" {
 
 test "picking a customer or a kind of work redraws both charts" {
   tab = open_five_jobs()
-  tab.click(css(".rank[data-customer=dairy]"))
+  tab.click(css(".rank[data-customer='Hollis Dairy']"))
   expect tab.texts(css("#by-distance .figure")) == ["–", "–", "–", "–", "$67", "–", "–"]
   expect tab.texts(css("#by-size .figure")) == ["–", "$56", "–", "$73", "–", "–", "–", "–"]
   expect tab.count(css("#by-distance .dot")) == 2 and tab.count(css("#by-size .dot")) == 2
-  tab.click(css(".tile[data-kind=gates]"))
+  tab.click(css(".tile[data-kind='Gates and rails']"))
   expect tab.texts(css("#by-distance .figure")) == ["–", "–", "–", "–", "$56", "–", "–"]
   expect tab.texts(css("#by-size .figure")) == ["–", "$56", "–", "–", "–", "–", "–", "–"]
   expect tab.count(css("#by-distance .dot")) == 1 and tab.count(css("#by-size .dot")) == 1

@@ -1,14 +1,16 @@
 // What each customer really pays, as a ranking and on the map. Either one selects them.
 import ../books
 import ../rules/breakdown { Standing }
-import ../rules/county { Customer }
+import ../rules/names { Site }
 import ../selection
 import ../words
 import ./county_map { CountyMap, PlaceName, x_of, y_of }
 import ./panel { Panel }
 
 pub view Customers() {
-  live standings = breakdown.customers(books.accounts, selection.filter, books.prices)
+  live standings = breakdown.customers(
+    books.season.names.customers, books.accounts, selection.filter, books.prices,
+  )
 
   <Panel
     title="Customers"
@@ -21,11 +23,11 @@ pub view Customers() {
         <div class="headings" aria-hidden="true">
           <span></span><span>"Jobs"</span><span></span><span>"An hour"</span><span>"Callout"</span>
         </div>
-        for standing in @standings key standing.who { <Rank standing={standing}/> }
+        for standing in @standings key standing.who.name { <Rank standing={standing}/> }
       </div>
       <figure>
         <CountyMap label="A map of the customers, with what each pays an hour">
-          for standing in @standings key standing.who { <Pin standing={standing}/> }
+          for standing in @standings key standing.who.name { <Pin standing={standing}/> }
         </CountyMap>
         <figcaption>
           <span><span class="swatch met"></span>" Meets the target"</span>
@@ -37,12 +39,12 @@ pub view Customers() {
   </Panel>
 }
 
-fn is_left_out(customer: Customer) -> Bool {
+fn is_left_out(customer: Site) -> Bool {
   chosen = selection.filter.customers
   not chosen.is_empty() and not chosen.has(customer)
 }
 
-view Rank(standing: Standing<Customer>) {
+view Rank(standing: Standing<Site>) {
   Standing { who, summary } = standing
 
   <button
@@ -52,7 +54,7 @@ view Rank(standing: Standing<Customer>) {
     aria-pressed={selection.filter.customers.has(who)}
     on.click={selection.toggle_customer(who)}
   >
-    <span class="name">{who.label}</span>
+    <span class="name">{who.name}</span>
     <span class="count">"{summary.totals.jobs}"</span>
     <span class="track">
       if summary.hourly is some(cents) {
@@ -69,9 +71,9 @@ view Rank(standing: Standing<Customer>) {
   </button>
 }
 
-view Pin(standing: Standing<Customer>) {
+view Pin(standing: Standing<Site>) {
   Standing { who, summary } = standing
-  (x, y) = (x_of(who.place()), y_of(who.place()))
+  (x, y) = (x_of(who.place), y_of(who.place))
   hours = F64(summary.totals.seconds) / 3600.0
   radius = if hours == 0.0 { 4.0 } else { min(11.0 + hours / 4.0, 22.0) }
 
@@ -88,6 +90,6 @@ view Pin(standing: Standing<Customer>) {
     if summary.hourly is some(cents) {
       <text class="price" x={x} y={y + 3}>{words.whole_dollars(cents)}</text>
     }
-    <PlaceName place={who.place()} clearance={radius} name={who.label}/>
+    <PlaceName place={who.place} clearance={radius} name={who.name}/>
   </g>
 }

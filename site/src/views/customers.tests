@@ -33,20 +33,20 @@ test "the bars and the map agree with the ranking" {
   expect pins[3].width > pins[0].width > pins[2].width > pins[1].width
   expect tab.texts(css(".pin .price")) == ["$90", "$75", "$67", "$13"]
   expect tab.count(css(".pin .met")) == 3
-  marina = css(".pin[data-customer=marina] circle.short")
+  marina = css(".pin[data-customer='Loon Lake Marina'] circle.short")
   expect tab.attribute(marina, "cx") == "-170" and tab.attribute(marina, "cy") == "-100"
 }
 
 test "customers can be picked from the ranking or the map, and let go again" {
   tab = open_five_jobs()
-  tab.click(css(".rank[data-customer=marina]"))
+  tab.click(css(".rank[data-customer='Loon Lake Marina']"))
   expect verdict(tab) == ["$13.81", "$303"]
-  tab.click(css(".pin[data-customer=dairy] .price"))
+  tab.click(css(".pin[data-customer='Hollis Dairy'] .price"))
   expect scope(tab) == ["3 of 5 jobs", "Loon Lake Marina", "Hollis Dairy"]
   expect verdict(tab) == ["$34.65", "$91"]
   expect tab.texts(css(".rank:not(.left-out) .name")) == ["Hollis Dairy", "Loon Lake Marina"]
   expect top_ranks(tab, 1) == ["St. Anne School | 1 | $90.34 | No fee"]
-  tab.click(css(".rank[data-customer=marina]"))
+  tab.click(css(".rank[data-customer='Loon Lake Marina']"))
   expect scope(tab) == ["2 of 5 jobs", "Hollis Dairy"]
 }
 
@@ -59,7 +59,7 @@ test "a brush redraws the ranking, and the job that's left keeps its half of the
 
 test "picking a kind of work redraws the ranking and the map" {
   tab = open_five_jobs()
-  tab.click(css(".tile[data-kind=gates]"))
+  tab.click(css(".tile[data-kind='Gates and rails']"))
   expect top_ranks(tab, 3) == [
     "St. Anne School | 1 | $90.34 | No fee",
     "Hollis Dairy | 1 | $56.87 | +$5",

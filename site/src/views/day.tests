@@ -1,5 +1,6 @@
 import test_tabs { BrowserTab, css, wait }
 import ../rules/calendar { workday }
+import ../rules/cast { name_of, site_of }
 import ../rules/diaries { season_of }
 import ../rules/season { Job }
 import ../tabs { enter, open_five_jobs, open_with, scope, shares }
@@ -39,8 +40,8 @@ test "jobs at one address bear the same even when the cents don't divide" {
   tab = open_with(season_of([1, 2, 3].map(id => Job {
     id,
     day: workday(0),
-    customer: :diner,
-    kind: :gates,
+    customer: site_of(:diner),
+    kind: name_of(:gates),
     minutes: 15 * id,
   })))
 
@@ -58,7 +59,7 @@ test "a selection fades the days that it leaves out, and moves no share" {
   tab = open_five_jobs()
   tab.click("Wed, Mar 4")
   before = shares(tab)
-  tab.click(css(".rank[data-customer=marina]"))
+  tab.click(css(".rank[data-customer='Loon Lake Marina']"))
   expect shares(tab) == before
   expect tab.count(css(".day:not(.left-out)")) == 3
 }
@@ -74,8 +75,8 @@ test "no way of selecting redraws a day's bar, shares, route or orders" {
     match way {
       0 => tab.type("Distance up to", "12")
       1 => tab.type("Job size over", "90")
-      2 => tab.click(css(".rank[data-customer=marina]"))
-      else => tab.click(css(".tile[data-kind=gates]"))
+      2 => tab.click(css(".rank[data-customer='Loon Lake Marina']"))
+      else => tab.click(css(".tile[data-kind='Gates and rails']"))
     }
 
     expect scope(tab)[0] == if way == 2 { "1 of 5 jobs" } else { "2 of 5 jobs" }
@@ -107,7 +108,7 @@ test "a job on a Sunday next year can be opened, and its supplies are fetched on
   expect not tab.is_visible("Weeks") and not tab.is_visible("Sat, Mar 7")
   tab.click("Try a job on this day")
   tab.type("Done on", "2027-03-07")
-  tab.type("Supplies fetched the weekday before", "Gas depot, 20 min at the counter")
+  tab.type("Supplies the weekday before", "Gas depot")
   tab.click("Save")
   expect tab.is_checked("Sun, Mar 7, 2027") and shares(tab)[0].starts_with("Hollis Dairy")
   for _ in 0..2 { tab.click("Previous day") }

@@ -2,10 +2,9 @@
 import widgets/dialog
 import ../books
 import ../editor
-import ../rules/county { Customer, Supplier }
 import ../rules/draft as drafts { Draft, Forecast, Problem }
 import ../rules/entries as typed { Entries, Mistake }
-import ../rules/season { Job, Kind, max_minutes }
+import ../rules/season { Job, max_minutes }
 import ../words
 
 pub view JobLink(job: Job, children: view(), ...button) {
@@ -49,19 +48,34 @@ pub view JobForm(first: Draft) {
 }
 
 view Fields(edit draft: Draft, edit entries: Entries) {
+  live names = books.season.names
+
+  fn pick_customer(name: Str) {
+    @draft.customer = @names.customers.first_where(it => it.name == name) else return
+  }
+
+  // The time at the counter starts as what it was for another job with this supplier.
+  fn pick_supplier(name: Str) {
+    @entries.supplier = @names.suppliers.first_where(it => it.name == name)
+    runs = books.season.jobs.filter_map(job => job.supplies)
+    if runs.last_where(run => run.supplier.name == name) is some(run) {
+      @entries.supplier_minutes = "{run.minutes}"
+    }
+  }
+
   <div class="fields">
     <label>
       "Customer"
-      <select value={edit @draft.customer}>
-        for customer in Customer.all {
-          <option value={customer.name}>"{customer.label}, {customer.miles_out()} mi"</option>
+      <select value="{@draft.customer.name}" on.change={pick_customer(value)}>
+        for customer in @names.customers key customer.name {
+          <option value={customer.name}>"{customer.name}, {customer.miles_out()} mi"</option>
         }
       </select>
     </label>
     <label>
       "Kind of work"
       <select value={edit @draft.kind}>
-        for kind in Kind.all { <option value={kind.name}>{kind.label}</option> }
+        for kind in @names.kinds { <option value={kind}>{kind}</option> }
       </select>
     </label>
     <label>"Done on" <input type="date" value={edit @entries.date}/></label>
@@ -70,16 +84,22 @@ view Fields(edit draft: Draft, edit entries: Entries) {
       "Billed, without materials"
       <input inputmode="decimal" placeholder="Blank for the torch rate" value={edit @entries.bill}/>
     </label>
-    <label class="whole-row">
-      "Supplies fetched the weekday before"
-      <select value={edit @draft.supplier}>
+    <label>
+      "Supplies the weekday before"
+      <select value={@entries.supplier?.name else ""} on.change={pick_supplier(value)}>
         <option value="">"None"</option>
-        for supplier in Supplier.all {
-          <option value={supplier.name}>
-            "{supplier.label}, {supplier.counter_minutes} min at the counter"
-          </option>
+        for supplier in @names.suppliers key supplier.name {
+          <option value={supplier.name}>{supplier.name}</option>
         }
       </select>
+    </label>
+    <label>
+      "Minutes at the counter"
+      <input
+        inputmode="numeric"
+        disabled={@entries.supplier is none}
+        value={edit @entries.supplier_minutes}
+      />
     </label>
     <label>
       "Unpaid return visit"
@@ -130,6 +150,7 @@ fn advice_for(mistake: Mistake) -> Text {
     :date => "Enter the date on which the job was done."
     :minutes => "Enter the minutes at the torch, {in_range}"
     :bill => "Enter a bill from $0 to $99,999.99, or leave it blank for the torch rate."
+    :supplier_minutes => "Enter the minutes at the counter, {in_range}"
     :return_date => "Enter the date of the return visit, or leave it blank."
     :return_minutes => "Enter the minutes on the return, {in_range}"
   }

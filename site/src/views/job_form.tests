@@ -1,6 +1,7 @@
 import json
 import test_tabs { BrowserTab, css, open_tab }
 import ../rules/calendar { workday }
+import ../rules/cast { name_of, site_of }
 import ../rules/diaries { five_jobs }
 import ../rules/season { Job }
 import ../tabs { job_rows, open_five_jobs, scope, shares, verdict }
@@ -35,7 +36,7 @@ test "a third job at the dairy is forecast, and then takes a third of the trip" 
 
 test "a forecast shares the trip with jobs that aren't selected" {
   tab = open_five_jobs()
-  tab.click(css(".rank[data-customer=marina]"))
+  tab.click(css(".rank[data-customer='Loon Lake Marina']"))
   tab.click("Mon, Mar 2")
   tab.click("Try a job on this day")
   expect forecast(tab) == "It really pays $67.14 an hour, which meets the target."
@@ -124,7 +125,7 @@ test "days that don't fit together are explained, and can't be saved" {
   expect forecast(tab) == "The stops on Jan 24, 2025 and Mar 2, 2026 would be over 400 days apart."
   tab.type("Done on", "2025-01-29")
   expect tab.is_disabled("Save")
-  tab.type("Supplies fetched the weekday before", "None")
+  tab.type("Supplies the weekday before", "None")
   expect not tab.is_disabled("Save")
 }
 
@@ -168,7 +169,14 @@ test "a form in a tab that hasn't heard of a change can't remove or overwrite an
 
   // Elsewhere, the school's job has been changed into one at the quarry.
   var season = five_jobs()
-  season.put(Job { id: 5, day: workday(9), customer: :quarry, kind: :heavy, minutes: 60 })
+  season.put(Job {
+    id: 5,
+    day: workday(9),
+    customer: site_of(:quarry),
+    kind: name_of(:heavy),
+    minutes: 60,
+  })
+
   tab.store(:local, "season", json.encode(season), is_heard: false)
   tab.click(each("Save", "Remove"))
   expect tab.stored(:local, "season") == json.encode(season)
@@ -210,4 +218,20 @@ test "a bill is recorded, can beat the torch rate, and can be blanked again" {
   tab.click("Save")
   expect verdict(tab) == ["$51.74", "$26"]
   expect tab.screen().contains("same rate") and tab.screen().contains("He charges")
+}
+
+test "a job has its own time at the counter, which starts as another job's there" {
+  tab = open_five_jobs()
+  tab.click(css(".jobs button", text: "Main St Diner"))
+  tab.type("Supplies the weekday before", "Steel yard")
+  expect forecast(tab) == "Enter the minutes at the counter, as a whole number from 1 to 720."
+  tab.type("Supplies the weekday before", "Gas depot")
+  expect tab.value("Minutes at the counter") == "20"
+
+  // The depot adds 6 miles to the dairy's 36, or takes 26 alone. It comes first in a third of the
+  // orders.
+  tab.type("Minutes at the counter", "7")
+  tab.click("Save")
+  expect job_rows(tab)
+    .has("Main St Diner | $35.54 | Mar 3 | 30 min | 8 min | 32 min 20 s | – | $50.00 | $8.33 1/3")
 }

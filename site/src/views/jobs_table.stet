@@ -35,8 +35,8 @@ fn row_of(account: Account) -> Row {
   Row {
     id: job.id,
     day: job.day,
-    customer: job.customer.label,
-    kind: job.kind.label,
+    customer: job.customer.name,
+    kind: job.kind,
     torch: totals.torch_seconds,
     travel: totals.travel_seconds,
     supplies: totals.supply_seconds,

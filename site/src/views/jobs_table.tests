@@ -1,5 +1,6 @@
 import test_tabs { css, open_tab }
 import ../rules/calendar { workday }
+import ../rules/cast { name_of, site_of }
 import ../rules/diaries { season_of }
 import ../rules/season { Job }
 import ../tabs { enter, job_rows, open_five_jobs, open_with, shares }
@@ -20,9 +21,9 @@ test "jobs are listed worst first, with all that counted against them" {
 test "a selection drops rows, and changes none" {
   tab = open_five_jobs()
   all = job_rows(tab)
-  tab.click(css(".tile[data-kind=gates]"))
+  tab.click(css(".tile[data-kind='Gates and rails']"))
   expect job_rows(tab) == [all[1], all[4]]
-  tab.click(css(".rank[data-customer=diner]"))
+  tab.click(css(".rank[data-customer='Main St Diner']"))
   expect tab.is_visible("No jobs are selected.")
 }
 
@@ -47,7 +48,7 @@ test "a new selection starts at its first page" {
 
 test "three jobs' rows add up to their day's 16 minutes and $5.60" {
   tab = open_with(season_of([1, 2, 3].map(id => {
-    Job { id, day: workday(0), customer: :diner, kind: :gates, minutes: 15 }
+    Job { id, day: workday(0), customer: site_of(:diner), kind: name_of(:gates), minutes: 15 }
   })))
 
   enter(tab, "Truck cost", "70")

@@ -2,14 +2,15 @@
 import ../books
 import ../rules/breakdown { Standing }
 import ../rules/earnings { Earnings }
-import ../rules/season { Kind }
+import ../rules/names { Name }
 import ../selection
 import ../words
 import ./panel { Panel }
 import ./time_use { TimeUse }
 
 pub view Kinds() {
-  live standings = breakdown.kinds(books.accounts, selection.filter, books.prices)
+  live standings =
+    breakdown.kinds(books.season.names.kinds, books.accounts, selection.filter, books.prices)
 
   <Panel
     title="Kinds of work"
@@ -23,18 +24,18 @@ pub view Kinds() {
   </Panel>
 }
 
-view Tile(standing: Standing<Kind>) {
+view Tile(standing: Standing<Name>) {
   Standing { who, summary } = standing
   chosen = selection.filter.kinds
 
   <button
     class="plain tile"
     class.left-out={not chosen.is_empty() and not chosen.has(who)}
-    data-kind={who.name}
+    data-kind={who}
     aria-pressed={chosen.has(who)}
     on.click={selection.toggle_kind(who)}
   >
-    <span class="name">{who.label}</span>
+    <span class="name">{who}</span>
     <span class="dial">
       <Ring totals={summary.totals}/>
       if summary.hourly is some(cents) {

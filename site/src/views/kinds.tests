@@ -15,7 +15,7 @@ test "a ring divides its time into torch, travel, supplies and returns" {
   tab = open_five_jobs()
 
   // That's 90, 86, 64 and 153 of the aluminum job's 393 minutes.
-  arcs = ["torch", "travel", "supplies", "returns"].map(use => css("[data-kind=aluminum] .{use}"))
+  arcs = ["torch", "travel", "supplies", "returns"].map(use => css("[data-kind='Aluminum'] .{use}"))
   expect arcs.filter_map(arc => tab.attribute(arc, "stroke-dasharray"))
     == ["22.9 100", "21.9 100", "16.3 100", "38.9 100"]
   expect tab.attribute(arcs[3], "stroke-dashoffset") == "-61.1"
@@ -23,10 +23,10 @@ test "a ring divides its time into torch, travel, supplies and returns" {
 
 test "a kind and a customer together select the jobs that are both" {
   tab = open_five_jobs()
-  tab.click(css(".tile[data-kind=stainless]"))
+  tab.click(css(".tile[data-kind='Stainless']"))
   expect verdict(tab) == ["$73.91", "None needed"]
   expect tab.texts(css(".tile:not(.left-out) .name")) == ["Stainless"]
-  tab.click(css(".rank[data-customer=dairy]"))
+  tab.click(css(".rank[data-customer='Hollis Dairy']"))
   expect scope(tab) == ["1 of 5 jobs", "Hollis Dairy", "Stainless"]
   expect tab.texts(css(".tile .hourly")) == ["$73.46", "$56.87"]
   tab.click("Drop Stainless")

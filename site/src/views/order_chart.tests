@@ -1,6 +1,6 @@
 import test_tabs { BrowserTab, css }
 import ../rules/calendar { workday }
-import ../rules/county { Customer }
+import ../rules/cast { Customer, name_of, site_of }
 import ../rules/diaries { season_of }
 import ../rules/season { Job }
 import ../tabs { lines, open_five_jobs, open_with }
@@ -34,7 +34,13 @@ test "the columns are drawn from the orders, and the last from their average" {
 
 test "the last of a full day's 120 orders isn't carried over to a quieter day" {
   tab = open_with(season_of(List.filled_by(7, id => {
-    Job { id, day: workday(id / 5), customer: Customer.all[id], kind: :gates, minutes: 30 }
+    Job {
+      id,
+      day: workday(id / 5),
+      customer: site_of(Customer.all[id]),
+      kind: name_of(:gates),
+      minutes: 30,
+    }
   })))
 
   tab.click("Mon, Mar 2")

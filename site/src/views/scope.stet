@@ -23,11 +23,11 @@ pub view Scope() {
           <Chip label={words.span(measure, span)} on.remove={selection.brush(measure, none)}/>
         }
       }
-      for customer in selection.filter.customers {
-        <Chip label={customer.label} on.remove={selection.toggle_customer(customer)}/>
+      for customer in selection.filter.customers key customer.name {
+        <Chip label={customer.name} on.remove={selection.toggle_customer(customer)}/>
       }
       for kind in selection.filter.kinds {
-        <Chip label={kind.label} on.remove={selection.toggle_kind(kind)}/>
+        <Chip label={kind} on.remove={selection.toggle_kind(kind)}/>
       }
       if not selection.is_filtered {
         <small>"Drag a chart, or pick a customer, to narrow it."</small>
