@@ -1,6 +1,10 @@
 // Reads what he types, in a file's cells and in the form alike. Nothing is rounded or guessed at.
+import ./county { Offset }
+import ./names { Name }
 import ./season { Bill, Minutes }
 
+pub fn read_name(text: Str) -> Name? { Name.of(text) }
+pub fn read_offset(text: Str) -> Offset? { Offset.of(try text.to_int()) }
 pub fn read_minutes(text: Str) -> Minutes? { Minutes.of(try text.trim().to_int()) }
 
 // Reads a sum such as $1,250.50. Commas have to mark thousands, since 250,50 may be meant as

@@ -28,3 +28,42 @@ pub data Names { customers: List<Site> = [], kinds: List<Name> = [], suppliers: 
   where are_allowed(:customer, customers.map(it => it.name))
     and are_allowed(:kind, kinds)
     and are_allowed(:supplier, suppliers.map(it => it.name))
+
+// `second_address` has the customer or the supplier as it was first met.
+pub type Misfit = too_many(Role) | second_address(Role, Site)
+
+pub spec fn is_same_name(a: Name, b: Name) -> Bool { fold_full(a) == fold_full(b) }
+
+pub spec fn Site.is_spelling_of(self, other: Site) -> Bool {
+  is_same_name(@name, other.name) and @place == other.place
+}
+
+// Each of these adds a name that's new, and returns it as it was first spelled.
+pub fn Names.learn_kind(edit self, kind: Name) -> Name {
+  key = fold_full(kind)
+  if @kinds.first_where(it => fold_full(it) == key) is some(first) { return first }
+  if @kinds.size == Role.kind.most { fail Misfit.too_many(:kind) }
+  @kinds.push(kind)
+  kind
+}
+
+pub fn Names.learn_customer(edit self, customer: Site) -> Site {
+  if first_met(:customer, @customers, customer) is some(first) { return first }
+  @customers.push(customer)
+  customer
+}
+
+pub fn Names.learn_supplier(edit self, supplier: Site) -> Site {
+  if first_met(:supplier, @suppliers, supplier) is some(first) { return first }
+  @suppliers.push(supplier)
+  supplier
+}
+
+// It's none if the site is new, and there's room for it.
+fn first_met(role: Role, known: [Site], site: Site) -> Site? {
+  key = fold_full(site.name)
+  found = known.first_where(it => fold_full(it.name) == key)
+  if found is some(first) and first.place != site.place { fail Misfit.second_address(role, first) }
+  if found is none and known.size == role.most { fail Misfit.too_many(role) }
+  found
+}

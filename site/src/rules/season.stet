@@ -4,7 +4,7 @@ import json { Json }
 import ./calendar { Day, day_count, weekday_before }
 import ./cast
 import ./county { Place }
-import ./names as naming { Name, Names, Site }
+import ./names as naming { Name, Names, Site, is_same_name }
 import ./old_season { OldSeason }
 import ./shares { max_stops }
 
@@ -124,6 +124,31 @@ pub fn Season.free_id(self) -> Int {
   var id = (@jobs.map(job => job.id).max() else 0).checked_add(1) else 1
   while @jobs.any(job => job.id == id) { id += 1 }
   id
+}
+
+// The same job, but for its id and the case of its names.
+pub spec fn Job.is_spelling_of(self, other: Job) -> Bool {
+  @day == other.day
+    and @customer.is_spelling_of(other.customer)
+    and is_same_name(@kind, other.kind)
+    and @minutes == other.minutes
+    and @bill == other.bill
+    and @supplies?.minutes == other.supplies?.minutes
+    and (@supplies is not some(run)
+      or (other.supplies is some(written) and run.supplier.is_spelling_of(written.supplier)))
+    and @return_visit == other.return_visit
+}
+
+// Adds any of the job's names that are new, and returns it with each spelled as first met.
+pub fn Season.learn_names(edit self, job: Job) -> Job {
+  claim @jobs == old @jobs
+  claim if succeeds { result.is_spelling_of(job) and result.is_named_in(@names) }
+
+  customer = @names.learn_customer(job.customer)
+  kind = @names.learn_kind(job.kind)
+  run = job.supplies else return Job { ..job, customer, kind }
+  supplier = @names.learn_supplier(run.supplier)
+  Job { ..job, customer, kind, supplies: Supplies { ..run, supplier } }
 }
 
 // Adds the job, in place of any that has its id. It fails if the job has a name that the season

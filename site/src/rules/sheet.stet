@@ -1,0 +1,124 @@
+// His spreadsheet of jobs, as a CSV file. It's loaded whole or not at all.
+import csv
+import unicode
+import ./names { Misfit, Names }
+import ./row { Column, Row, Slip }
+import ./season { Clash, Job, Season }
+
+pub const most_rows_listed = 10
+
+pub type Flaw =
+  | not_csv(csv.ErrorKind)
+  | missing_columns(List<Column>)
+  | repeated_column(Column)
+  | wrong_length(cells: Int, headings: Int)
+  | slip(Slip)
+  | misfit(Misfit)
+  | clash(Clash)
+
+// Rows are numbered as a spreadsheet numbers them, counting the headings and any blank rows.
+pub data BadRow { number: Int, flaw: Flaw }
+
+pub type Refusal = no_jobs | bad_rows(first: List<BadRow>, has_more: Bool)
+
+// A row that isn't blank.
+pub type Line = job(number: Int, job: Job) | bad(BadRow)
+
+pub fn load(file: [u8]) -> Season { gather(lines_in(text_of(file))) }
+
+// What Windows-1252 has at 0x80 to 0x9f, where it departs from Latin-1.
+const windows_extras = "€\u{81}‚ƒ„…†‡ˆ‰Š‹Œ\u{8d}Ž\u{8f}\u{90}‘’“”•–—˜™š›œ\u{9d}žŸ"
+
+// Excel saves Windows-1252 unless it's asked for UTF-8.
+fn text_of(file: [u8]) -> Text {
+  if file.utf8() is some(text) { return text }
+  extras = windows_extras.chars.list()
+  var text = ""
+  for byte in file {
+    text.push_char(if byte is 0x80..=0x9f { extras[byte - 0x80] } else { Char(byte) })
+  }
+
+  text
+}
+
+// Reading stops at bad headings or a stray quote, since the rest could only be guessed at.
+fn lines_in(text: Str) -> List<Line> {
+  repaired = csv.repair(text, ',')
+  var reader = csv.reader(repaired, ','), lines = List<Line>(), layout: Layout? = none
+  loop {
+    has_row = reader.next() catch error {
+      return lines + [Line.bad(BadRow { number: reader.row_number, flaw: :not_csv(error.kind) })]
+    }
+
+    if not has_row { return lines }
+    number = reader.row_number
+    cells: List<Text> = reader.row.map(cell => Text(unicode.trim(cell)))
+    if cells.all(cell => cell.is_empty()) { continue }
+    if layout is some(known) {
+      if known.line_for(number, cells) is some(line) { lines.push(line) }
+    } else {
+      layout = Layout.named_by(cells) catch flaw { return [Line.bad(BadRow { number, flaw })] }
+    }
+  }
+}
+
+// Where each column is in the file, and how many there are with those that are ignored.
+data Layout { positions: List<Int>, width: Int }
+
+fn Layout.named_by(headings: [Text]) -> Layout {
+  lowered = headings.map(heading => heading.lower_ascii())
+  missing = Column.all.filter(column => not lowered.has(column.name))
+  if not missing.is_empty() { fail Flaw.missing_columns(missing) }
+  for column in Column.all {
+    if lowered.count(it => it == column.name) > 1 { fail Flaw.repeated_column(column) }
+  }
+
+  Layout { positions: Column.all.filter_map(it => lowered.find(it.name)), width: headings.size }
+}
+
+// It's none if the row has something only in columns that are ignored.
+fn Layout.line_for(self, number: Int, cells: [Text]) -> Line? {
+  // A stray comma or a lost one moves cells into the wrong columns, where they might still be read.
+  if cells.size != @width {
+    return :bad(BadRow { number, flaw: :wrong_length(cells.size, @width) })
+  }
+
+  row = Row { cells: @positions.map(position => cells[position]) }
+  if row.cells.all(cell => cell.is_empty()) { return none }
+  job = row.job() catch slip { return :bad(BadRow { number, flaw: :slip(slip) }) }
+  :job(number, job)
+}
+
+pub fn gather(lines: [Line]) -> Season {
+  // No row is dropped or added, and each job is the one in its row.
+  claim if succeeds {
+    result.jobs.size == lines.size > 0
+      and every at, line in lines { line is :job(_, job) and result.jobs[at].is_spelling_of(job) }
+  }
+
+  if lines.is_empty() { fail Refusal.no_jobs }
+  var season = Season(Names {}), bad_rows = List<BadRow>()
+  for at, line in lines {
+    bad_row = add_line(edit season, line, at + 1) else continue
+    if bad_rows.size == most_rows_listed { fail Refusal.bad_rows(bad_rows, true) }
+    bad_rows.push(bad_row)
+  }
+
+  if not bad_rows.is_empty() { fail Refusal.bad_rows(bad_rows, false) }
+  season
+}
+
+// Returns the row if it's a bad one.
+fn add_line(edit season: Season, line: Line, id: Int) -> BadRow? {
+  match line {
+    :bad(bad_row) => bad_row
+    :job(number, written) => {
+      job = season.learn_names(written) catch misfit {
+        return BadRow { number, flaw: :misfit(misfit) }
+      }
+
+      season.put(Job { ..job, id }) catch clash { return BadRow { number, flaw: :clash(clash) } }
+      none
+    }
+  }
+}
