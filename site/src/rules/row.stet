@@ -1,6 +1,6 @@
 // One job, as a row of his spreadsheet.
-import ./calendar { read_day }
-import ./cells { read_bill, read_minutes, read_name, read_offset }
+import ./calendar { date_of, read_day }
+import ./cells { bill_text, read_bill, read_minutes, read_name, read_offset }
 import ./county { Place }
 import ./names { Site }
 import ./season { Job, ReturnVisit, Supplies }
@@ -75,4 +75,24 @@ pub fn Row.job(self) -> Job {
   if supplies is not none and day == 0 { fail Slip.no_day_for_supplies }
   if return_visit is some(visit) and visit.day <= day { fail Slip.return_too_soon }
   Job { id: 0, day, customer, kind, minutes, bill, supplies, return_visit }
+}
+
+pub fn Row.for_job(job: Job) -> Row { Row { cells: Column.all.map(column => written(job, column) else "") } }
+
+fn written(job: Job, column: Column) -> Text? {
+  match column {
+    :date => "{date_of(job.day)}"
+    :customer => job.customer.name
+    :east => "{job.customer.place.east}"
+    :north => "{job.customer.place.north}"
+    :kind => job.kind
+    :minutes => "{job.minutes}"
+    :billed => bill_text(job.bill)
+    :supplier => job.supplies?.supplier.name
+    :supplier_east => "{(try job.supplies).supplier.place.east}"
+    :supplier_north => "{(try job.supplies).supplier.place.north}"
+    :supplier_minutes => "{(try job.supplies).minutes}"
+    :return_date => "{date_of((try job.return_visit).day)}"
+    :return_minutes => "{(try job.return_visit).minutes}"
+  }
 }

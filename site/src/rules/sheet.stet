@@ -26,6 +26,31 @@ pub type Line = job(number: Int, job: Job) | bad(BadRow)
 
 pub fn load(file: [u8]) -> Season { gather(lines_in(text_of(file))) }
 
+pub fn save(jobs: [Job]) -> Text {
+  var writer = csv.Writer.for_programs(',')
+  writer.write_row(Column.all.map(column => Text(column.name)))
+  for job in jobs {
+    writer.write_row(Row.for_job(job).cells.map(cell => marked(cell)))
+  }
+
+  // Excel needs this mark to know that it's UTF-8.
+  "\u{feff}{writer.take_text()}"
+}
+
+// A name such as =SUM is saved with a ' before it, so that a spreadsheet won't run it.
+fn marked(cell: Str) -> Text {
+  var writer = csv.Writer.for_people(',')
+  writer.write_row([cell])
+  rows = csv.rows(writer.take_text(), ',') catch _ { panic("what's written as CSV can be read") }
+  rows[0][0]
+}
+
+// This leaves a ' that saving wouldn't have put there, as in '49 Ford.
+fn unmarked(cell: Str) -> Text {
+  bare = csv.unescape_formula(cell)
+  if bare == cell or marked(bare) == cell { bare } else { cell }
+}
+
 // What Windows-1252 has at 0x80 to 0x9f, where it departs from Latin-1.
 const windows_extras = "€\u{81}‚ƒ„…†‡ˆ‰Š‹Œ\u{8d}Ž\u{8f}\u{90}‘’“”•–—˜™š›œ\u{9d}žŸ"
 
@@ -83,7 +108,7 @@ fn Layout.line_for(self, number: Int, cells: [Text]) -> Line? {
     return :bad(BadRow { number, flaw: :wrong_length(cells.size, @width) })
   }
 
-  row = Row { cells: @positions.map(position => cells[position]) }
+  row = Row { cells: @positions.map(position => unmarked(cells[position])) }
   if row.cells.all(cell => cell.is_empty()) { return none }
   job = row.job() catch slip { return :bad(BadRow { number, flaw: :slip(slip) }) }
   :job(number, job)

@@ -1,6 +1,9 @@
 import ./calendar { date_of, made_up_monday, read_day }
 import ./county { Place }
-import ./names { Site }
+import ./diaries { Sketch }
+import ./names { Name, Site }
+import ./sample
+import ./season { Supplies }
 import ./spreadsheets { file_of, headings, june_rows, three_bad_rows, walk_ins }
 
 fn day(date: Str) -> Int { read_day(date) else panic("{date} is a date") }
@@ -165,4 +168,107 @@ test "only the first ten bad rows are listed" {
     expect has_more == (count > 10)
     return
   }
+}
+
+// Ids aren't in the file, and no figure depends on them.
+fn without_ids(season: Season) -> List<Job> { season.jobs.map(job => Job { ..job, id: 0 }) }
+
+fn survives_saving(season: Season) -> Bool {
+  without_ids(load(save(season.jobs))) == without_ids(season)
+}
+
+test "the June jobs are saved in the form that they came in" {
+  expect save(load(file_of(june_rows)).jobs).split_text("\r\n").list() == [
+    "\u{feff}{headings}",
+    `2026-06-06,"Ames, Ltd",20,15,Gates,50,250.50,Metal Mart,5,0,30,2026-06-09,45`,
+    "2026-06-06,Birch Farm,20,15,Augers,300,,,,,,,",
+    "2026-06-09,Cole Dairy,10,-5,Augers,60,0.00,,,,,,",
+    "2026-06-09,Walk-in,0,0,Gates,30,90.00,,,,,,",
+    "",
+  ]
+}
+
+test "any made-up weeks are loaded back as they were saved" (seed: u8) {
+  expect survives_saving(sample.made_up(seed))
+}
+
+test "any one job is loaded back as it was saved, whatever its names and dates" (job: Job) {
+  var season = Season(Names {})
+  known = season.learn_names(job)
+  season.put(known) catch :too_far_apart(_, _) {
+    season.put(Job { ..known, supplies: none, return_visit: none })
+  }
+
+  expect survives_saving(season)
+}
+
+// These are what CSV, a spreadsheet's formulas and the matching of names each treat specially.
+const awkward = [
+  "a",
+  "A",
+  "ß",
+  "7",
+  " ",
+  ",",
+  ";",
+  `"`,
+  "'",
+  "=",
+  "-",
+  "+",
+  "@",
+  "\n",
+  "\r",
+  "\t",
+  "\u{feff}",
+]
+
+type Piece = Int where 0 <= it < awkward.size
+type Pieces = List<Piece> where 1 <= it.size <= 4
+
+fn awkward_name(pieces: [Int]) -> Name {
+  Name.of(unicode.trim(pieces.map(piece => awkward[piece]).join(""))) else "a"
+}
+
+test "jobs with awkward names are loaded back as they were saved" (
+  drawn: List<(Sketch, Pieces, Pieces, Pieces)>,
+) {
+  var season = Season(Names {})
+  for (sketch, customer, kind, supplier) in drawn {
+    plain = sketch.job()
+    job = Job {
+      ..plain,
+      customer: Site { ..plain.customer, name: awkward_name(customer) },
+      kind: awkward_name(kind),
+      supplies: plain.supplies.map(run => Supplies {
+        ..run,
+        supplier: Site { ..run.supplier, name: awkward_name(supplier) },
+      }),
+    }
+
+    // A job that doesn't fit is one that the page couldn't hold.
+    season.put(season.learn_names(job) catch _ { continue }) catch _ { continue }
+  }
+
+  expect season.jobs.is_empty() or survives_saving(season)
+}
+
+test "every short awkward name is loaded back as it was saved" {
+  job = load(file_of(june_rows)).jobs[1]
+  for first in 0..awkward.size {
+    for second in 0..awkward.size {
+      for third in 0..awkward.size {
+        for pieces in [[first, second, third, 0], [0, first, second, third]] {
+          kind = awkward_name(pieces)
+          expect load(save([Job { ..job, kind }])).jobs[0].kind == kind
+        }
+      }
+    }
+  }
+}
+
+test "a name can't run as a formula, and keeps an apostrophe of its own" {
+  season = load(file_of(["2026-06-09,=SUM(A1),0,0,'49 Ford,30,,,,,,,"]))
+  expect (season.jobs[0].customer.name[..], season.jobs[0].kind[..]) == ("=SUM(A1)", "'49 Ford")
+  expect save(season.jobs).contains("'=SUM(A1)") and survives_saving(season)
 }
