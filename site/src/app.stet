@@ -1,4 +1,5 @@
 // A mobile welder's dashboard, which shows what each job paid for the hours that it really took.
+import widgets/dialog
 import widgets/toasts
 import widgets/tooltips
 import ./books
@@ -7,10 +8,12 @@ import ./selection
 import ./views/brush_chart { BrushChart }
 import ./views/customers { Customers }
 import ./views/day { DayPanel }
+import ./views/file_help { FileHelp }
 import ./views/job_form { JobForm }
 import ./views/jobs_table { JobsTable }
 import ./views/kinds { Kinds }
 import ./views/phone_bar { PhoneBar }
+import ./views/refusal { RefusedFile }
 import ./views/scope { Scope }
 import ./views/toolbar { Toolbar }
 import ./views/verdict { Verdict }
@@ -21,7 +24,11 @@ view Page() {
       <hgroup>
         <h1>"What Each Job " <em>"Really"</em> " Paid"</h1>
         <p>
-          "A mobile welder bills for time at the torch. Here are eight made-up weeks with the driving counted too."
+          if books.season.is_made_up {
+            "A mobile welder bills for time at the torch. Here are eight made-up weeks with the driving counted too."
+          } else {
+            "A mobile welder's jobs, with the driving, the supply runs and the return visits counted too."
+          }
         </p>
       </hgroup>
       <Scope/>
@@ -31,6 +38,8 @@ view Page() {
       if books.is_season_unreadable { <Unreadable what="jobs"/> }
       if books.are_prices_unreadable { <Unreadable what="prices"/> }
       <Toolbar/>
+      if editor.refused is some(refused) { <RefusedFile refused={refused}/> }
+      <FileHelp/>
       <BrushChart measure={:distance} title="Distance" unit="Miles from the shop"/>
       <BrushChart measure={:size} title="Job size" unit="Hours at the torch"/>
       <Customers/>
@@ -38,11 +47,13 @@ view Page() {
       <DayPanel/>
       <JobsTable/>
       <p class="small-print whole-row">
-        "Everyone here is made up. He drives the shortest round trip each day, at 30 miles an hour. Materials are passed on at cost, so they're left out. Hourly rates are rounded down, and callout fees up. A day's shares are never rounded, so some end in a fraction of a cent."
+        if books.season.is_made_up { "Everyone here is made up. " }
+        "He drives the shortest round trip each day, at 30 miles an hour. Materials are passed on at cost, so they're left out. Hourly rates are rounded down, and callout fees up. A day's shares are never rounded, so some end in a fraction of a cent."
       </p>
     </main>
     <PhoneBar/>
     if editor.opened is some(draft) { <JobForm first={draft}/> }
+    <dialog.ConfirmDialog/>
     <toasts.ToastList/>
     <tooltips.Tooltips/>
   </div>

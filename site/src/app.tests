@@ -134,6 +134,7 @@ test "a saved season that can't be read gives way to the sample" {
 test "new weeks replace the jobs but not the prices, and can be undone" {
   tab = open_five_jobs()
   tab.click("Make up new weeks")
+  tab.click("Replace")
   expect tab.count(css("#by-size .dot")) > 50 and tab.value("Target") == "60"
   tab.click("Undo")
   expect verdict(tab) == ["$51.74", "$26"]

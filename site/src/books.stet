@@ -1,6 +1,7 @@
 // The season and the prices, which are saved in the browser, and the ledger that follows from them.
 import storage
 import ./rules/calendar { Day, date_of }
+import ./rules/cast
 import ./rules/draft { Draft, Problem }
 import ./rules/season { Job, Season }
 import ./rules/earnings { CentsPerMile, HourlyDollars, Prices }
@@ -18,7 +19,8 @@ pub live season = @saved_season.value
 pub live prices = @saved_prices.value
 pub live accounts = ledger.accounts(@season)
 pub live days = weeks.days_for(@season.jobs)
-pub live is_billed_alike = @season.jobs.all(job => job.bill is none)
+pub live is_in_made_up_county = @season.names == cast.names
+pub live is_billed_alike = @is_in_made_up_county and @season.jobs.all(job => job.bill is none)
 
 // Dates are written with their years once the stops fall in more than one.
 pub live spans_years =
@@ -61,9 +63,10 @@ pub fn remove(job: Job) -> Change {
   })
 }
 
-pub fn make_up_season(seed: Int) -> Change {
+// It fails if he has to be asked first. That goes by what's saved, which may be newer than this tab.
+pub fn replace_season(other: Season, is_agreed: Bool) -> Change {
   @saved_season.change(it => {
-    before = replace(edit it, sample.made_up(seed))
+    before = it.replace_with(other, is_agreed)
     Change { before, after: it }
   })
 }

@@ -1,13 +1,22 @@
-// The job that's open in the form, and the changes to the season that can be undone.
+// The job that's open in the form, the files that he loads and saves, and the changes to the season
+// that can be undone.
+import widgets/dialog
 import widgets/toasts
 import ./books
 import ./rules/calendar { Day }
 import ./rules/draft as drafts { Draft }
-import ./rules/season { Job }
+import ./rules/sample
+import ./rules/season { Job, Season }
+import ./rules/sheet { Refusal }
 import ./rules/trip
 import ./selection
+import ./words
 
 pub var opened: Draft? = none
+
+// The last file that he chose, if it wasn't loaded. There's no reason if it couldn't be opened.
+pub data Refused { file_name: Text, reason: Refusal? }
+pub var refused: Refused? = none
 
 // Changes that came in quick succession, oldest first, each with its notice.
 var undoable: List<(Text, books.Change)> = []
@@ -34,10 +43,54 @@ pub fn remove(job: Job) {
   offer_undo("Removed the job at {job.customer.name} on {books.date(job.day)}.", change)
 }
 
-pub fn make_up_season() {
-  change = books.make_up_season(Random.below(1_000_000_000))
+pub action make_up_season() {
+  skip if running
+
+  made_up = sample.made_up(Random.below(1_000_000_000))
+  await replace_jobs(made_up, "eight made-up weeks", "Made up eight new weeks.")
+}
+
+pub action load(file: File) {
+  queue if running
+
+  file_name = Files.name(file)
+  @refused = none
+  bytes = await Files.read_bytes(file) else {
+    @refused = Refused { file_name, reason: none }
+    return
+  }
+
+  loaded = sheet.load(bytes) catch reason {
+    @refused = Refused { file_name, reason }
+    return
+  }
+
+  jobs = words.jobs(loaded.jobs.size)
+  await replace_jobs(loaded, "the {jobs} in this file", "Loaded {jobs}.")
+}
+
+pub fn dismiss_refusal() { @refused = none }
+
+pub fn download() {
+  Files.download(Files.from_bytes("jobs.csv", "text/csv", sheet.save(books.season.jobs)))
+}
+
+fn replace_jobs(season: Season, what: Str, notice: Str) {
+  change = books.replace_season(season, false) catch _ {
+    is_agreed = await dialog.confirm(
+      "Replace your jobs?",
+      detail: "All of them will give way to {what}. To keep a copy, cancel and press Save jobs.",
+      accept: "Replace",
+      is_destructive: true,
+    )
+    if not is_agreed { return }
+    books.replace_season(season, true) catch _ { panic("he has agreed") }
+  }
+
+  dismiss_refusal()
+  selection.clear()
   selection.open_day(trip.showcase_day(books.accounts))
-  offer_undo("Made up eight new weeks.", change)
+  offer_undo(notice, change)
 }
 
 // Only the latest change can be undone, so only it is offered. Undoing it offers the one before.

@@ -29,7 +29,10 @@ fn take_step(tab: BrowserTab, step: Step) {
       tab.press_in(first_job, "enter")
       tab.press_in("Remove", "enter")
     }
-    :make_up => tab.press_in("Make up new weeks", "enter")
+    :make_up => {
+      tab.press_in("Make up new weeks", "enter")
+      if tab.is_visible("Replace") { tab.press_in("Replace", "enter") }
+    }
   }
 }
 
@@ -44,8 +47,11 @@ fn undo_button(is_oldest: Bool) -> Text {
 
 test "his own jobs come back after a double click on Make up new weeks" {
   tab = open_five_jobs()
+
+  // The first weeks have to be agreed to, and the double click then makes up two more lots.
+  take_step(tab, :make_up)
   tab.double_click("Make up new weeks")
-  for _ in 0..2 {
+  for _ in 0..3 {
     tab.click(undo_button(true))
     wait(1s)
   }

@@ -60,7 +60,7 @@ fn is_behind_the_bar(tab: BrowserTab, target: Str) -> Bool {
 test "in a narrow window, Make up new weeks is in sight when Tab reaches it" {
   tab = open_five_jobs()
   tab.resize(700, 740)
-  for _ in 0..4 { tab.press("tab") }
+  for _ in 0..6 { tab.press("tab") }
   expect tab.is_focused("Make up new weeks") and not is_behind_the_bar(tab, "Make up new weeks")
 }
 

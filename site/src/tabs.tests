@@ -1,9 +1,10 @@
 // What the page tests share.
 import json
-import test_tabs { BrowserTab, css, open_blank_tab }
+import test_tabs { BrowserTab, css, open_blank_tab, open_tab }
 import ./rules/diaries
 import ./rules/earnings { Prices }
 import ./rules/season { Season }
+import ./rules/spreadsheets { file_of, june_rows }
 
 // The prices are round, so that the figures can be checked by hand.
 pub fn open_with(season: Season, has_touch: Bool = false) -> BrowserTab {
@@ -24,6 +25,18 @@ pub fn open_with(season: Season, has_touch: Bool = false) -> BrowserTab {
 //     4 marina   27         90     393       $150    $59.50  $13.81
 //     5 school   11         240    262       $400    $5.50   $90.34
 pub fn open_five_jobs() -> BrowserTab { open_with(diaries.five_jobs()) }
+
+pub fn load(tab: BrowserTab, file: Str) {
+  tab.add_file("mine.csv", "text/csv", file)
+  tab.type(css("input[type=file]"), "mine.csv")
+}
+
+// The ticket's four jobs, on a fresh page with its usual prices.
+pub fn open_june() -> BrowserTab {
+  tab = open_tab("/")
+  load(tab, file_of(june_rows))
+  tab
+}
 
 // The hourly rate and the fee.
 pub fn verdict(tab: BrowserTab) -> List<Text> { tab.texts(css("#hourly, #fee")) }

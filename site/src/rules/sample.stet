@@ -57,6 +57,7 @@ pub fn made_up(seed: Int) -> Season {
     }
   }
 
+  season.is_made_up = true
   season
 }
 

@@ -80,8 +80,13 @@ pub fn Job.is_named_in(self, names: Names) -> Bool {
     and (@supplies is not some(run) or names.suppliers.has(run.supplier))
 }
 
-// A name stays when its last job goes, so that it can still be picked in the form.
-pub type Season { pub readonly names: Names, pub readonly jobs: List<Job> = [] }
+// A name stays when its last job goes, so that it can still be picked in the form. `is_made_up`
+// is true of made-up weeks until he changes them.
+pub type Season {
+  pub readonly names: Names,
+  pub readonly jobs: List<Job> = [],
+  pub is_made_up: Bool = false,
+}
   claim every job in @jobs { job.is_named_in(@names) }
   // allow(slow-guard): These two claims keep a season to 2,005 jobs.
   claim every job in @jobs {
@@ -158,7 +163,7 @@ pub fn Season.put(edit self, job: Job) {
   claim if fails {
     identical(self, old self)
   } else {
-    @jobs == others + [job] and @names == old @names
+    @jobs == others + [job] and @names == old @names and not @is_made_up
   }
 
   claim fails
@@ -188,6 +193,7 @@ pub fn Season.put(edit self, job: Job) {
   }
 
   @jobs = jobs
+  @is_made_up = false
 }
 
 pub spec fn is_in_reach(job: Job, jobs: [Job]) -> Bool {
@@ -197,11 +203,25 @@ pub spec fn is_in_reach(job: Job, jobs: [Job]) -> Bool {
 // Returns false if the job has been changed or removed since the caller saw it.
 pub fn Season.remove(edit self, job: Job) -> Bool {
   claim result == (old @jobs).has(job)
+  claim if result { not @is_made_up }
 
   // No other job is lost, even one that has this one's id by now.
   claim @jobs == (old @jobs).filter(other => other != job)
 
   if not @jobs.has(job) { return false }
   @jobs = @jobs.filter(other => other != job)
+  @is_made_up = false
   true
+}
+
+pub data NotAgreed {}
+
+// Returns the season that's replaced.
+pub fn Season.replace_with(edit self, other: Season, is_agreed: Bool) -> Season {
+  // His own work is never replaced unless he has said so.
+  claim succeeds == (is_agreed or old @is_made_up)
+  claim if succeeds { self == other and result == old self } else { identical(self, old self) }
+
+  if not (is_agreed or @is_made_up) { fail NotAgreed {} }
+  replace(edit self, other)
 }

@@ -2,7 +2,7 @@
 label { display: flex; align-items: center; gap: 0.45rem; white-space: nowrap }
 .input { width: 7.2rem; background: var(--card) }
 input { min-width: 0 }
-button { margin-left: auto }
+.actions { display: flex; flex-wrap: wrap; gap: 0.25rem; margin-left: auto }
 
 @media (max-width: 36rem) {
   .toolbar { display: grid; grid-template-columns: repeat(3, minmax(0, 1fr)); gap: 0.4rem 0.5rem }
@@ -11,5 +11,5 @@ button { margin-left: auto }
   .input > span { padding: 0; margin: 0 }
   input { padding-inline: 0; appearance: textfield }
   input::-webkit-inner-spin-button { display: none }
-  button { grid-column: 1 / -1; margin: 0 }
+  .actions { grid-column: 1 / -1; justify-content: center; margin: 0 }
 }

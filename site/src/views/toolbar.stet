@@ -1,5 +1,6 @@
-// The prices that the whole page is worked out from, and a way to start over.
+// The prices that the whole page is worked out from, and the ways to load, save and make up jobs.
 import icons { Icon }
+import uploads { FileButton }
 import ../books
 import ../editor
 
@@ -51,8 +52,16 @@ pub view Toolbar() {
         <span>"/h"</span>
       </span>
     </label>
-    <button class="ghost" on.click={editor.make_up_season()}>
-      <Icon name={icons.dices}/>"Make up new weeks"
-    </button>
+    <div class="actions">
+      <FileButton accept=".csv,text/csv" multiple={false} on.files={for file in value { editor.load(file) }}>
+        <Icon name={icons.upload}/>"Load jobs"
+      </FileButton>
+      <button class="ghost" disabled={books.season.jobs.is_empty()} on.click={editor.download()}>
+        <Icon name={icons.download}/>"Save jobs"
+      </button>
+      <button class="ghost" on.click={editor.make_up_season()}>
+        <Icon name={icons.dices}/>"Make up new weeks"
+      </button>
+    </div>
   </div>
 }
