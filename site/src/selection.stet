@@ -33,6 +33,10 @@ pub fn axis(measure: Measure) -> Axis {
 
 pub fn brush(measure: Measure, span: Span?) { @chosen = @filter.with_span(measure, span) }
 
+pub fn leaves_out(customer: Site) -> Bool {
+  not @filter.customers.is_empty() and not @filter.customers.has(customer)
+}
+
 pub fn toggle_customer(customer: Site) {
   @chosen = Filter { ..@filter, customers: filters.toggled(@filter.customers, customer) }
 }

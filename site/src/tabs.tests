@@ -1,6 +1,6 @@
 // What the page tests share.
 import json
-import test_tabs { BrowserTab, css, open_blank_tab, open_tab }
+import test_tabs { BoundingBox, BrowserTab, css, open_blank_tab, open_tab }
 import ./rules/diaries
 import ./rules/earnings { Prices }
 import ./rules/season { Season }
@@ -62,4 +62,14 @@ pub fn lines(cells: [Text], per_line: Int) -> List<Text> {
 pub fn enter(tab: BrowserTab, field: Str, text: Str) {
   tab.type(field, text)
   tab.press("enter")
+}
+
+// Whether any two of the elements are drawn over each other, by more than a rounding error.
+pub fn has_overlaps(tab: BrowserTab, selector: Str) -> Bool {
+  boxes = tab.bounding_boxes(css(selector)).map(box => BoundingBox { ..box, width: box.width - 0.5, height: box.height - 0.5 })
+  for index, box in boxes {
+    if boxes[..index].any(other => other.overlaps(box)) { return true }
+  }
+
+  false
 }

@@ -14,10 +14,14 @@ pub fn cents(amount: Int) -> Text {
   "{sign}{dollars(amount.abs() / 100)}.{(amount.abs() % 100).zero_pad(2)}"
 }
 
-// It's rounded down, so that a rate that's just short of the target doesn't seem to meet it.
+// It's rounded down, so that a rate that's just short of the target doesn't seem to meet it. It has
+// to fit a chart, so thousands and millions, which are past any target, are cut short.
 pub fn whole_dollars(amount: Int) -> Text {
   whole = amount.floor_div(100)
-  if whole < 0 { "−{dollars(-whole)}" } else { dollars(whole) }
+  if whole < 0 { return "−{dollars(-whole)}" }
+  if whole < 1000 { return dollars(whole) }
+  (tenths, unit) = if whole < 1_000_000 { (whole / 100, "k") } else { (whole / 100_000, "M") }
+  if tenths < 100 { "${tenths / 10}.{tenths % 10}{unit}" } else { "${tenths / 10}{unit}" }
 }
 
 // Times are never rounded, so that they add up as they're shown.
@@ -106,6 +110,10 @@ pub fn span(measure: Measure, range: Span) -> Text {
 expect cents(123_405) == "$1,234.05"
 expect cents(-98) == "−$0.98"
 expect whole_dollars(6999) == "$69" and whole_dollars(-98) == "−$1"
+
+expect [99_999, 129_999, 99_999_999, 599_999_940].map(whole_dollars)
+  == ["$999", "$1.2k", "$999k", "$5.9M"]
+
 expect time(0) == "0 min" and time(3599) == "59 min 59 s" and time(3600) == "1 h"
 expect time(3620) == "1 h 0 min 20 s"
 expect minutes(80) == "1 min 20 s" and minutes(7200) == "120 min"

@@ -26,3 +26,6 @@
   font-size: 10px;
   text-anchor: middle;
 }
+
+.tether { stroke: var(--muted-foreground); stroke-width: 0.7 }
+.address { fill: var(--muted-foreground) }

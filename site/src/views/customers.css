@@ -24,16 +24,7 @@
 .track { position: relative; height: 0.85rem }
 .bar { position: absolute; inset-block: 0; border-radius: 2px; background: var(--tone); transition: width 0.25s, left 0.25s }
 .target { position: absolute; inset-block: -0.38rem; border-left: 1px dashed var(--foreground) }
-.left-out .bar, .left-out circle { --tone: var(--input); opacity: 0.55 }
-
-figure { margin: 0 }
-figcaption { display: flex; flex-wrap: wrap; gap: 0 1rem; margin-top: 0.4rem; color: var(--muted-foreground); font-size: 0.8rem }
-
-.pin { cursor: pointer }
-.pin circle { fill: var(--tone, var(--input)); stroke: var(--land); stroke-width: 1.5; transition: r 0.25s }
-.pin:hover circle, .pin.chosen circle { stroke: var(--foreground); stroke-width: 2 }
-.price { fill: light-dark(#fff, #111); font-size: 9.5px; font-weight: 700; text-anchor: middle }
-.left-out .price { fill: var(--foreground) }
+.left-out .bar { --tone: var(--input); opacity: 0.55 }
 
 @media (max-width: 30rem) {
   .rank, .headings { gap: 0.1rem 0.5rem; padding-block: 0.3rem }

@@ -4,7 +4,7 @@ import ../rules/breakdown { Standing }
 import ../rules/names { Site }
 import ../selection
 import ../words
-import ./county_map { CountyMap, PlaceName, x_of, y_of }
+import ./customer_map { CustomerMap }
 import ./panel { Panel }
 
 pub view Customers() {
@@ -25,23 +25,9 @@ pub view Customers() {
         </div>
         for standing in @standings key standing.who.name { <Rank standing={standing}/> }
       </div>
-      <figure>
-        <CountyMap label="A map of the customers, with what each pays an hour">
-          for standing in @standings key standing.who.name { <Pin standing={standing}/> }
-        </CountyMap>
-        <figcaption>
-          <span><span class="swatch met"></span>" Meets the target"</span>
-          <span><span class="swatch short"></span>" Falls short"</span>
-          <span>"A larger circle took more time."</span>
-        </figcaption>
-      </figure>
+      <CustomerMap standings={@standings}/>
     </div>
   </Panel>
-}
-
-fn is_left_out(customer: Site) -> Bool {
-  chosen = selection.filter.customers
-  not chosen.is_empty() and not chosen.has(customer)
 }
 
 view Rank(standing: Standing<Site>) {
@@ -49,7 +35,7 @@ view Rank(standing: Standing<Site>) {
 
   <button
     class="plain rank"
-    class.left-out={is_left_out(who)}
+    class.left-out={selection.leaves_out(who)}
     data-customer={who.name}
     aria-pressed={selection.filter.customers.has(who)}
     on.click={selection.toggle_customer(who)}
@@ -69,27 +55,4 @@ view Rank(standing: Standing<Site>) {
     <span class="hourly">{summary.hourly.map(words.cents) else "–"}</span>
     <span class="fee">{summary.fee.map(words.fee) else "–"}</span>
   </button>
-}
-
-view Pin(standing: Standing<Site>) {
-  Standing { who, summary } = standing
-  (x, y) = (x_of(who.place), y_of(who.place))
-  hours = F64(summary.totals.seconds) / 3600.0
-  radius = if hours == 0.0 { 4.0 } else { min(11.0 + hours / 4.0, 22.0) }
-
-  // The ranking has a button for each customer, so a pin is only a shortcut for the pointer.
-  <g
-    role="presentation"
-    class="pin"
-    class.left-out={is_left_out(who)}
-    class.chosen={selection.filter.customers.has(who)}
-    data-customer={who.name}
-    on.click={selection.toggle_customer(who)}
-  >
-    <circle class={summary.hourly.map(books.tone)} cx={x} cy={y} r={radius}/>
-    if summary.hourly is some(cents) {
-      <text class="price" x={x} y={y + 3}>{words.whole_dollars(cents)}</text>
-    }
-    <PlaceName place={who.place} clearance={radius} name={who.name}/>
-  </g>
 }
