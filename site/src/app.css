@@ -2,6 +2,7 @@ header {
   position: sticky;
   top: 0;
   display: grid;
+  grid-template-columns: minmax(0, 1fr);
   align-content: start;
   gap: 1.15rem;
   box-sizing: border-box;

@@ -1,4 +1,6 @@
 // Files for the tests to share.
+import random
+import ./calendar { date_of, made_up_monday }
 
 pub const headings = "date,customer,east,north,kind,minutes,billed,supplier,supplier_east,supplier_north,supplier_minutes,return_date,return_minutes"
 
@@ -21,3 +23,28 @@ pub fn file_of(rows: [Text]) -> Text { "{headings}\n{rows.join("\n")}\n" }
 pub fn walk_ins(count: Int, date: Str) -> List<Text> {
   List.filled(count, "{date},Walk-in,0,0,Gates,60,,,,,,,")
 }
+
+const trades = ["Farms", "Haulage & Sons", "Dairy", "County Water and Drainage Board", "Marina"]
+
+// Jobs spread evenly over some days, for 60 customers and 12 kinds of work. With errands, a tenth of
+// them need supplies and another tenth a return.
+pub fn many_jobs(count: Int, days: Int, has_errands: Bool) -> Text {
+  var rng = random.new(1)
+  customers = List.filled_by(60, i => {
+    "No. {i} {trades[i % 5]},{rng.between(-30, 30)},{rng.between(-30, 30)}"
+  })
+
+  file_of(List.filled_by(count, i => {
+    day = made_up_monday + i * days / count
+    kind = if i % 12 < 6 { "Kind {i % 12}" } else { "Structural steel and handrail repairs {i % 12}" }
+    minutes = rng.between(10, 480)
+    bill = if i % 3 == 0 { "" } else { "{minutes * rng.between(1, 3)}.50" }
+    needs_supplies = has_errands and i % 10 == 3 and 1 <= day % 7 <= 5
+    supplies = if needs_supplies { "Yard {i % 12},{i % 12},-9,25" } else { ",,," }
+    visit = if has_errands and i % 10 == 7 { "{date_of(day + 3)},45" } else { "," }
+    customer = customers[if i < 60 { i } else { rng.below(60) }]
+    "{date_of(day)},{customer},{kind},{minutes},{bill},{supplies},{visit}"
+  }))
+}
+
+pub fn a_years_work() -> Text { many_jobs(1000, 365, true) }

@@ -10,6 +10,7 @@
   cursor: col-resize;
   touch-action: pan-y;
   user-select: none;
+  contain: layout size;
 }
 
 .column { position: relative; flex: 1 }
@@ -43,20 +44,24 @@
   height: 6px;
   margin: -3px;
   border-radius: 50%;
-  background: var(--tone);
-  opacity: 0.8;
+  background: color-mix(in srgb, var(--tone) 80%, transparent);
   transition: bottom 0.25s;
 }
 
-.dot:hover { z-index: 1; scale: 1.7; opacity: 1 }
+.dot.left-out { background: color-mix(in srgb, var(--input) 60%, transparent) }
+.dot:hover { z-index: 1; scale: 1.7; background: var(--tone) }
 
-.left-out .bar, .dot.left-out { --tone: var(--input); opacity: 0.6 }
+/* A year's dots would hide the bars, and take too long to slide. */
+.crowded .dot { width: 4px; height: 4px; margin: -2px; transition: none }
+
+.left-out .bar { --tone: var(--input); opacity: 0.6 }
 .left-out .figure { color: var(--muted-foreground); font-weight: 400 }
 
 .guide { position: absolute; inset-inline: 0; pointer-events: none }
 .target { border-top: 1px dashed var(--foreground) }
 .zero { border-top: 1px solid var(--input) }
 .guide span { position: absolute; bottom: 0; font-size: 0.73rem; font-weight: 600 }
+.crowded .guide span { z-index: 1; background: var(--card) }
 .high span { top: 0; bottom: auto }
 .zero span { right: 0 }
 

@@ -67,6 +67,7 @@ pub view BrushChart(measure: Measure, title: Str, unit: Str) {
     <div class="chart">
       <div
         class="plot"
+        class.crowded={books.accounts.size > 200}
         tabindex="-1"
         on.pointerdown={start(event)}
         on.pointermove={follow(event)}

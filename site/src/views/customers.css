@@ -1,10 +1,17 @@
-.ranking { margin: -0.4rem -0.4rem 0 }
+/* The names' column is as wide as the longest, up to a point, and large figures widen theirs. */
+.ranking {
+  display: grid;
+  grid-template-columns: fit-content(11.5rem) minmax(1.9rem, max-content) minmax(1rem, 1fr) minmax(4rem, max-content) minmax(3.6rem, max-content);
+  column-gap: 0.5rem;
+  margin: -0.4rem -0.4rem 0;
+}
 
 .rank, .headings {
   display: grid;
-  grid-template-columns: 7.6rem 1.9rem minmax(0, 1fr) 3.6rem 3.1rem;
+  grid-column: 1 / -1;
+  grid-template-columns: subgrid;
   align-items: center;
-  gap: 0.5rem;
+  column-gap: inherit;
   box-sizing: border-box;
   width: 100%;
   padding: 0.13rem 0.4rem;
@@ -17,7 +24,7 @@
 .headings { color: var(--muted-foreground); font-size: 0.8rem }
 .rank:hover { background: var(--secondary) }
 .rank[aria-pressed="true"] { background: color-mix(in srgb, var(--torch) 22%, transparent) }
-.name { text-align: start }
+.name { min-width: 4rem; text-align: start; white-space: normal; overflow-wrap: anywhere }
 .count, .fee { color: var(--muted-foreground) }
 .hourly { font-weight: 700 }
 
@@ -27,12 +34,14 @@
 .left-out .bar { --tone: var(--input); opacity: 0.55 }
 
 @media (max-width: 30rem) {
-  .rank, .headings { gap: 0.1rem 0.5rem; padding-block: 0.3rem }
+  .ranking { grid-template-columns: minmax(0, 1fr) max-content 0 minmax(3.3rem, max-content) minmax(3.1rem, max-content) }
+  .rank, .headings { row-gap: 0.1rem; padding-block: 0.3rem }
   .track { grid-area: 2 / 1 / auto / -1; height: 0.5rem }
   .hourly { grid-column: 4 }
   .target { inset-block: -0.15rem }
 }
 
 @media (max-width: 22rem) {
-  .rank, .headings { grid-template-columns: 6.8rem 1.7rem minmax(0, 1fr) 3.3rem 3rem; column-gap: 0.3rem; font-size: 0.8rem }
+  .ranking { column-gap: 0.3rem }
+  .rank, .headings { font-size: 0.8rem }
 }

@@ -1,4 +1,4 @@
-.job-link { color: inherit; font: inherit; text-align: start; text-decoration: underline dotted }
+.job-link { color: inherit; font: inherit; text-align: start; white-space: normal; text-decoration: underline dotted }
 
 h2 { margin: 0 }
 .fields { display: grid; grid-template-columns: repeat(2, minmax(0, 1fr)); gap: 0.75rem }

@@ -100,9 +100,9 @@ pub view JobsTable() {
 
 view Cell(job: Job, row: Row, field: Str) {
   match field {
-    "customer" => <JobLink job={job} class="figure">{row.customer}</JobLink><small>
-      {row.kind}
-    </small>
+    "customer" => <div class="job">
+      <JobLink job={job} class="figure">{row.customer}</JobLink><small>{row.kind}</small>
+    </div>
     "day" => <DayLink day={job.day} text={books.date(job.day)}/>
     "torch" => <span class="figure">{words.time(row.torch)}</span>
     "travel" => <span class="figure">{words.time(row.travel)}</span>

@@ -39,7 +39,9 @@ view Tile(standing: Standing<Name>) {
     <span class="dial">
       <Ring totals={summary.totals}/>
       if summary.hourly is some(cents) {
-        <span class="hourly {books.tone(cents)}">{words.cents(cents)}</span>
+        <span class="hourly {books.tone(cents)}" class.long={cents >= 100_000}>
+          {words.cents(cents)}
+        </span>
       }
     </span>
     <span class="detail">

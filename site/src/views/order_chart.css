@@ -10,7 +10,8 @@ h4 { margin: 0; font-size: 1rem; font-weight: 700 }
 p { margin: 0.15rem 0 0.7rem; color: var(--muted-foreground); font-size: 0.87rem }
 ol { display: grid; gap: 0.3rem; margin: 0; padding: 0; list-style: none; font-size: 0.93rem }
 li { display: flex; align-items: center; gap: 0.5rem; margin: 0 }
-li strong { margin-left: auto }
+.name { overflow-wrap: anywhere }
+li strong { margin-left: auto; white-space: nowrap }
 
 .chart { display: grid; grid-template: 10rem auto / minmax(0, 1fr) 3.4rem; align-content: start; gap: 0.3rem 1rem; padding-top: 0.3rem }
 .chart input { width: 100%; margin: 0 }

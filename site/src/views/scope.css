@@ -20,12 +20,14 @@ small { color: var(--muted-foreground); font-size: inherit }
   align-items: center;
   gap: 0.25rem;
   width: auto;
+  max-width: 100%;
   padding: 0.1rem 0.4rem 0.1rem 0.6rem;
   border-radius: 1rem;
   background: #ffffff1f;
   font-size: inherit;
 }
 
+.pill span { overflow: hidden; text-overflow: ellipsis; white-space: nowrap }
 .pill:hover { background: #ffffff36 }
 
 /* The verdict has a fixed height here, so these keep to one row, which scrolls. */

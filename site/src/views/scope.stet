@@ -9,7 +9,7 @@ pub view Scope() {
   <div class="scope" tabindex="-1">
     <p id="scope" role="status">
       if selection.is_filtered {
-        "{selection.accounts.size} of {words.jobs(books.accounts.size)}"
+        "{selection.accounts.size.with_commas()} of {words.jobs(books.accounts.size)}"
       } else {
         "All {words.jobs(books.accounts.size)}"
       }
@@ -38,6 +38,6 @@ pub view Scope() {
 
 view Chip(label: Str, on.remove) {
   <button class="plain pill" aria-label="Drop {label}" on.click={on.remove()}>
-    {label}<Icon name={icons.x}/>
+    <span>{label}</span><Icon name={icons.x}/>
   </button>
 }

@@ -8,6 +8,8 @@ p, dl, dd, h2 { margin: 0 }
   line-height: 1.1;
 }
 
+.rate .long { font-size: 2rem }
+
 #workings, .nothing { color: var(--muted-foreground); font-size: 0.87rem }
 
 .unbroken { white-space: nowrap }

@@ -17,7 +17,7 @@ pub view Verdict(accounts: List<Account>) {
       } else {
         <p>"For all the time it takes, this work earns"</p>
       }
-      <p><strong id="hourly">{words.cents(cents)}</strong> " an hour"</p>
+      <p><strong id="hourly" class.long={cents >= 100_000}>{words.cents(cents)}</strong> " an hour"</p>
       <p id="workings">
         <Money bits={@totals.billed}/>
         " billed, less "
@@ -70,7 +70,7 @@ view CalloutFee(accounts: List<Account>) {
     }
     if still_short > 0 {
       <p id="still-short">
-        "Taken one by one, {still_short} of the {words.jobs(accounts.size)} would still fall short."
+        "Taken one by one, {still_short.with_commas()} of the {words.jobs(accounts.size)} would still fall short."
       </p>
     }
   </section>
