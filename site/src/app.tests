@@ -118,7 +118,7 @@ test "a price that makes no sense changes nothing" {
 }
 
 test "a season with no jobs has no rate and no fee" {
-  tab = open_with(Season(cast.names))
+  tab = open_with(Season(cast.names()))
   expect verdict(tab) == []
   expect tab.is_visible("There are no jobs to add up.")
 }

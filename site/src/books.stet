@@ -19,7 +19,7 @@ pub live season = @saved_season.value
 pub live prices = @saved_prices.value
 pub live accounts = ledger.accounts(@season)
 pub live days = weeks.days_for(@season.jobs)
-pub live is_in_made_up_county = @season.names == cast.names
+pub live is_in_made_up_county = @season.names == cast.names()
 pub live is_billed_alike = @is_in_made_up_county and @season.jobs.all(job => job.bill is none)
 
 // Dates are written with their years once the stops fall in more than one.
@@ -63,7 +63,8 @@ pub fn remove(job: Job) -> Change {
   })
 }
 
-// It fails if he has to be asked first. That goes by what's saved, which may be newer than this tab.
+// It fails if he has to be asked first. That goes by what's saved, which may be newer than this
+// tab.
 pub fn replace_season(other: Season, is_agreed: Bool) -> Change {
   @saved_season.change(it => {
     before = it.replace_with(other, is_agreed)

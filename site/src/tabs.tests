@@ -66,7 +66,8 @@ pub fn enter(tab: BrowserTab, field: Str, text: Str) {
 
 // Whether any two of the elements are drawn over each other, by more than a rounding error.
 pub fn has_overlaps(tab: BrowserTab, selector: Str) -> Bool {
-  boxes = tab.bounding_boxes(css(selector)).map(box => BoundingBox { ..box, width: box.width - 0.5, height: box.height - 0.5 })
+  boxes = tab.bounding_boxes(css(selector))
+    .map(box => BoundingBox { ..box, width: box.width - 0.5, height: box.height - 0.5 })
   for index, box in boxes {
     if boxes[..index].any(other => other.overlaps(box)) { return true }
   }

@@ -31,10 +31,10 @@ test "every job is in just one band" (jobs: List<Sketch>, measure: Measure) {
 test "a ranking ignores its own picks, and heeds the other's" {
   accounts = ledger.accounts(five_jobs())
   picked = Filter { customers: [site_of(:dairy)], kinds: [name_of(:gates)] }
-  expect customers(cast.names.customers, accounts, picked, prices)
+  expect customers(cast.customers, accounts, picked, prices)
       .filter_map(it => (it.who, try it.summary.hourly))
     == [(site_of(:school), 9034), (site_of(:dairy), 5687)]
-  expect kinds(cast.names.kinds, accounts, picked, prices)
+  expect kinds(cast.kinds, accounts, picked, prices)
       .filter_map(it => (it.who, try it.summary.hourly))
     == [(name_of(:stainless), 7346), (name_of(:gates), 5687)]
 }
@@ -43,7 +43,7 @@ test "a customer who loses him money is still ranked above one with no jobs" {
   accounts = ledger.accounts(season_of([
     Job { id: 1, day: 0, customer: site_of(:marina), kind: name_of(:gates), minutes: 15 },
   ]))
-  first = customers(cast.names.customers, accounts, Filter {}, prices)[0]
+  first = customers(cast.customers, accounts, Filter {}, prices)[0]
   expect first.who == site_of(:marina) and first.summary.hourly == -98
 }
 
@@ -64,6 +64,6 @@ test "the scale covers every bar, whatever is selected" (
   scale = scale_for(accounts, rates)
   summaries = Measure.all.flat_map(
     measure => bands(accounts, filter, measure.axis_for(season.jobs), rates).map(it => it.summary)
-  ) + customers(cast.names.customers, accounts, filter, rates).map(it => it.summary)
+  ) + customers(cast.customers, accounts, filter, rates).map(it => it.summary)
   for cents in summaries.filter_map(it => it.hourly) { expect 0.0 <= scale.percent(cents) <= 100.0 }
 }

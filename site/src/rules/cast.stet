@@ -37,18 +37,20 @@ pub table Supplier | label: Str   | east: Offset | north: Offset | counter_minut
 
 pub fn Supplier.place(self) -> Place { Place { east: @east, north: @north } }
 
-pub const names = Names {
-  customers: Customer.all.map(it => Site { name: it.label, place: it.place() }),
-  kinds: Kind.all.map(it => it.label),
-  suppliers: Supplier.all.map(it => Site { name: it.label, place: it.place() }),
+pub const customers = Customer.all.map(it => Site { name: it.label, place: it.place() })
+pub const kinds: List<Name> = Kind.all.map(it => it.label)
+pub const suppliers = Supplier.all.map(it => Site { name: it.label, place: it.place() })
+
+pub fn names() -> Names {
+  Names.listing(customers, kinds, suppliers) else panic("no two are alike")
 }
 
 // These give each as a job has it.
-pub fn site_of(customer: Customer) -> Site { names.customers[Int(customer)] }
-pub fn name_of(kind: Kind) -> Name { names.kinds[Int(kind)] }
+pub fn site_of(customer: Customer) -> Site { customers[Int(customer)] }
+pub fn name_of(kind: Kind) -> Name { kinds[Int(kind)] }
 
 pub fn run_to(supplier: Supplier) -> Supplies {
-  Supplies { supplier: names.suppliers[Int(supplier)], minutes: supplier.counter_minutes }
+  Supplies { supplier: suppliers[Int(supplier)], minutes: supplier.counter_minutes }
 }
 
 expect site_of(:marina).miles_out() == 27

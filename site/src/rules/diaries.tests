@@ -5,7 +5,7 @@ import ./season { Bill, Job, Minutes, ReturnVisit, Season }
 
 // Leaves out any job that wouldn't fit its day.
 pub fn season_of(jobs: [Job]) -> Season {
-  var season = Season(cast.names)
+  var season = Season(cast.names())
   for job in jobs {
     _ = season.put(job) catch _ { continue }
   }

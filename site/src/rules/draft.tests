@@ -21,9 +21,9 @@ test "an hour at the dairy pays more on a day when he's going there anyway" {
 }
 
 test "a draft whose days don't fit together is refused" {
-  expect Draft { day: 0, supplies: run_to(:gas) }.forecast(Season(cast.names), prices)
+  expect Draft { day: 0, supplies: run_to(:gas) }.forecast(Season(cast.names()), prices)
     == :refused(:no_day_for_supplies)
-  expect Draft { day: 5, return_day: each(4, 5) }.forecast(Season(cast.names), prices)
+  expect Draft { day: 5, return_day: each(4, 5) }.forecast(Season(cast.names()), prices)
     == :refused(:return_too_soon)
 }
 
@@ -101,7 +101,8 @@ test "a forecast counts the job's work, supply run and return, in any made-up se
 }
 
 test "a form that has outlasted the names in it is refused" {
-  others = Names { customers: [site_of(:diner)], kinds: [name_of(:gates)] }
+  var others = Names.empty()
+  _ = (others.learn_customer(site_of(:diner)), others.learn_kind(name_of(:gates)))
   fresh = Draft.on_day(9, others) else panic("there's a customer")
   expect fresh.forecast(Season(others), prices) is :pays(_, _)
   stale = each(

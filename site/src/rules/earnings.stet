@@ -106,6 +106,16 @@ pub proof fn recorded_bills_stay(
     == take_home(accounts, prices, fee)
 }
 
+proof fn within_torch_rate(accounts: [Account], prices: Prices) {
+  decreases accounts.size
+  claim if every account in accounts { not beats_torch_rate(account.job, prices) } {
+    accounts.sum(account => charged(account.job, prices)) * 60
+      <= accounts.sum(account => account.job.minutes) * prices.torch_rate * bits_per_dollar
+  }
+
+  if accounts.size > 0 { within_torch_rate(accounts[..accounts.size - 1], prices) }
+}
+
 pub fn tally(accounts: [Account], prices: Prices) -> Earnings {
   claim result.jobs == accounts.size and result.seconds == seconds_spent(accounts)
   claim result.billed - result.truck_cost == take_home(accounts, prices, 0)
@@ -142,6 +152,7 @@ pub fn hourly_cents(accounts: [Account], prices: Prices, fee: Int = 0) -> Int? {
   if accounts.is_empty() { return none }
   totals = tally(accounts, prices)
   prove totals.torch_seconds <= totals.seconds and totals.truck_cost >= 0
+  proof within_torch_rate(accounts, prices)
   kept = totals.billed + fee * bits_per_dollar * totals.jobs - totals.truck_cost
   (kept * 3600).floor_div(totals.seconds * bits_per_cent)
 }

@@ -5,7 +5,7 @@ fn miles_borne(account: Account) -> (Int, Int, Int) {
   (account.travel / 120, account.supply_run / 120, account.return_trip / 120)
 }
 
-expect accounts(Season(cast.names)) == []
+expect accounts(Season(cast.names())) == []
 
 test "each job bears its own travel, supply run and return trip" {
   expected = [(18, 0, 0), (18, 0, 0), (4, 0, 0), (43, 22, 54), (11, 0, 0)]

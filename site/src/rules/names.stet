@@ -24,10 +24,23 @@ fn are_allowed(role: Role, names: [Name]) -> Bool {
   }
 }
 
-pub data Names { customers: List<Site> = [], kinds: List<Name> = [], suppliers: List<Site> = [] }
-  where are_allowed(:customer, customers.map(it => it.name))
+pub type Names {
+  pub readonly customers: List<Site> = [],
+  pub readonly kinds: List<Name> = [],
+  pub readonly suppliers: List<Site> = [],
+}
+  claim are_allowed(:customer, @customers.map(it => it.name))
+  claim are_allowed(:kind, @kinds)
+  claim are_allowed(:supplier, @suppliers.map(it => it.name))
+
+pub fn Names.empty() -> Names { Names {} }
+
+pub fn Names.listing(customers: [Site], kinds: [Name], suppliers: [Site]) -> Names? {
+  is_allowed = are_allowed(:customer, customers.map(it => it.name))
     and are_allowed(:kind, kinds)
     and are_allowed(:supplier, suppliers.map(it => it.name))
+  if is_allowed { Names { customers, kinds, suppliers } } else { none }
+}
 
 // `second_address` has the customer or the supplier as it was first met.
 pub type Misfit = too_many(Role) | second_address(Role, Site)

@@ -77,7 +77,9 @@ pub fn Row.job(self) -> Job {
   Job { id: 0, day, customer, kind, minutes, bill, supplies, return_visit }
 }
 
-pub fn Row.for_job(job: Job) -> Row { Row { cells: Column.all.map(column => written(job, column) else "") } }
+pub fn Row.for_job(job: Job) -> Row {
+  Row { cells: Column.all.map(column => written(job, column) else "") }
+}
 
 fn written(job: Job, column: Column) -> Text? {
   match column {

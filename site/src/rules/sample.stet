@@ -42,7 +42,7 @@ table snags_of(kind: Kind) -> (Supplier, F64, F64) {
 }
 
 pub fn made_up(seed: Int) -> Season {
-  var rng = random.new(seed), season = Season(cast.names)
+  var rng = random.new(seed), season = Season(cast.names())
   for day in 0..workday_count {
     var previous: Customer? = none, booked = 0
     for _ in 0..rng.between(2, 3) {

@@ -88,23 +88,60 @@ pub type Season {
   pub is_made_up: Bool = false,
 }
   claim every job in @jobs { job.is_named_in(@names) }
-  // allow(slow-guard): These two claims keep a season to 2,005 jobs.
-  claim every job in @jobs {
-    every day in job.days() { stop_count(@jobs, day) <= max_stops }
-  }
-  // allow(slow-guard): The same.
+  claim every day in 0..day_count { stop_count(@jobs, day) <= max_stops }
   claim every job in @jobs {
     every other in @jobs { job.ends_in_reach_of(other) }
   }
-  // allow(slow-guard): The same.
   claim every later in 0..@jobs.size {
     every earlier in 0..later { @jobs[earlier].id != @jobs[later].id }
   }
 
-pub Season is Json {
+// What's saved is read back a job at a time, so it has to keep every rule.
+pub Season is StandIn {
+  fn stand_in(self) -> Saved {
+    Saved {
+      customers: @names.customers,
+      kinds: @names.kinds,
+      suppliers: @names.suppliers,
+      jobs: @jobs,
+      is_made_up: @is_made_up,
+    }
+  }
+
+  fn from_stand_in(take saved: Saved) -> Season? {
+    var season = Season(try Names.listing(saved.customers, saved.kinds, saved.suppliers))
+    for job in saved.jobs {
+      season.put(job) catch _ { return none }
+    }
+
+    // A job that repeats an id has taken another's place.
+    if season.jobs.size != saved.jobs.size { return none }
+    season.is_made_up = saved.is_made_up
+    season
+  }
+}
+
+pub data Saved {
+  customers: List<Site>,
+  kinds: List<Name>,
+  suppliers: List<Site>,
+  jobs: List<Job>,
+  is_made_up: Bool,
+}
+
+pub Saved is Json {
   is_saved = true
   version = 2
-  fn upgrade(take old: OldSeason) -> Season { Season { names: cast.names, jobs: old.dated_jobs() } }
+  fn upgrade(take old: OldSeason) -> Saved {
+    // It wasn't recorded whether he had changed those weeks, so they're taken to be his.
+    Saved {
+      customers: cast.customers,
+      kinds: cast.kinds,
+      suppliers: cast.suppliers,
+      jobs: old.dated_jobs(),
+      is_made_up: false,
+    }
+  }
 }
 
 // Why a job doesn't fit in a season.
@@ -167,7 +204,9 @@ pub fn Season.put(edit self, job: Job) {
   }
 
   claim fails
-    == ((any day in 0..day_count { stop_count(others + [job], day) > max_stops })
+    == ((any day in 0..day_count {
+      job.stop_on(day) is not none and stop_count(others, day) == max_stops
+    })
       or not is_in_reach(job, others + [job])
       or not job.is_named_in(@names))
 
@@ -176,8 +215,16 @@ pub fn Season.put(edit self, job: Job) {
     job.stop_on(day) is not none and stop_count(others, day) == max_stops
   }
 
+  prove every day in 0..day_count { stop_count(others, day) <= max_stops } by {
+    prove stop_count(others, day) <= stop_count(@jobs, day)
+  }
+
   if not job.is_named_in(@names) { fail Clash.unknown_name }
   jobs = @jobs.filter(other => other.id != job.id) + [job]
+  prove every day in 0..day_count {
+    stop_count(jobs, day) == stop_count(others, day) + Int(job.stop_on(day) is not none)
+  }
+
   for other in jobs {
     if not job.ends_in_reach_of(other) {
       fail Clash.too_far_apart(other.first_day(), job.last_day())

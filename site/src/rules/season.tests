@@ -8,7 +8,7 @@ fn job_on(id: Int, day: Day) -> Job {
 }
 
 fn with_full_day(day: Day) -> Season {
-  var season = Season(cast.names)
+  var season = Season(cast.names())
   for id in 1..=5 { season.put(job_on(id, day)) }
   season
 }
@@ -64,7 +64,7 @@ test "a saved season is refused if it overfills a day" {
 }
 
 test "a saved job is refused if its errands don't fit around its day" {
-  var season = Season(cast.names)
+  var season = Season(cast.names())
   season.put(Job {
     ..job_on(1, 3),
     supplies: run_to(:gas),
@@ -90,7 +90,7 @@ test "supplies are fetched on the last weekday before the job" {
 }
 
 test "stops may be 400 days apart and no more, whatever they're for" {
-  var season = Season(cast.names)
+  var season = Season(cast.names())
   season.put(job_on(1, 500))
   expect season.put(job_on(2, 901)) fails Clash.too_far_apart(500, 901)
   expect season.put(Job { ..job_on(2, 100), supplies: run_to(:gas) }) fails Clash.too_far_apart(

@@ -114,16 +114,21 @@ fn Layout.line_for(self, number: Int, cells: [Text]) -> Line? {
   :job(number, job)
 }
 
+// No row is dropped or added, and each job is the one in its row.
+pub spec fn holds_jobs_of(jobs: [Job], lines: [Line]) -> Bool {
+  jobs.size == lines.size
+    and every at, line in lines { line is :job(_, job) and jobs[at].is_spelling_of(job) }
+}
+
 pub fn gather(lines: [Line]) -> Season {
-  // No row is dropped or added, and each job is the one in its row.
-  claim if succeeds {
-    result.jobs.size == lines.size > 0
-      and every at, line in lines { line is :job(_, job) and result.jobs[at].is_spelling_of(job) }
-  }
+  claim if succeeds { lines.size > 0 and holds_jobs_of(result.jobs, lines) }
 
   if lines.is_empty() { fail Refusal.no_jobs }
-  var season = Season(Names {}), bad_rows = List<BadRow>()
+  var season = Season(Names.empty()), bad_rows = List<BadRow>()
   for at, line in lines {
+    invariant every job in season.jobs { job.id <= at }
+    invariant if bad_rows.is_empty() { holds_jobs_of(season.jobs, lines[..at]) }
+
     bad_row = add_line(edit season, line, at + 1) else continue
     if bad_rows.size == most_rows_listed { fail Refusal.bad_rows(bad_rows, true) }
     bad_rows.push(bad_row)
@@ -135,6 +140,17 @@ pub fn gather(lines: [Line]) -> Season {
 
 // Returns the row if it's a bad one.
 fn add_line(edit season: Season, line: Line, id: Int) -> BadRow? {
+  proved require every job in season.jobs { job.id < id }
+  claim if result is none {
+    line is :job(_, written)
+      and season.jobs.last() is some(job)
+      and job.id == id
+      and job.is_spelling_of(written)
+      and season.jobs == old season.jobs + [job]
+  } else {
+    season.jobs == old season.jobs
+  }
+
   match line {
     :bad(bad_row) => bad_row
     :job(number, written) => {

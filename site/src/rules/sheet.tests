@@ -193,7 +193,7 @@ test "any made-up weeks are loaded back as they were saved" (seed: u8) {
 }
 
 test "any one job is loaded back as it was saved, whatever its names and dates" (job: Job) {
-  var season = Season(Names {})
+  var season = Season(Names.empty())
   known = season.learn_names(job)
   season.put(known) catch :too_far_apart(_, _) {
     season.put(Job { ..known, supplies: none, return_visit: none })
@@ -233,7 +233,7 @@ fn awkward_name(pieces: [Int]) -> Name {
 test "jobs with awkward names are loaded back as they were saved" (
   drawn: List<(Sketch, Pieces, Pieces, Pieces)>,
 ) {
-  var season = Season(Names {})
+  var season = Season(Names.empty())
   for (sketch, customer, kind, supplier) in drawn {
     plain = sketch.job()
     job = Job {

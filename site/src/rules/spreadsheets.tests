@@ -26,8 +26,8 @@ pub fn walk_ins(count: Int, date: Str) -> List<Text> {
 
 const trades = ["Farms", "Haulage & Sons", "Dairy", "County Water and Drainage Board", "Marina"]
 
-// Jobs spread evenly over some days, for 60 customers and 12 kinds of work. With errands, a tenth of
-// them need supplies and another tenth a return.
+// Jobs spread evenly over some days, for 60 customers and 12 kinds of work. With errands, a tenth
+// of them need supplies and another tenth a return.
 pub fn many_jobs(count: Int, days: Int, has_errands: Bool) -> Text {
   var rng = random.new(1)
   customers = List.filled_by(60, i => {
@@ -36,7 +36,12 @@ pub fn many_jobs(count: Int, days: Int, has_errands: Bool) -> Text {
 
   file_of(List.filled_by(count, i => {
     day = made_up_monday + i * days / count
-    kind = if i % 12 < 6 { "Kind {i % 12}" } else { "Structural steel and handrail repairs {i % 12}" }
+    kind = if i % 12 < 6 {
+      "Kind {i % 12}"
+    } else {
+      "Structural steel and handrail repairs {i % 12}"
+    }
+
     minutes = rng.between(10, 480)
     bill = if i % 3 == 0 { "" } else { "{minutes * rng.between(1, 3)}.50" }
     needs_supplies = has_errands and i % 10 == 3 and 1 <= day % 7 <= 5

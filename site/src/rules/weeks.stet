@@ -15,7 +15,14 @@ pub fn days_for(jobs: [Job]) -> List<Day> {
   end = min(start + ((last - start) / days_per_page + 1) * days_per_page, day_count)
   works_weekends = jobs.any(job => job.days().any(day => is_weekend(day)))
   var days = List<Day>()
+  prove every job in jobs { start <= job.first_day() and job.last_day() < end }
   for day in start..end {
+    invariant every earlier: Day {
+      if start <= earlier < day and (works_weekends or not is_weekend(earlier)) {
+        days.has(earlier)
+      }
+    }
+
     if works_weekends or not is_weekend(day) { days.push(day) }
   }
 

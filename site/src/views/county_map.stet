@@ -4,17 +4,27 @@ import ../rules/county { Place }
 import ./map_layout { Frame, Label, Patch, half_width, shop_label }
 
 // Both maps reach every customer and supplier, so they keep one scale from day to day.
-pub live frame = Frame.around((books.season.names.customers + books.season.names.suppliers).map(it => it.place))
+pub live frame =
+  Frame.around((books.season.names.customers + books.season.names.suppliers).map(it => it.place))
 
 // `under` is drawn beneath the shop, and `children` above it.
 pub view CountyMap(label: Str, children: view(), under: view() = view() {}, ...svg) {
   bottom = @frame.half_height
   five_miles = 5 * @frame.per_mile
 
-  <svg class="county" viewBox="{-half_width} {-bottom} {2 * half_width} {2 * bottom}" role="img" aria-label={label} ...>
+  <svg
+    class="county"
+    viewBox="{-half_width} {-bottom} {2 * half_width} {2 * bottom}"
+    role="img"
+    aria-label={label}
+    ...
+  >
     <Fields rows={bottom / 10}/>
     if books.is_in_made_up_county {
-      <path class="river" d="M-190 -118 C-130 -125 -120 -70 -88 -35 S-95 40 -60 75 S-45 120 -25 145"/>
+      <path
+        class="river"
+        d="M-190 -118 C-130 -125 -120 -70 -88 -35 S-95 40 -60 75 S-45 120 -25 145"
+      />
       <path class="lake" d="M-222 -142 H-150 C-138 -124 -165 -116 -184 -112 S-196 -84 -222 -88 Z"/>
     }
     <path class="ruler" d="M-208 {bottom - 14} v4 h{five_miles} v-4"/>
@@ -49,7 +59,13 @@ view Fields(rows: Int) {
 pub view PlaceName(label: Label) {
   Patch { x, y, across, .. } = label.patch
 
-  <text class="place-name" x={x} y={F64(y) + 3.5} textLength={2 * across} lengthAdjust="spacingAndGlyphs">
+  <text
+    class="place-name"
+    x={x}
+    y={F64(y) + 3.5}
+    textLength={2 * across}
+    lengthAdjust="spacingAndGlyphs"
+  >
     {label.text}
   </text>
 }

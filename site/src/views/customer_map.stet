@@ -36,7 +36,13 @@ fn plan_for(customers: [Site], accounts: [Account], frame: Frame) -> Plan {
   var layout = Layout(frame), spots = Map<Site, Spot>()
   for who in customers.sorted_by(it => -seconds[it]) {
     reach = max(sizing.radius(seconds[who]), roomy_radius).ceil().to_int() else panic("it's small")
-    wanted = Patch { x: frame.x_of(who.place), y: frame.y_of(who.place), across: reach, down: reach }
+    wanted = Patch {
+      x: frame.x_of(who.place),
+      y: frame.y_of(who.place),
+      across: reach,
+      down: reach,
+    }
+
     if layout.place(wanted) is some(patch) { spots[who] = Spot { patch, label: none } }
   }
 
@@ -74,7 +80,11 @@ view Pin(standing: Standing<Site>, spot: Spot, sizing: Sizing) {
   Patch { x, y, .. } = spot.patch
   price = summary.hourly.map(words.whole_dollars) else ""
   needed = if price.char_count() > 3 { roomy_radius } else { least_radius }
-  radius = if summary.hourly is none { 4.0 } else { max(sizing.radius(summary.totals.seconds), needed) }
+  radius = if summary.hourly is none {
+    4.0
+  } else {
+    max(sizing.radius(summary.totals.seconds), needed)
+  }
 
   // The ranking has a button for each customer, so a pin is only a shortcut for the pointer.
   <g

@@ -48,13 +48,17 @@ fn width_of(text: Str) -> Int {
     'A'..='Z' => 68
     else => 55 * unicode.char_width(letter)
   })
+
   max(tenths / 10, 2)
 }
 
 const longest_name = 24
 const half_line = 6
 
-pub const shop_label = Label { text: "Shop", patch: Patch { x: 0, y: 14, across: 12, down: half_line } }
+pub const shop_label = Label {
+  text: "Shop",
+  patch: Patch { x: 0, y: 14, across: 12, down: half_line },
+}
 
 // A map that's being filled in.
 pub type Layout { frame: Frame, taken: List<Patch> }
@@ -91,7 +95,10 @@ pub fn Layout.place(edit self, wanted: Patch) -> Patch? {
 // The points on a square's edge, from the middles of its sides out to its corners.
 fn square_ring(size: Int) -> List<(Int, Int)> {
   List.filled_by(size + 1, along => along).flat_map(along => {
-    [(size, along), (-size, along), (size, -along), (-size, -along)].flat_map(((a, b)) => [(a, b), (b, a)])
+    [(size, along), (-size, along), (size, -along), (-size, -along)].flat_map(((a, b)) => [
+      (a, b),
+      (b, a),
+    ])
   })
 }
 

@@ -9,7 +9,10 @@ pub view PhoneBar() {
   live fee = earnings.callout_fee(selection.accounts, books.prices)
 
   <aside class="phone-bar dark" aria-label="The selection in brief">
-    <p><strong>"{selection.accounts.size.with_commas()}"</strong> " of {words.jobs(books.accounts.size)}"</p>
+    <p>
+      <strong>"{selection.accounts.size.with_commas()}"</strong>
+      " of {words.jobs(books.accounts.size)}"
+    </p>
     if @hourly is some(cents) and @fee is some(dollars) {
       <p><strong class={books.tone(cents)}>{words.cents(cents)}</strong> " an hour"</p>
       <p><strong class="torch">{words.dollars(dollars)}</strong> " callout"</p>

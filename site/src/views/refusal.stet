@@ -1,11 +1,11 @@
 // Says why a file wasn't loaded, row by row.
+import unicode
 import ../editor { Refused }
 import ../rules/names { Misfit, max_name_length }
 import ../rules/row as rows { Column, Slip }
 import ../rules/season { max_minutes }
 import ../rules/sheet { Flaw }
 import ../words
-import unicode
 
 pub view RefusedFile(refused: Refused) {
   <div class="alert danger whole-row" role="alert">
@@ -16,7 +16,9 @@ pub view RefusedFile(refused: Refused) {
         some(:no_jobs) => <p>"It has no jobs in it."</p>
         some(:bad_rows(first, has_more)) => {
           <ul id="bad-rows">
-            for row in first key row.number { <li><b>"Row {row.number}:"</b> " {explain(row.flaw)}"</li> }
+            for row in first key row.number {
+              <li><b>"Row {row.number}:"</b> " {explain(row.flaw)}"</li>
+            }
           </ul>
           if has_more { <p>"There are more bad rows after these."</p> }
         }
@@ -68,7 +70,6 @@ fn wanted_in(column: Column) -> Text {
 fn explain_misfit(misfit: Misfit) -> Text {
   match misfit {
     :too_many(role) => "It has one {role.name} too many, since there may be only {role.most}."
-    :second_address(role, first) =>
-      "It gives the {role.name} {first.name} a second address. An earlier row has east {first.place.east}, north {first.place.north}."
+    :second_address(role, first) => "It gives the {role.name} {first.name} a second address. An earlier row has east {first.place.east}, north {first.place.north}."
   }
 }

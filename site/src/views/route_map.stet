@@ -30,7 +30,9 @@ fn lay_out(trip: Trip, frame: Frame) -> (List<Patch>, List<Label>) {
   for index, stop in named {
     if named[..index].has(stop) { continue }
     last = named.find_last_where(other => other == stop) else index
-    if layout.name(markers[index].stretched_to(markers[last]), stop.0) is some(label) { labels.push(label) }
+    if layout.name(markers[index].stretched_to(markers[last]), stop.0) is some(label) {
+      labels.push(label)
+    }
   }
 
   (markers, labels)

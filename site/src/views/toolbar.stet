@@ -53,7 +53,11 @@ pub view Toolbar() {
       </span>
     </label>
     <div class="actions">
-      <FileButton accept=".csv,text/csv" multiple={false} on.files={for file in value { editor.load(file) }}>
+      <FileButton
+        accept=".csv,text/csv"
+        multiple={false}
+        on.files={for file in value { editor.load(file) }}
+      >
         <Icon name={icons.upload}/>"Load jobs"
       </FileButton>
       <button class="ghost" disabled={books.season.jobs.is_empty()} on.click={editor.download()}>

@@ -17,7 +17,9 @@ pub view Verdict(accounts: List<Account>) {
       } else {
         <p>"For all the time it takes, this work earns"</p>
       }
-      <p><strong id="hourly" class.long={cents >= 100_000}>{words.cents(cents)}</strong> " an hour"</p>
+      <p>
+        <strong id="hourly" class.long={cents >= 100_000}>{words.cents(cents)}</strong> " an hour"
+      </p>
       <p id="workings">
         <Money bits={@totals.billed}/>
         " billed, less "
