@@ -2,6 +2,8 @@
 import unicode { fold_full }
 import ./county { Place, miles_between, shop }
 
+part proofs/names
+
 pub const max_name_length = 40
 pub type Name = Text where 1 <= it.char_count() <= max_name_length and unicode.trim(it) == it
 
@@ -51,8 +53,27 @@ pub spec fn Site.is_spelling_of(self, other: Site) -> Bool {
   is_same_name(@name, other.name) and @place == other.place
 }
 
-// Each of these adds a name that's new, and returns it as it was first spelled.
+pub spec fn Names.is_within(self, all: Names) -> Bool {
+  (every it in @customers { all.customers.has(it) })
+    and (every it in @kinds { all.kinds.has(it) })
+    and every it in @suppliers { all.suppliers.has(it) }
+}
+
+// Each of these adds a name that's new, and returns it as it was first spelled. Names that all come
+// from one season are never refused or respelled.
 pub fn Names.learn_kind(edit self, kind: Name) -> Name {
+  claim every all: Names {
+    if (old self).is_within(all) and all.kinds.has(kind) {
+      succeeds and result == kind and @is_within(all)
+    }
+  }
+
+  prove every all: Names {
+    if @is_within(all) and all.kinds.has(kind) { is_welcome(:kind, @kinds, kind) }
+  } by {
+    if @is_within(all) and all.kinds.has(kind) { welcomed(:kind, @kinds, all.kinds, kind) }
+  }
+
   key = fold_full(kind)
   if @kinds.first_where(it => fold_full(it) == key) is some(first) { return first }
   if @kinds.size == Role.kind.most { fail Misfit.too_many(:kind) }
@@ -61,12 +82,44 @@ pub fn Names.learn_kind(edit self, kind: Name) -> Name {
 }
 
 pub fn Names.learn_customer(edit self, customer: Site) -> Site {
+  claim every all: Names {
+    if (old self).is_within(all) and all.customers.has(customer) {
+      succeeds and result == customer and @is_within(all)
+    }
+  }
+
+  prove every all: Names {
+    if @is_within(all) and all.customers.has(customer) {
+      is_site_welcome(:customer, @customers, customer)
+    }
+  } by {
+    if @is_within(all) and all.customers.has(customer) {
+      site_welcomed(:customer, @customers, all.customers, customer)
+    }
+  }
+
   if first_met(:customer, @customers, customer) is some(first) { return first }
   @customers.push(customer)
   customer
 }
 
 pub fn Names.learn_supplier(edit self, supplier: Site) -> Site {
+  claim every all: Names {
+    if (old self).is_within(all) and all.suppliers.has(supplier) {
+      succeeds and result == supplier and @is_within(all)
+    }
+  }
+
+  prove every all: Names {
+    if @is_within(all) and all.suppliers.has(supplier) {
+      is_site_welcome(:supplier, @suppliers, supplier)
+    }
+  } by {
+    if @is_within(all) and all.suppliers.has(supplier) {
+      site_welcomed(:supplier, @suppliers, all.suppliers, supplier)
+    }
+  }
+
   if first_met(:supplier, @suppliers, supplier) is some(first) { return first }
   @suppliers.push(supplier)
   supplier

@@ -185,6 +185,11 @@ pub spec fn Job.is_spelling_of(self, other: Job) -> Bool {
 pub fn Season.learn_names(edit self, job: Job) -> Job {
   claim @jobs == old @jobs
   claim if succeeds { result.is_spelling_of(job) and result.is_named_in(@names) }
+  claim every all: Names {
+    if (old @names).is_within(all) and job.is_named_in(all) {
+      succeeds and result == job and @names.is_within(all)
+    }
+  }
 
   customer = @names.learn_customer(job.customer)
   kind = @names.learn_kind(job.kind)

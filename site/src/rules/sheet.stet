@@ -1,9 +1,13 @@
 // His spreadsheet of jobs, as a CSV file. It's loaded whole or not at all.
 import csv
 import unicode
+import ./calendar
 import ./names { Misfit, Names }
 import ./row { Column, Row, Slip }
-import ./season { Clash, Job, Season }
+import ./season { Clash, Job, Season, is_in_reach, stop_count }
+import ./shares { max_stops }
+
+part proofs/sheet
 
 pub const most_rows_listed = 10
 
@@ -120,14 +124,37 @@ pub spec fn holds_jobs_of(jobs: [Job], lines: [Line]) -> Bool {
     and every at, line in lines { line is :job(_, job) and jobs[at].is_spelling_of(job) }
 }
 
+// The same jobs in the same order, numbered from 1.
+pub spec fn is_renumbering(jobs: [Job], saved: [Job]) -> Bool {
+  jobs.size == saved.size
+    and every at, job in jobs { job.id == at + 1 and is_same_job(job, saved[at]) }
+}
+
+pub spec fn is_same_job(a: Job, b: Job) -> Bool { Job { ..a, id: 0 } == Job { ..b, id: 0 } }
+
+pub spec fn are_rows_of(lines: [Line], saved: [Job]) -> Bool {
+  lines.size == saved.size
+    and every at, line in lines { line is :job(_, job) and is_same_job(job, saved[at]) }
+}
+
 pub fn gather(lines: [Line]) -> Season {
   claim if succeeds { lines.size > 0 and holds_jobs_of(result.jobs, lines) }
+
+  // The rows of any jobs that the page can hold are accepted, and give those very jobs.
+  claim every saved: Season {
+    if lines.size > 0 and are_rows_of(lines, saved.jobs) {
+      succeeds and is_renumbering(result.jobs, saved.jobs)
+    }
+  }
 
   if lines.is_empty() { fail Refusal.no_jobs }
   var season = Season(Names.empty()), bad_rows = List<BadRow>()
   for at, line in lines {
     invariant every job in season.jobs { job.id <= at }
     invariant if bad_rows.is_empty() { holds_jobs_of(season.jobs, lines[..at]) }
+    invariant every saved: Season {
+      if are_rows_of(lines, saved.jobs) { bad_rows.is_empty() and is_start_of(season, saved, at) }
+    }
 
     bad_row = add_line(edit season, line, at + 1) else continue
     if bad_rows.size == most_rows_listed { fail Refusal.bad_rows(bad_rows, true) }
@@ -149,6 +176,20 @@ fn add_line(edit season: Season, line: Line, id: Int) -> BadRow? {
       and season.jobs == old season.jobs + [job]
   } else {
     season.jobs == old season.jobs
+  }
+
+  claim every saved: Season {
+    if is_next(old season, saved, line, id) { result is none and is_start_of(season, saved, id) }
+  }
+
+  prove every saved: Season {
+    if is_next(season, saved, line, id) {
+      line is :job(_, job) and has_room(season.jobs, job) and job.is_named_in(saved.names)
+    }
+  } by {
+    if is_next(season, saved, line, id) and line is :job(_, job) {
+      next_job_fits(season.jobs, saved, job)
+    }
   }
 
   match line {
