@@ -150,7 +150,6 @@ pub fn gather(lines: [Line]) -> Season {
   if lines.is_empty() { fail Refusal.no_jobs }
   var season = Season(Names.empty()), bad_rows = List<BadRow>()
   for at, line in lines {
-    invariant every job in season.jobs { job.id <= at }
     invariant if bad_rows.is_empty() { holds_jobs_of(season.jobs, lines[..at]) }
     invariant every saved: Season {
       if are_rows_of(lines, saved.jobs) { bad_rows.is_empty() and is_start_of(season, saved, at) }

@@ -27,7 +27,6 @@ proof fn ticks_as_shares(jobs: [Job], found: [Account], day: Int) {
     rest = found[..found.size - 1]
     ticks_as_shares(jobs, rest, day)
     prove last.ticks_on(day) == due(jobs, last.job, day)
-    prove found.map(account => account.job) == rest.map(account => account.job) + [last.job]
   }
 }
 

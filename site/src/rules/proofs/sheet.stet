@@ -30,9 +30,6 @@ proof fn next_job_fits(jobs: [Job], saved: Season, job: Job) {
     job.stop_on(day) is none or stop_count(jobs, day) < max_stops
   } by {
     same_stops(jobs, saved.jobs[..jobs.size], day)
-    prove stop_count(saved.jobs[..jobs.size + 1], day) <= stop_count(saved.jobs, day)
-    prove stop_count(saved.jobs[..jobs.size + 1], day)
-      == stop_count(saved.jobs[..jobs.size], day) + Int(job.stop_on(day) is not none)
   }
 }
 
