@@ -2,7 +2,8 @@
 import test_tabs { BrowserTab, css, wait }
 import ./rules/cast { Customer, Kind }
 import ./rules/diaries { five_jobs }
-import ./tabs { enter, open_five_jobs, open_with, scope }
+import ./rules/spreadsheets { file_of, june_rows, three_bad_rows }
+import ./tabs { enter, load, open_five_jobs, open_with, scope }
 
 with test_tabs
 
@@ -122,4 +123,13 @@ test "no price, figure or date is cut off or written over, whatever the prices a
       .all(box => box.width >= date_width)
     tab.press("escape")
   }
+}
+
+test "on a phone, a refused file's reasons are brought into sight" {
+  tab = open_five_jobs()
+  tab.resize(360, 740)
+  load(tab, file_of(june_rows + three_bad_rows))
+  wait(1s)
+  reasons = tab.bounding_box(css("#bad-rows"))
+  expect reasons.y >= 0.0 and reasons.y + reasons.height <= tab.bounding_box(css(".phone-bar")).y
 }

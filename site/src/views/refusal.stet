@@ -8,7 +8,8 @@ import ../rules/sheet { Flaw }
 import ../words
 
 pub view RefusedFile(refused: Refused) {
-  <div class="alert danger whole-row" role="alert">
+  // The focus brings it into sight, where a phone would have it below the screen.
+  <div class="alert danger whole-row" role="alert" tabindex="-1" autofocus>
     <div class="why">
       <strong>"{refused.file_name} wasn't loaded, and nothing has changed."</strong>
       match refused.reason {
