@@ -54,10 +54,19 @@ pub fn trip_on(accounts: [Account], day: Day) -> Trip {
 
   // The sort brings together the stops at one address, which can't make the route any longer.
   spec driven = charges.map(charge => charge.stop.place)
+  proof same_places(accounts, day)
   prove places == places_on(accounts.map(account => account.job), day)
   proof route.first_calls_suffice(shop, order, 0, driven)
   proof route.none_is_shorter(shop, places, driven)
   Trip { charges, miles: route.round_trip_miles(places) }
+}
+
+proof fn same_places(accounts: [Account], day: Int) {
+  decreases accounts.size
+  claim charges_due(accounts, day).map(charge => charge.stop.place)
+    == places_on(accounts.map(account => account.job), day)
+
+  if accounts.size > 0 { same_places(accounts[..accounts.size - 1], day) }
 }
 
 // A good day to show first has four stops, two of them at one address. Failing that, it's a busy
