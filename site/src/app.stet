@@ -48,7 +48,7 @@ view Page() {
       <JobsTable/>
       <p class="small-print whole-row">
         if books.season.is_made_up { "Everyone here is made up. " }
-        "He drives the shortest round trip each day, at 30 miles an hour. Materials are passed on at cost, so they're left out. Hourly rates are rounded down, and callout fees up. A day's shares are never rounded, so some end in a fraction of a cent."
+        "He drives the shortest round trip each day, at 30 miles an hour. Materials are passed on at cost, so they're left out. Hourly rates are rounded down, and callout fees up. Both are worked out from exact shares. Times are shown to the nearest minute, and bills and truck costs to the nearest cent, with a half going up. Where those don't make their total, the difference is shown as rounding, and is charged to no job."
       </p>
     </main>
     <PhoneBar/>

@@ -1,8 +1,8 @@
 // How money, time and days are written.
 import time as dates
 import ./rules/calendar { Day, date_of }
-import ./rules/earnings { bits_per_cent }
 import ./rules/filter { Measure, Span }
+import ./rules/rounding { Unit }
 import ./rules/season { Clash, max_days_apart }
 import ./rules/shares { max_stops }
 import ./rules/trip { Charge }
@@ -24,28 +24,29 @@ pub fn whole_dollars(amount: Int) -> Text {
   if tenths < 100 { "${tenths / 10}.{tenths % 10}{unit}" } else { "${tenths / 10}{unit}" }
 }
 
-// Times are never rounded, so that they add up as they're shown.
+// A bill or a truck cost, to the nearest cent.
+pub fn money(bits: Int) -> Text { cents(Unit.cent.nearest(bits)) }
+
+// It's rounded before it's split into hours, so that it never ends in "60 min".
 pub fn time(seconds: Int) -> Text {
-  if seconds < 3600 { return minutes(seconds) }
-  if seconds % 3600 == 0 {
-    "{seconds / 3600} h"
-  } else {
-    "{seconds / 3600} h {minutes(seconds % 3600)}"
-  }
+  whole = Unit.minute.nearest(seconds)
+  if whole < 60 { return "{whole} min" }
+  if whole % 60 == 0 { "{whole / 60} h" } else { "{whole / 60} h {whole % 60} min" }
 }
 
 // The same without hours, for comparing the shares of one trip.
-pub fn minutes(seconds: Int) -> Text {
-  if seconds % 60 == 0 { "{seconds / 60} min" } else { "{seconds / 60} min {seconds % 60} s" }
-}
+pub fn minutes(seconds: Int) -> Text { "{Unit.minute.nearest(seconds)} min" }
 
-// What's left over after the whole cents, as a fraction in its lowest terms.
-pub fn part_of_a_cent(bits: Int) -> Text? {
-  left = bits % bits_per_cent
+// What has to be added to some rounded figures to make their total, or none if they make it
+// already.
+pub fn left_over(unit: Unit, parts: [Int]) -> Text? {
+  left = unit.left_over(parts)
   if left == 0 { return none }
-  var divisor = left
-  while left % divisor != 0 or bits_per_cent % divisor != 0 { divisor -= 1 }
-  "{left / divisor}/{bits_per_cent / divisor}"
+  sign = if left < 0 { "−" } else { "+" }
+  match unit {
+    :minute => "{sign}{time(left.abs() * 60)}"
+    :cent => "{sign}{cents(left.abs())}"
+  }
 }
 
 pub fn date(day: Day, with_year: Bool) -> Text {
@@ -114,10 +115,12 @@ expect whole_dollars(6999) == "$69" and whole_dollars(-98) == "−$1"
 expect [99_999, 129_999, 99_999_999, 599_999_940].map(whole_dollars)
   == ["$999", "$1.2k", "$999k", "$5.9M"]
 
-expect time(0) == "0 min" and time(3599) == "59 min 59 s" and time(3600) == "1 h"
-expect time(3620) == "1 h 0 min 20 s"
-expect minutes(80) == "1 min 20 s" and minutes(7200) == "120 min"
-expect part_of_a_cent(240) is none and part_of_a_cent(280) == "1/3" and part_of_a_cent(7) == "7/120"
+expect time(0) == "0 min" and time(3569) == "59 min" and time(3570) == "1 h" and time(3600) == "1 h"
+expect time(3620) == "1 h" and time(3630) == "1 h 1 min" and time(7170) == "2 h"
+expect minutes(80) == "1 min" and minutes(3580) == "60 min" and minutes(7200) == "120 min"
+expect money(59) == "$0.00" and money(60) == "$0.01" and money(11_999_940) == "$1,000.00"
+expect left_over(:minute, [320; 3]) == "+1 min" and left_over(:minute, [30; 120]) == "−1 h"
+expect left_over(:cent, [80; 3]) == "−$0.01" and left_over(:cent, [40, 80]) is none
 expect weekday_and_date(calendar.workday(21), false) == "Tue, Mar 31"
 expect weekday_and_date(calendar.workday(22), false) == "Wed, Apr 1"
 expect weekday_and_date(calendar.workday(39), true) == "Fri, Apr 24, 2026"

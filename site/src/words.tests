@@ -1,30 +1,31 @@
-// The day's table adds up as it's shown only if writing a share down loses nothing.
-import ./rules/ledger { Ticks }
+// Reads times and sums back, to see that each is written in whole units, and is the nearest.
 import ./rules/earnings { CentsPerMile }
+import ./rules/ledger { Ticks }
 
-fn numbers_in(text: Str) -> List<Int> {
-  text
-    .replace("/", " ")
-    .replace(",", "")
-    .replace(".", "")
-    .replace("$", "")
-    .words()
-    .list()
-    .filter_map(word => word.to_int())
+fn number(text: Str) -> Int {
+  text.parse_digits(10) else panic("{text} should be a whole number")
 }
 
-test "a share's time can be read back to the second" (ticks: Ticks) {
-  numbers = numbers_in(minutes(ticks))
-  expect numbers[0] * 60 + (numbers.get(1) else 0) == ticks
+test "a share's time is written in minutes alone, to the nearest" (ticks: Ticks) {
+  whole = number(minutes(ticks).replace(" min", ""))
+  expect -30 <= ticks - whole * 60 < 30
 }
 
-test "a share's cost can be read back to the last part of a cent" (
-  ticks: Ticks,
-  price: CentsPerMile,
+test "a time is written in hours and minutes, to the nearest, and with neither as 0" (
+  seconds: u32,
 ) {
+  (hours, rest) = match time(seconds).words().list() {
+    [count, "min"] => (0, number(count))
+    [count, "h"] => (number(count), 0)
+    [count, "h", more, "min"] if count != "0" and more != "0" => (number(count), number(more))
+    else => panic("{time(seconds)} isn't a time")
+  }
+
+  expect rest < 60 and -30 <= seconds - (hours * 60 + rest) * 60 < 30
+}
+
+test "a share's cost is written to the nearest cent" (ticks: Ticks, price: CentsPerMile) {
   bits = ticks * price
-  whole = numbers_in(cents(bits / bits_per_cent))[0]
-  [above, below] =
-    numbers_in(part_of_a_cent(bits) else "0/1") else panic("a fraction has two parts")
-  expect (whole * below + above) * bits_per_cent == bits * below and above < below
+  whole = number(money(bits).replace("$", "").replace(".", ""))
+  expect -60 <= bits - whole * 120 < 60
 }

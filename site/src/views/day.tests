@@ -47,8 +47,13 @@ test "jobs at one address bear the same even when the cents don't divide" {
 
   enter(tab, "Truck cost", "70")
   tab.click("Mon, Mar 2")
-  expect tab.texts(css(".shares .share")) == ["5 min 20 s", "5 min 20 s", "5 min 20 s", "16 min"]
-  expect tab.texts(css(".shares .cost")) == ["$1.86 2/3", "$1.86 2/3", "$1.86 2/3", "$5.60"]
+  expect tab.texts(css(".shares .share")) == ["5 min", "5 min", "5 min", "+1 min", "16 min"]
+  expect tab.texts(css(".shares .cost")) == ["$1.87", "$1.87", "$1.87", "−$0.01", "$5.60"]
+  expect shares(tab)[3] == "Rounding | Charged to no job | – | +1 min | −$0.01"
+
+  // At this price the cents divide, and the minutes still don't.
+  enter(tab, "Truck cost", "60")
+  expect tab.texts(css(".shares .cost")) == ["$1.60", "$1.60", "$1.60", "–", "$4.80"]
 
   // Their markers stand side by side, around the diner at 10.
   expect [0, 1, 2].filter_map(stop => tab.attribute(css(".marker.stop-{stop} circle"), "cx"))

@@ -233,5 +233,5 @@ test "a job has its own time at the counter, which starts as another job's there
   tab.type("Minutes at the counter", "7")
   tab.click("Save")
   expect job_rows(tab)
-    .has("Main St Diner | $35.54 | Mar 3 | 30 min | 8 min | 32 min 20 s | – | $50.00 | $8.33 1/3")
+    .has("Main St Diner | $35.54 | Mar 3 | 30 min | 8 min | 32 min | – | $50.00 | $8.33")
 }

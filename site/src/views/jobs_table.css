@@ -3,5 +3,6 @@
 /* This column stays put as the rest scroll, so a long name mustn't fill a phone. */
 .job { width: max-content; max-width: min(12rem, 35vw); white-space: normal; overflow-wrap: anywhere }
 small { display: block; color: var(--muted-foreground); font-size: 0.78rem; line-height: 1.1 }
+.rounding { margin: 0; color: var(--muted-foreground); font-size: 0.83rem }
 strong { color: var(--tone) }
 a { color: inherit; text-decoration: underline dotted }

@@ -9,10 +9,10 @@ import ../rules/season { Job }
 import ../selection
 import ../words
 import ./job_form { JobLink }
-import ./money { Money }
 import ./panel { Panel }
 
 // Times are in seconds, the bill and the truck's cost in bits, and the hourly rate in cents.
+// They're rounded only as they're written, so the rows are sorted by the exact figures.
 data Row {
   id: Int,
   day: Day,
@@ -60,8 +60,9 @@ pub view JobsTable() {
     data_table.column("billed", "Billed"),
     data_table.column("truck", "Truck"),
   ]
+  live rows = selection.accounts.map(row_of)
   live table = data_table.table(
-    selection.accounts.map(row_of),
+    @rows,
     row => "{row.id}",
     @columns,
     @query,
@@ -93,9 +94,25 @@ pub view JobsTable() {
           if books.season.job(row.id) is some(job) { <Cell job={job} row={row} field={field}/> }
         }
       </data_table.Table>
+      <Rounding rows={@rows}/>
       <data_table.Footer table={@table}/>
     </div>
   </Panel>
+}
+
+// What each column needs to make its total. Time at the torch is in whole minutes already.
+view Rounding(rows: List<Row>) {
+  notes = [
+    ("Driving", words.left_over(:minute, rows.map(row => row.travel))),
+    ("Supplies", words.left_over(:minute, rows.map(row => row.supplies))),
+    ("Return", words.left_over(:minute, rows.map(row => row.return_visit))),
+    ("Billed", words.left_over(:cent, rows.map(row => row.billed))),
+    ("Truck", words.left_over(:cent, rows.map(row => row.truck))),
+  ].filter_map(((column, amount)) => "{column} {try amount}")
+
+  if not notes.is_empty() {
+    <p class="rounding">"Rounding, over all {words.jobs(rows.size)}: {notes.join(", ")}"</p>
+  }
 }
 
 view Cell(job: Job, row: Row, field: Str) {
@@ -108,8 +125,8 @@ view Cell(job: Job, row: Row, field: Str) {
     "travel" => <span class="figure">{words.time(row.travel)}</span>
     "supplies" => <Errand day={job.supply_day()} seconds={row.supplies}/>
     "return_visit" => <Errand day={job.return_visit?.day} seconds={row.return_visit}/>
-    "billed" => <Money bits={row.billed} class="figure"/>
-    "truck" => <Money bits={row.truck} class="figure"/>
+    "billed" => <span class="figure">{words.money(row.billed)}</span>
+    "truck" => <span class="figure">{words.money(row.truck)}</span>
     else => <strong class="figure {books.tone(row.hourly)}">{words.cents(row.hourly)}</strong>
   }
 }

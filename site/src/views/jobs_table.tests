@@ -46,12 +46,14 @@ test "a new selection starts at its first page" {
   expect job_rows(tab)[0] == worst
 }
 
-test "three jobs' rows add up to their day's 16 minutes and $5.60" {
+test "three jobs' rows and their rounding add up to their day's 16 minutes and $5.60" {
   tab = open_with(season_of([1, 2, 3].map(id => {
     Job { id, day: workday(0), customer: site_of(:diner), kind: name_of(:gates), minutes: 15 }
   })))
 
   enter(tab, "Truck cost", "70")
-  row = "Main St Diner | $68.26 | Mar 2 | 15 min | 5 min 20 s | – | – | $25.00 | $1.86 2/3"
+  row = "Main St Diner | $68.26 | Mar 2 | 15 min | 5 min | – | – | $25.00 | $1.87"
   expect job_rows(tab) == [row, row, row]
+  expect tab.texts(css(".jobs .rounding"))
+    == ["Rounding, over all 3 jobs: Driving +1 min, Truck −$0.01"]
 }

@@ -21,6 +21,9 @@ dl { display: grid; gap: 0.15rem; font-size: 0.93rem }
 dl div { display: flex; justify-content: space-between }
 dt { display: flex; align-items: center; gap: 0.5rem; color: inherit; font: inherit }
 
+/* This hangs in the gap below the times, so that the fee doesn't jump as it comes and goes. */
+.rounding { height: 0; color: var(--muted-foreground); font-size: 0.78rem; line-height: 1.1; text-align: end }
+
 /* The fee is drawn as the kind of tag that's wired to a finished job. */
 .ticket {
   position: relative;

@@ -3,7 +3,6 @@ import ../books
 import ../rules/earnings { Earnings }
 import ../rules/ledger { Account }
 import ../words
-import ./money { Money }
 import ./time_use { TimeUse }
 
 pub view Verdict(accounts: List<Account>) {
@@ -21,10 +20,7 @@ pub view Verdict(accounts: List<Account>) {
         <strong id="hourly" class.long={cents >= 100_000}>{words.cents(cents)}</strong> " an hour"
       </p>
       <p id="workings">
-        <Money bits={@totals.billed}/>
-        " billed, less "
-        <Money bits={@totals.truck_cost}/>
-        " for the truck, over "
+        "{words.money(@totals.billed)} billed, less {words.money(@totals.truck_cost)} for the truck, over "
         <span class="unbroken">"{words.time(@totals.seconds)}."</span>
       </p>
     </div>
@@ -50,6 +46,9 @@ view TimeSpent(totals: Earnings) {
         </div>
       }
     </dl>
+    if words.left_over(:minute, TimeUse.all.map(use => use.seconds_in(totals))) is some(time) {
+      <p class="rounding">"Rounding {time}"</p>
+    }
   </div>
 }
 

@@ -1,2 +1,0 @@
-span { white-space: nowrap }
-sup { font-size: 0.68em; line-height: 0 }
