@@ -178,6 +178,16 @@ test "the form has his names, and Save jobs is off once the last job is gone" {
   expect scope(tab) == ["All 1 job"]
 }
 
+test "a name with no jobs stays in the ranking, but isn't saved in the file" {
+  tab = open_june()
+  tab.click(css(".jobs button", text: "Cole Dairy"))
+  tab.click("Remove")
+  expect ranking(tab).has("Cole Dairy | –")
+  tab.click("Save jobs")
+  file = tab.downloads()[0].text()
+  expect file.lines().size == 4 and not file.contains("Cole Dairy")
+}
+
 test "a file with no jobs, or with many bad rows, says so" {
   tab = open_tab("/")
   load(tab, headings)
