@@ -33,14 +33,24 @@ pub fn Unit.left_over(self, parts: [Int]) -> Int {
   @nearest(parts.sum()) - parts.sum(part => @nearest(part))
 }
 
-// A day's rounded shares, with what's left over, come to exactly its minutes and its cost. A mile
-// takes two minutes.
-pub proof fn rounded_shares_add_up(season: Season, day: Day, prices: Prices) {
-  spec driven = trip.trip_on(ledger.accounts(season), day)
-  spec times = driven.charges.map(charge => charge.ticks)
-  spec costs = driven.charges.map(charge => prices.cost_of(charge.ticks))
-  claim times.sum(time => Unit.minute.nearest(time)) + Unit.minute.left_over(times)
-    == driven.miles * 2
-  claim costs.sum(cost => Unit.cent.nearest(cost)) + Unit.cent.left_over(costs)
-    == driven.miles * prices.truck_cost
+// The parts, once they're rounded, and what's left over make this total.
+pub spec fn come_to(unit: Unit, parts: [Int], total: Int) -> Bool {
+  if unit.left_over(parts) returns left { parts.sum(part => unit.nearest(part)) + left == total }
+}
+
+// A day's rounded shares, with what's left over, come to exactly its minutes, at two to the mile.
+pub proof fn rounded_times_add_up(season: Season, day: Day) {
+  claim if trip.trip_on(ledger.accounts(season), day) returns driven {
+    come_to(:minute, driven.charges.map(charge => charge.ticks), driven.miles * 2)
+  }
+}
+
+// Their rounded costs come to exactly its cost in the same way. They're what `cost_of` claims to
+// give, and are passed in since a list that the claim worked out itself might not fit in Ints.
+pub proof fn rounded_costs_add_up(season: Season, day: Day, prices: Prices, costs: List<Int>) {
+  claim if trip.trip_on(ledger.accounts(season), day) returns driven {
+    if costs == driven.charges.map(charge => charge.ticks * prices.truck_cost) {
+      come_to(:cent, costs, driven.miles * prices.truck_cost)
+    }
+  }
 }
