@@ -1,4 +1,4 @@
-// Loading, saving and replacing the jobs. The numbered cases are the ticket's.
+// Loading, saving and replacing the jobs. The numbered cases are from the ticket for loading.
 import json
 import test_tabs { BrowserTab, css, open_tab, wait }
 import ./rules/diaries { five_jobs }
