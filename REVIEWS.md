@@ -66,3 +66,59 @@ that the page held. Prices below are the defaults, and files have the usual thir
 - **Use:** double clicks, bad prices, every column's sort over every page, Undo in chains and under
   an open form, two tabs, and jobs saved by the earlier page. Killing the browser just after a load
   lost nothing, in one try.
+
+## 2027-01-09, second review, at 4feae2b
+
+One more bug, seen in Chromium. The code hasn't changed since the review above, so its two still
+stand. Prices are the defaults, and "the ticket's file" has the four jobs in TICKET.md.
+
+### Bug
+
+**A brush that he never made appears when a longer job is saved, and leaves that job out.**
+
+- Input: load the ticket's file. Click a band of Job size, and click it again to let it go, so that
+  the page says "All 4 jobs". Change Dunn Quarry's job to 300 minutes, and save.
+- Right: all 4 jobs, $76.46 an hour and no fee, which is what a reload shows. Nothing was selected,
+  and README.md says that with nothing chosen, every job is.
+- Seen: "3 of 4 jobs", "Up to 4 h", $53.04 and a $30 fee. The job that he has just saved is missing
+  from the verdict and the table of jobs. Nothing stored is lost, and the new brush is shown.
+- On a phone he needn't have selected anything. On a fresh page, scroll with a finger that starts on
+  the Job size chart. Then try a job of 300 minutes on the open day, and save. That gives "89 of 90
+  jobs", $54.24 and a $46 fee, where without the scroll it's all 90, $55.36 and $44.
+- It's the same after calling a drag off with Escape, dragging across the whole chart, or moving a
+  slider in and back. It doesn't happen if the brush was dropped by its ×.
+- It differs from bug 2 above, where a brush of his own comes back. He never chose "Up to 4 h", so
+  check a cure against both.
+
+### For the owner to decide
+
+- **Bare ditto marks in a notes column lose a job without a word.** Add a `notes` column to the
+  ticket's file, with `cash`, `"`, `"` and `card` in its rows. It loads as 3 jobs, $44.63 and a $50
+  fee, in place of 4, $56.54 and $26, since Dunn Quarry's row is read as part of a note. That's valid
+  CSV, and takes a file typed by hand, but rule 6 says that no row is dropped.
+- **Dates such as 6/8/2026 are refused,** as README.md implies. An American spreadsheet is likely to
+  write them so when he edits a file from "Save jobs", and neither the help nor the refusal says how
+  to prevent that. No spreadsheet was at hand to try.
+- **Prices have to be whole.** 72.5¢ a mile and $97.50 an hour are refused, with a message. So is a
+  torch rate of 125.00, with only "This isn't valid."
+- **Changing a job moves it to the last row of the saved file,** even if Save is pressed with nothing
+  changed. Its rows then no longer line up with his own spreadsheet's.
+- **A printout hides figures.** The phone's bar is printed over the foot of each sheet. On a fresh
+  page it covers the Distance chart's rates and one or two customers' rows. The ticket speaks of
+  showing figures to a customer.
+- **In forced high contrast,** the dots, the days' bars and the orders' chart vanish, and a picked
+  customer's name and rate are white on cream.
+
+### What was tried
+
+- **Changes:** 270 drawn uses of the form over nine seasons, in three time zones, against a separate
+  model in exact fractions. There were 202 saves, 34 refusals, 34 removals and 64 Undos. No forecast,
+  refusal, rate, fee or saved file differed. After every fifth, the text, bars, dots and maps were
+  the same as a new tab's.
+- **Keys and fingers:** typing and clearing dates a key at a time, a five-digit year, the sliders at
+  their ends, touch scrolls and drags, drags that start on a dot or end outside the chart, and a
+  second mouse button in mid-drag.
+- **The browser:** storage that's blocked, Back after opening a day, coming back to a page after
+  another tab has changed the jobs, dark mode, and a phone on its side.
+- **Odd states:** removing the last job and reloading, loading a short file from the table's last
+  page, 25 picks at once, and names such as None, Rounding, 007 and `__proto__` through the form.
