@@ -4,7 +4,7 @@ import test_tabs { BoundingBox, BrowserTab, css, open_blank_tab, open_tab }
 import ./rules/diaries
 import ./rules/earnings { Prices }
 import ./rules/season { Season }
-import ./rules/spreadsheets { file_of, june_rows }
+import ./rules/spreadsheets { file_of, four_rows, june_rows }
 
 // The prices are round, so that the figures can be checked by hand.
 pub fn open_with(season: Season, has_touch: Bool = false) -> BrowserTab {
@@ -31,11 +31,20 @@ pub fn load(tab: BrowserTab, file: Str) {
   tab.type(css("input[type=file]"), "mine.csv")
 }
 
-// The ticket's four jobs, on a fresh page with its usual prices.
-pub fn open_june() -> BrowserTab {
+// Loads the rows on a fresh page, with its usual prices.
+pub fn open_rows(rows: [Text]) -> BrowserTab {
   tab = open_tab("/")
-  load(tab, file_of(june_rows))
+  load(tab, file_of(rows))
   tab
+}
+
+pub fn open_june() -> BrowserTab { open_rows(june_rows) }
+pub fn open_four_jobs() -> BrowserTab { open_rows(four_rows) }
+
+pub fn set_minutes(tab: BrowserTab, customer: Str, minutes: Int) {
+  tab.click(css(".jobs button", text: customer))
+  tab.type("Minutes at the torch", "{minutes}")
+  tab.click("Save")
 }
 
 // The hourly rate and the fee.

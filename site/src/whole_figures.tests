@@ -1,24 +1,8 @@
 // Whole minutes and whole cents, as the page shows them. The numbered cases are the ticket's.
 import test_tabs { BrowserTab, css, open_tab }
-import ./rules/spreadsheets { file_of }
-import ./tabs { enter, job_rows, load, shares, verdict }
+import ./tabs { enter, job_rows, open_four_jobs, open_rows, shares, verdict }
 
 with test_tabs
-
-fn open_rows(rows: [Text]) -> BrowserTab {
-  tab = open_tab("/")
-  load(tab, file_of(rows))
-  tab
-}
-
-fn open_four_jobs() -> BrowserTab {
-  open_rows([
-    "2026-06-05,Birch Farm,4,6,Gates,60,,,,,,2026-06-08,30",
-    "2026-06-08,Cole Dairy,12,5,Augers,50,,,,,,,",
-    "2026-06-08,Dunn Quarry,17,13,Augers,90,,,,,,,",
-    "2026-06-09,Walk-in,0,0,Gates,45,,Metal Mart,5,14,20,,",
-  ])
-}
 
 fn workings(tab: BrowserTab) -> Text { tab.texts(css("#workings"))[0] }
 fn four_times(tab: BrowserTab) -> List<Text> { tab.texts(css(".time-spent dd")) }

@@ -12,6 +12,14 @@ pub const june_rows: List<Text> = [
   "2026-06-09,Walk-in,0,0,Gates,30,90,,,,,,",
 ]
 
+// At the usual prices, these earn $56.54 an hour and need a $26 fee.
+pub const four_rows: List<Text> = [
+  "2026-06-05,Birch Farm,4,6,Gates,60,,,,,,2026-06-08,30",
+  "2026-06-08,Cole Dairy,12,5,Augers,50,,,,,,,",
+  "2026-06-08,Dunn Quarry,17,13,Augers,90,,,,,,,",
+  "2026-06-09,Walk-in,0,0,Gates,45,,Metal Mart,5,14,20,,",
+]
+
 pub const three_bad_rows: List<Text> = [
   "2026-06-10,birch farm,21,15,Gates,60,,,,,,,",
   "2026-06-31,Walk-in,0,0,Gates,60,,,,,,,",

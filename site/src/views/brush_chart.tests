@@ -1,5 +1,5 @@
 import test_tabs { BrowserTab, css, wait }
-import ../tabs { enter, open_five_jobs, scope, verdict }
+import ../tabs { enter, open_five_jobs, scope, set_minutes, verdict }
 
 with test_tabs
 
@@ -167,12 +167,6 @@ test "brushes that leave no jobs say so, and can be dropped" {
   expect scope(tab) == ["3 of 5 jobs", "Over 1, up to 4 h"]
   tab.click("Show all")
   expect scope(tab) == ["All 5 jobs"] and tab.value("Job size over") == "0"
-}
-
-fn set_minutes(tab: BrowserTab, customer: Str, minutes: Int) {
-  tab.click(css(".jobs button", text: customer))
-  tab.type("Minutes at the torch", "{minutes}")
-  tab.click("Save")
 }
 
 test "the size chart reaches a twelve-hour job, and keeps each dot in its band" {
