@@ -86,3 +86,54 @@ test "a brush that comes to cover the whole chart doesn't leave out a later job"
   set_minutes(tab, "Dunn Quarry", 300)
   expect summary(tab) == "All 4 jobs | $76.46 | None needed"
 }
+
+test "a brush that was let go stays gone through a later change, or an Undo" {
+  tab = open_four_jobs()
+  click_band(tab, :size, 1)
+  expect summary(tab) == "3 of 4 jobs | Over ½, up to 1 h | $53.04 | $30"
+  set_minutes(tab, "Cole Dairy", 300)
+  expect summary(tab) == "All 4 jobs | $78.92 | None needed"
+  if each(true, false) {
+    set_minutes(tab, "Cole Dairy", 200)
+    expect summary(tab) == "All 4 jobs | $72.17 | None needed"
+  } else {
+    tab.click("Undo")
+    expect summary(tab) == "All 4 jobs | $56.54 | $26"
+  }
+}
+
+test "a brush that still covers whole bands stays" {
+  tab = open_four_jobs()
+  drag_bands(tab, :size, 0, 1)
+  set_minutes(tab, "Cole Dairy", 300)
+  expect summary(tab) == "2 of 4 jobs | Up to 1 h | $46.46 | $47"
+}
+
+test "a pick that was let go stays gone when its name comes back, even in a hidden tab" {
+  tab = open_tab("/")
+  tab.click(css(each(".rank[data-customer='Hollis Dairy']", ".tile[data-kind='Stainless']")))
+  is_hidden = each(false, true)
+  if is_hidden { tab.hide() }
+  other = open_four_jobs()
+  if not is_hidden { expect scope(tab) == ["All 4 jobs"] }
+  other.click("Make up new weeks")
+  other.click("Replace")
+  tab.show()
+  expect scope(tab) == scope(other) and scope(tab).size == 1
+}
+
+test "calling a drag off doesn't bring back a brush that was let go during it" {
+  tab = open_four_jobs()
+  other = open_tab("/")
+  click_band(tab, :size, 1)
+  press_band(tab, :size, 2)
+  if each(true, false) {
+    set_minutes(other, "Cole Dairy", 300)
+    other.click("Undo")
+  } else {
+    tab.press_in("Show all", "enter")
+  }
+
+  tab.fire_event(plot(:size), "pointercancel")
+  expect summary(tab) == "All 4 jobs | $56.54 | $26"
+}
