@@ -1,7 +1,12 @@
 // What becomes of brushes and picks when the jobs change.
+import json
+import random
 import test_tabs { BrowserTab, css, open_tab }
+import ./rules/season { Season }
+import ./rules/sheet
 import ./rules/spreadsheets { file_of, four_rows }
-import ./tabs { load, open_four_jobs, open_rows, scope, set_minutes, verdict }
+import ./tabs { load, open_four_jobs, open_rows, open_with, scope, set_minutes, verdict }
+import ./words
 
 with test_tabs
 
@@ -58,7 +63,7 @@ fn Gesture.make(self, tab: BrowserTab, chart: Measure) {
 
 test "with every band of Job size selected, a longer job is taken in" {
   tab = open_four_jobs()
-  each(Gesture.click_twice, :scroll, :escape, :drag_across, :slide_back).make(tab, :size)
+  each(Gesture.all).make(tab, :size)
   set_minutes(tab, "Dunn Quarry", 300)
   expect summary(tab) == "All 4 jobs | $76.46 | None needed"
 }
@@ -66,7 +71,7 @@ test "with every band of Job size selected, a longer job is taken in" {
 test "with every band of Distance selected, a farther job is taken in" {
   // The bands go from 4 miles to 7, so the chart's old end is still the edge of one.
   tab = open_rows(four_rows[..2])
-  each(Gesture.click_twice, :scroll, :escape, :drag_across, :slide_back).make(tab, :distance)
+  each(Gesture.all).make(tab, :distance)
   other = open_tab("/")
   load(other, file_of(four_rows[..2] + ["2026-06-09,Far Farm,30,19,Gates,60,,,,,,,"]))
   other.click("Replace")
@@ -136,4 +141,161 @@ test "calling a drag off doesn't bring back a brush that was let go during it" {
 
   tab.fire_event(plot(:size), "pointercancel")
   expect summary(tab) == "All 4 jobs | $56.54 | $26"
+}
+
+// Each length of Cole Dairy's job gives Job size other bands, and each outlier gives Distance other
+// bands. An outlier is a customer and a kind of work that come and go.
+table Length | minutes: Int | band_width: Int {
+  short      | 50           | 30
+  long       | 300          | 60
+  longest    | 720          | 90
+}
+
+table Outlier | row: Str | band_width: Int {
+  nobody      | ""       | 4
+  farm        | "2026-06-10,Far Farm,30,19,Fences,100,,,,,,," | 7
+  camp        | "2026-06-10,Lake Camp,30,26,Docks,200,,,,,,," | 8
+}
+
+// What he has chosen and hasn't been let go, kept by the ticket's words.
+data Model {
+  length: Length = :short,
+  outlier: Outlier = :nobody,
+  brushes: Map<Measure, Span> = Map(),
+  customers: List<Text> = [],
+  kinds: List<Text> = [],
+}
+
+fn Model.season(self) -> Season {
+  dairy = "2026-06-08,Cole Dairy,12,5,Augers,{@length.minutes},,,,,,,"
+  sheet.load(file_of([four_rows[0], dairy, four_rows[3], @outlier.row]))
+}
+
+fn Model.width(self, chart: Measure) -> Int {
+  if chart == :size { @length.band_width } else { @outlier.band_width }
+}
+
+fn Model.bands(self, chart: Measure, from: Int, to: Int) -> Span {
+  Span { low: min(from, to) * @width(chart), high: (max(from, to) + 1) * @width(chart) }
+}
+
+fn Model.let_go(edit self) {
+  for chart in Measure.all {
+    span = @brushes.get(chart) else continue
+    edges = List.filled_by(chart.band_count + 1, edge => edge * @width(chart))
+    is_every_band = span == @bands(chart, 0, chart.band_count - 1)
+    if is_every_band or not edges.has(span.low) or not edges.has(span.high) {
+      _ = @brushes.swap_remove(chart)
+    }
+  }
+
+  jobs = @season().jobs
+  @customers.retain(name => jobs.any(job => job.customer.name == name))
+  @kinds.retain(name => jobs.any(job => job.kind == name))
+}
+
+fn Model.scope(self) -> List<Text> {
+  jobs = @season().jobs
+  pills = Measure.all.filter_map(chart => words.span(chart, try @brushes.get(chart)))
+    + @customers
+    + @kinds
+  if pills.is_empty() { return ["All {jobs.size} jobs"] }
+  selected = jobs.count(job => {
+    @brushes.all((chart, span) => span.low < max(chart.of_job(job), 1) <= span.high)
+      and (@customers.is_empty() or @customers.has(job.customer.name))
+      and (@kinds.is_empty() or @kinds.has(job.kind))
+  })
+
+  ["{selected} of {jobs.size} jobs"] + pills
+}
+
+fn toggle(edit picks: List<Text>, name: Str) {
+  if picks.has(name) { picks.retain(it => it != name) } else { picks.push(name) }
+}
+
+fn Model.follow(edit self, tab: BrowserTab, length: Length, outlier: Outlier) {
+  @length = length
+  @outlier = outlier
+  @let_go()
+  tab.store(:local, "season", json.encode(@season()))
+}
+
+type Step =
+  | drag
+  | select_every_band
+  | pick_customer
+  | pick_kind
+  | show_all
+  | change
+  | change_and_undo
+  | change_elsewhere
+  | change_during_drag
+
+fn one_of<T: Copy + Owned>(edit rng: random.Rng, choices: [T]) -> T {
+  choices[rng.below(choices.size)]
+}
+
+fn Model.take_step(edit self, tab: BrowserTab, step: Step, edit rng: random.Rng) {
+  chart = one_of(edit rng, Measure.all)
+  (from, to) = (rng.below(chart.band_count), rng.below(chart.band_count))
+  (length, outlier) = (one_of(edit rng, Length.all), one_of(edit rng, Outlier.all))
+  (length_before, outlier_before) = (@length, @outlier)
+  last_job = @season().jobs.last() else panic("there are jobs")
+  match step {
+    :drag => {
+      drag_bands(tab, chart, from, to)
+      span = @bands(chart, from, to)
+      was_selected = @brushes.swap_remove(chart) == span
+      if from != to or not was_selected { @brushes[chart] = span }
+    }
+    :select_every_band => {
+      if @brushes.swap_remove(chart) is some(span) { tab.click("Drop {words.span(chart, span)}") }
+      one_of(edit rng, Gesture.all).make(tab, chart)
+    }
+    :pick_customer => {
+      tab.click(css(".rank[data-customer='{last_job.customer.name}']"))
+      toggle(edit @customers, last_job.customer.name)
+    }
+    :pick_kind => {
+      tab.click(css(".tile[data-kind='{last_job.kind}']"))
+      toggle(edit @kinds, last_job.kind)
+    }
+    :show_all => {
+      if tab.is_visible("Show all") { tab.click("Show all") }
+      self = Model { length: @length, outlier: @outlier }
+    }
+    :change | :change_and_undo => {
+      tab.click("Mon, Jun 8")
+      tab.click(css(".shares button", text: "Cole Dairy"))
+      tab.type("Minutes at the torch", "{length.minutes}")
+      tab.click("Save")
+      @length = length
+      if step == :change_and_undo {
+        @let_go()
+        tab.click("Undo")
+        @length = length_before
+      }
+    }
+    :change_elsewhere => @follow(tab, length, outlier)
+    :change_during_drag => {
+      press_band(tab, chart, from)
+      @follow(tab, length, outlier)
+      @follow(tab, length_before, outlier_before)
+      tab.press("escape")
+      tab.pointer_up()
+    }
+  }
+
+  @let_go()
+}
+
+// Each run takes seconds in Chromium, so there are a few long ones.
+test "no job is left out but by a brush or a pick that he made, and that hasn't been let go" {
+  set_time_limit(120s)
+  var rng = random.new(each(0..4)), model = Model {}
+  tab = open_with(model.season())
+  for _ in 0..80 {
+    model.take_step(tab, one_of(edit rng, Step.all), edit rng)
+    expect scope(tab) == model.scope()
+  }
 }
