@@ -10,8 +10,7 @@ import ../selection
 import ../words
 import ./panel { Panel }
 
-// `before` is the selection to go back to if the drag is called off.
-data Drag { pointer: Int, anchor: Int, before: Span, has_spread: Bool = false }
+data Drag { pointer: Int, anchor: Int, has_spread: Bool = false }
 
 pub view BrushChart(measure: Measure, title: Str, unit: Str) {
   var drag: Drag? = none
@@ -28,11 +27,11 @@ pub view BrushChart(measure: Measure, title: Str, unit: Str) {
   fn start(pointer: PointerEvent) {
     if pointer.button != 0 or @drag is not none { return }
     anchor = band_under(pointer)
-    @drag = Drag { pointer: pointer.id, anchor, before: @span }
+    @drag = Drag { pointer: pointer.id, anchor }
 
     // A finger may only be scrolling the page, so it selects nothing until it moves across or
     // lifts.
-    if not pointer.touch { selection.brush(measure, @axis.bands(anchor, anchor)) }
+    if not pointer.touch { selection.try_brush(measure, @axis.bands(anchor, anchor)) }
   }
 
   fn follow(pointer: PointerEvent) {
@@ -40,7 +39,7 @@ pub view BrushChart(measure: Measure, title: Str, unit: Str) {
     band = band_under(pointer)
     if pointer.id != held.pointer or (band == held.anchor and not held.has_spread) { return }
     @drag = Drag { ..held, has_spread: true }
-    selection.brush(measure, @axis.bands(held.anchor, band))
+    selection.try_brush(measure, @axis.bands(held.anchor, band))
   }
 
   // A click on the one band that's selected lets it go.
@@ -48,15 +47,20 @@ pub view BrushChart(measure: Measure, title: Str, unit: Str) {
     held = @drag else return
     if pointer.id != held.pointer { return }
     @drag = none
-    if held.has_spread { return }
     clicked = @axis.bands(held.anchor, held.anchor)
-    selection.brush(measure, if clicked == held.before { @axis.whole() } else { clicked })
+    if held.has_spread {
+      selection.brush(measure, @span)
+    } else if selection.before_drag.span(measure) == clicked {
+      selection.brush(measure, none)
+    } else {
+      selection.brush(measure, clicked)
+    }
   }
 
   fn call_off() {
-    held = @drag else return
+    if @drag is none { return }
     @drag = none
-    selection.brush(measure, held.before)
+    selection.brush(measure, selection.before_drag.span(measure))
   }
 
   <Panel
