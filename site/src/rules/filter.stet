@@ -85,12 +85,42 @@ pub fn Filter.with_span(self, measure: Measure, span: Span?) -> Filter {
 
 // Lets go of a brush that this axis can't show, as when a longer job has widened the bands.
 pub fn Filter.fitted_to(self, axis: Axis) -> Filter {
+  claim result == self or result == @with_span(axis.measure, none)
+
+  // Whole bands stay brushed, unless they're all the bands that there are.
+  claim every from in 0..axis.measure.band_count {
+    every to in from..axis.measure.band_count {
+      if @span(axis.measure) == axis.bands(from, to) {
+        (result == self) == (to - from + 1 < axis.measure.band_count)
+      }
+    }
+  }
+
+  // Letting go never leaves out a job that was selected.
+  claim every job: Job {
+    if @admits(job) { result.admits(job) }
+  }
+
   span = @span(axis.measure) else return self
   if axis.is_brush(span) { self } else { @with_span(axis.measure, none) }
 }
 
 // Lets go of any picks that aren't among these names.
 pub fn Filter.among(self, names: Names) -> Filter {
+  claim result.distance == @distance and result.size == @size
+  claim every who: Site {
+    result.customers.has(who) == (@customers.has(who) and names.customers.has(who))
+  }
+
+  claim every kind: Name {
+    result.kinds.has(kind) == (@kinds.has(kind) and names.kinds.has(kind))
+  }
+
+  // Letting go never leaves out a job that was selected.
+  claim every job: Job {
+    if job.is_named_in(names) and @admits(job) { result.admits(job) }
+  }
+
   Filter {
     ..self,
     customers: @customers.filter(it => names.customers.has(it)),
