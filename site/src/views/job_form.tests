@@ -4,7 +4,7 @@ import ../rules/calendar { workday }
 import ../rules/cast { name_of, site_of }
 import ../rules/diaries { five_jobs }
 import ../rules/season { Job }
-import ../tabs { job_rows, open_five_jobs, scope, shares, verdict }
+import ../tabs { job_rows, open_five_jobs, open_rows, scope, shares, verdict }
 
 with test_tabs
 
@@ -234,4 +234,35 @@ test "a job has its own time at the counter, which starts as another job's there
   tab.click("Save")
   expect job_rows(tab)
     .has("Main St Diner | $35.54 | Mar 3 | 30 min | 8 min | 32 min | – | $50.00 | $8.33")
+}
+
+const supplier_field = "Supplies the weekday before"
+const counter_field = "Minutes at the counter"
+
+test "a job's own time at the counter stays when its supplier is taken off and put back" {
+  birch = "2026-06-08,Birch Farm,4,6,Gates,60,,Metal Mart,5,14,10,,"
+  tab = open_rows([birch, "2026-06-10,Cole Dairy,12,5,Gates,60,,Metal Mart,5,14,90,,"])
+  tab.click(css(".jobs button", text: "Birch Farm"))
+  tab.type(supplier_field, "None")
+  expect forecast(tab) == "It really pays $63.60 an hour, and needs a $11 callout."
+  tab.type(supplier_field, "Metal Mart")
+  expect tab.value(counter_field) == "10"
+  expect forecast(tab) == "It really pays $25.61 an hour, and needs a $138 callout."
+  tab.click("Save")
+  expect verdict(tab) == ["$18.62", "$206"]
+  tab.click("Save jobs")
+  expect tab.downloads()[0].text().lines().has(birch)
+}
+
+test "the time at the counter is suggested until he types one, even the one that was suggested" {
+  tab = open_tab("/")
+  tab.click("Try a job on this day")
+  tab.type(supplier_field, "Steel yard")
+  expect tab.value(counter_field) == "35"
+  tab.type(supplier_field, "Gas depot")
+  expect tab.value(counter_field) == "20"
+  minutes = each("15", "20")
+  tab.type(counter_field, minutes)
+  tab.type(supplier_field, "Steel yard")
+  expect tab.value(counter_field) == minutes
 }
