@@ -1,10 +1,10 @@
 import json
 import test_tabs { BrowserTab, css, open_tab }
 import ../rules/calendar { workday }
-import ../rules/cast { name_of, site_of }
+import ../rules/cast { Supplier, name_of, run_to, site_of }
 import ../rules/diaries { five_jobs }
-import ../rules/season { Job }
-import ../tabs { job_rows, open_five_jobs, open_rows, scope, shares, verdict }
+import ../rules/season { Job, Supplies }
+import ../tabs { job_rows, open_five_jobs, open_rows, open_with, scope, shares, verdict }
 
 with test_tabs
 
@@ -265,4 +265,47 @@ test "the time at the counter is suggested until he types one, even the one that
   tab.type(counter_field, minutes)
   tab.type(supplier_field, "Steel yard")
   expect tab.value(counter_field) == minutes
+}
+
+// The form's figures, with what the marina's job has in each, and something else to type there.
+table Figure     | label: Str                  | at_first: Str | other: Str {
+  date           | "Done on"                   | "2026-03-04"  | "2026-03-03"
+  minutes        | "Minutes at the torch"      | "90"          | "75"
+  bill           | "Billed, without materials" | "120.00"      | "$99"
+  counter        | "Minutes at the counter"    | "10"          | "7.5"
+  return_date    | "Unpaid return visit"       | "2026-03-05"  | "2026-03-09"
+  return_minutes | "Minutes on the return"     | "45"          | "5"
+}
+
+type Step = enter(Figure) | erase(Figure) | pick_supplier(Supplier?) | pick_customer | pick_kind
+type Steps = List<Step> where it.size <= 12
+
+test "the form never replaces a figure that the job had, or that he typed" (steps: Steps) {
+  // A later job has been to the gas depot, and none to the steel yard.
+  var season = five_jobs()
+  [_, _, _, marina, school] = copy season.jobs else panic("there are five")
+  season.put(Job { ..marina, bill: 12_000, supplies: Supplies { ..run_to(:gas), minutes: 10 } })
+  season.put(Job { ..school, supplies: run_to(:gas) })
+  tab = open_with(season)
+  tab.click(css(".jobs button", text: "Loon Lake Marina"))
+
+  var shown: List<Text> = Figure.all.map(figure => Text(figure.at_first))
+  for step in steps {
+    match step {
+      :enter(figure) | :erase(figure) => if tab.is_enabled(figure.label) {
+        shown[Int(figure)] = if step is :enter(_) { figure.other } else { "" }
+        tab.type(figure.label, shown[Int(figure)])
+      }
+      :pick_supplier(supplier) => {
+        tab.type(supplier_field, supplier?.label else "None")
+        if supplier == :gas and shown[Int(Figure.counter)] == "" {
+          shown[Int(Figure.counter)] = "20"
+        }
+      }
+      :pick_customer => tab.type("Customer", "Hollis Dairy, 18 mi")
+      :pick_kind => tab.type("Kind of work", "Trailers")
+    }
+
+    expect Figure.all.map(figure => tab.value(figure.label)) == shown
+  }
 }
