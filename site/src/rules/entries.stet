@@ -3,14 +3,16 @@ import ./calendar { date_of, read_day }
 import ./cells { bill_text, read_bill, read_minutes }
 import ./draft { Draft }
 import ./names { Site }
-import ./season { Supplies }
+import ./season { Job, Supplies }
 
+// `is_suggested` is true while the time at the counter is another job's, which the form filled in.
 pub data Entries {
   date: Text,
   minutes: Text,
   bill: Text,
   supplier: Site?,
   supplier_minutes: Text,
+  is_suggested: Bool = false,
   return_date: Text,
   return_minutes: Text,
 }
@@ -27,6 +29,22 @@ pub fn Entries.for_draft(draft: Draft) -> Entries {
     supplier_minutes: draft.supplies.map(run => "{run.minutes}") else "",
     return_date: draft.return_day.map(day => "{date_of(day)}") else "",
     return_minutes: "{draft.return_minutes}",
+  }
+}
+
+// Until there's a time at the counter that's his own, it's that of another job with this supplier.
+pub fn Entries.pick_supplier(edit self, supplier: Site?, jobs: [Job]) {
+  // A time that the job had, or that he typed, stays, and so does everything else.
+  claim if not old @is_suggested and not (old @supplier_minutes).is_blank() {
+    self == Entries { ..old self, supplier }
+  }
+
+  @supplier = supplier
+  if not (@is_suggested or @supplier_minutes.is_blank()) { return }
+  runs = jobs.filter_map(job => job.supplies)
+  if runs.last_where(run => supplier == run.supplier) is some(run) {
+    @supplier_minutes = "{run.minutes}"
+    @is_suggested = true
   }
 }
 

@@ -54,13 +54,9 @@ view Fields(edit draft: Draft, edit entries: Entries) {
     @draft.customer = @names.customers.first_where(it => it.name == name) else return
   }
 
-  // The time at the counter starts as what it was for another job with this supplier.
   fn pick_supplier(name: Str) {
-    @entries.supplier = @names.suppliers.first_where(it => it.name == name)
-    runs = books.season.jobs.filter_map(job => job.supplies)
-    if runs.last_where(run => run.supplier.name == name) is some(run) {
-      @entries.supplier_minutes = "{run.minutes}"
-    }
+    supplier = @names.suppliers.first_where(it => it.name == name)
+    @entries.pick_supplier(supplier, books.season.jobs)
   }
 
   <div class="fields">
@@ -99,6 +95,7 @@ view Fields(edit draft: Draft, edit entries: Entries) {
         inputmode="numeric"
         disabled={@entries.supplier is none}
         value={edit @entries.supplier_minutes}
+        on.input={@entries.is_suggested = false}
       />
     </label>
     <label>

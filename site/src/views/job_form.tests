@@ -297,8 +297,10 @@ test "the form never replaces a figure that the job had, or that he typed" (step
         tab.type(figure.label, shown[Int(figure)])
       }
       :pick_supplier(supplier) => {
+        // Picking the supplier that's there already isn't a change.
+        is_new = tab.value(supplier_field) != (supplier?.label else "")
         tab.type(supplier_field, supplier?.label else "None")
-        if supplier == :gas and shown[Int(Figure.counter)] == "" {
+        if is_new and supplier == :gas and shown[Int(Figure.counter)] == "" {
           shown[Int(Figure.counter)] = "20"
         }
       }
