@@ -5,7 +5,7 @@ import test_tabs { BrowserTab, css, open_tab }
 import ./rules/season { Season }
 import ./rules/sheet
 import ./rules/spreadsheets { file_of, four_rows }
-import ./tabs { load, open_four_jobs, open_rows, open_with, scope, set_minutes, verdict }
+import ./tabs { load, one_of, open_four_jobs, open_rows, open_with, scope, set_minutes, verdict }
 import ./words
 
 with test_tabs
@@ -230,10 +230,6 @@ type Step =
   | change_and_undo
   | change_elsewhere
   | change_during_drag
-
-fn one_of<T: Copy + Owned>(edit rng: random.Rng, choices: [T]) -> T {
-  choices[rng.below(choices.size)]
-}
 
 fn Model.take_step(edit self, tab: BrowserTab, step: Step, edit rng: random.Rng) {
   chart = one_of(edit rng, Measure.all)

@@ -1,5 +1,6 @@
 // What the page tests share.
 import json
+import random
 import test_tabs { BoundingBox, BrowserTab, css, open_blank_tab, open_tab }
 import ./rules/diaries
 import ./rules/earnings { Prices }
@@ -82,4 +83,8 @@ pub fn has_overlaps(tab: BrowserTab, selector: Str) -> Bool {
   }
 
   false
+}
+
+pub fn one_of<T: Copy + Owned>(edit rng: random.Rng, choices: [T]) -> T {
+  choices[rng.below(choices.size)]
 }

@@ -1,10 +1,11 @@
 import json
+import random
 import test_tabs { BrowserTab, css, open_tab }
 import ../rules/calendar { workday }
-import ../rules/cast { Supplier, name_of, run_to, site_of }
+import ../rules/cast { name_of, run_to, site_of }
 import ../rules/diaries { five_jobs }
 import ../rules/season { Job, Supplies }
-import ../tabs { job_rows, open_five_jobs, open_rows, open_with, scope, shares, verdict }
+import ../tabs { job_rows, one_of, open_five_jobs, open_rows, open_with, scope, shares, verdict }
 
 with test_tabs
 
@@ -277,30 +278,25 @@ table Figure     | label: Str                  | at_first: Str | other: Str {
   return_minutes | "Minutes on the return"     | "45"          | "5"
 }
 
-type Step = enter(Figure) | erase(Figure) | pick_supplier(Supplier?) | pick_customer | pick_kind
-type Steps = List<Step> where it.size <= 12
+type Step = enter | erase | pick_supplier | pick_customer | pick_kind
 
-test "the form never replaces a figure that the job had, or that he typed" (steps: Steps) {
-  // A later job has been to the gas depot, and none to the steel yard.
-  var season = five_jobs()
-  [_, _, _, marina, school] = copy season.jobs else panic("there are five")
-  season.put(Job { ..marina, bill: 12_000, supplies: Supplies { ..run_to(:gas), minutes: 10 } })
-  season.put(Job { ..school, supplies: run_to(:gas) })
-  tab = open_with(season)
+fn use_the_marinas_form(tab: BrowserTab, edit rng: random.Rng) {
   tab.click(css(".jobs button", text: "Loon Lake Marina"))
-
   var shown: List<Text> = Figure.all.map(figure => Text(figure.at_first))
-  for step in steps {
+  for _ in 0..12 {
+    step = one_of(edit rng, Step.all)
     match step {
-      :enter(figure) | :erase(figure) => if tab.is_enabled(figure.label) {
-        shown[Int(figure)] = if step is :enter(_) { figure.other } else { "" }
+      :enter | :erase => {
+        figure = one_of(edit rng, Figure.all)
+        if tab.is_disabled(figure.label) { continue }
+        shown[Int(figure)] = if step == :enter { figure.other } else { "" }
         tab.type(figure.label, shown[Int(figure)])
       }
-      :pick_supplier(supplier) => {
-        // Picking the supplier that's there already isn't a change.
-        is_new = tab.value(supplier_field) != (supplier?.label else "")
-        tab.type(supplier_field, supplier?.label else "None")
-        if is_new and supplier == :gas and shown[Int(Figure.counter)] == "" {
+      :pick_supplier => {
+        supplier = one_of(edit rng, ["None", "Steel yard", "Gas depot"])
+        is_new = tab.value(supplier_field) != supplier
+        tab.type(supplier_field, supplier)
+        if is_new and supplier == "Gas depot" and shown[Int(Figure.counter)] == "" {
           shown[Int(Figure.counter)] = "20"
         }
       }
@@ -310,4 +306,19 @@ test "the form never replaces a figure that the job had, or that he typed" (step
 
     expect Figure.all.map(figure => tab.value(figure.label)) == shown
   }
+
+  tab.click("Cancel")
+}
+
+// Opening a tab takes seconds in Chromium, so each is used for many forms.
+test "the form never replaces a figure that the job had, or that he typed" {
+  set_time_limit(120s)
+
+  // A later job has been to the gas depot, and none to the steel yard.
+  var season = five_jobs(), rng = random.new(each(0..4))
+  [_, _, _, marina, school] = copy season.jobs else panic("there are five")
+  season.put(Job { ..marina, bill: 12_000, supplies: Supplies { ..run_to(:gas), minutes: 10 } })
+  season.put(Job { ..school, supplies: run_to(:gas) })
+  tab = open_with(season)
+  for _ in 0..20 { use_the_marinas_form(tab, edit rng) }
 }
