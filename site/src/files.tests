@@ -3,7 +3,7 @@ import json
 import test_tabs { BrowserTab, css, open_tab, wait }
 import ./rules/diaries { five_jobs }
 import ./rules/row { Column }
-import ./rules/spreadsheets { file_of, headings, june_rows, three_bad_rows, walk_ins }
+import ./rules/spreadsheets { file_of, four_rows, headings, june_rows, three_bad_rows, walk_ins }
 import ./tabs { enter, lines, load, open_five_jobs, open_june, scope, shares, verdict }
 
 with test_tabs
@@ -211,4 +211,29 @@ test "the page explains every column" {
   tab.click("What goes in a file of jobs")
   named = tab.texts(css("#file-help dt")).join(", ").split_text(", ").list()
   expect named.sorted() == Column.all.map(column => column.name).sorted()
+}
+
+fn with_notes(notes: [Text]) -> Text {
+  rows = List.filled_by(four_rows.size, i => "{four_rows[i]},{notes[i]}")
+  "{headings},notes\n{rows.join("\n")}\n"
+}
+
+test "ditto marks that would swallow a row have the file refused, and change nothing" {
+  tab = open_june()
+  tab.click(css(".rank[data-customer='Walk-in']"))
+  saved = tab.stored(:local, "season")
+  in_notes = with_notes(["cash", `"`, `"`, "card"])
+  in_names = file_of(four_rows).replace("Cole Dairy", `"`).replace("Dunn Quarry", `"`)
+  load(tab, each(in_notes, in_names))
+  expect bad_rows(tab) == [
+    "Row 3: A cell that starts here holds a line break and 12 or more commas. A quote there, such as a ditto mark, may have swallowed the rows below.",
+  ]
+  expect not is_asking(tab) and tab.stored(:local, "season") == saved
+  expect scope(tab) == ["1 of 4 jobs", "Walk-in"]
+}
+
+test "a note of two lines loads" {
+  tab = open_tab("/")
+  load(tab, with_notes(["", "\"gate, latch\nand hinge\"", "", ""]))
+  expect scope(tab) == ["All 4 jobs"] and verdict(tab) == ["$56.54", "$26"]
 }
