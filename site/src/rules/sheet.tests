@@ -4,7 +4,7 @@ import ./diaries { Sketch }
 import ./names { Name, Site }
 import ./sample
 import ./season { Supplies }
-import ./spreadsheets { file_of, headings, june_rows, three_bad_rows, walk_ins }
+import ./spreadsheets { file_of, four_rows, headings, june_rows, three_bad_rows, walk_ins }
 
 fn day(date: Str) -> Int { read_day(date) else panic("{date} is a date") }
 
@@ -271,4 +271,52 @@ test "a name can't run as a formula, and keeps an apostrophe of its own" {
   season = load(file_of(["2026-06-09,=SUM(A1),0,0,'49 Ford,30,,,,,,,"]))
   expect (season.jobs[0].customer.name[..], season.jobs[0].kind[..]) == ("=SUM(A1)", "'49 Ford")
   expect save(season.jobs).contains("'=SUM(A1)") and survives_saving(season)
+}
+
+// A file as he'd type it, with a column of notes on either side.
+fn typed_cells() -> List<List<Text>> {
+  ([Text(headings)] + four_rows).map(row => "note,{row},note".split(',').list().map(it => Text(it)))
+}
+
+fn has_every_row_or_is_refused(rows: [List<Text>], ending: Str) -> Bool {
+  season = load(rows.map(cells => cells.join(",")).join(ending)) catch _ { return true }
+  season.jobs.map(job => job.minutes) == [60, 50, 90, 45]
+}
+
+test "no row is dropped, whichever two cells are ditto marks" {
+  set_time_limit(120s)
+  ending = each("\n", "\r\n", "\r")
+  plain = typed_cells()
+  width = plain[0].size
+  expect load(plain.map(cells => cells.join(",")).join(ending)).jobs.size == 4
+  for first in 0..plain.size * width {
+    for second in first..plain.size * width {
+      var rows = copy plain
+      for at in [first, second] { rows[at / width][at % width] = `"` }
+      expect has_every_row_or_is_refused(rows, ending)
+    }
+  }
+}
+
+type Stray = ditto | enclosing | opening | closing
+type RowAt = Int where 0 <= it < 5
+type ColumnAt = Int where 0 <= it < 15
+
+test "no row is dropped, whatever quotes are strewn down some columns" (
+  strays: List<(ColumnAt, List<(RowAt, Stray)>)>,
+) {
+  var rows = typed_cells()
+  for (column, places) in strays {
+    for (row, stray) in places {
+      cell = copy rows[row][column]
+      rows[row][column] = match stray {
+        :ditto => `"`
+        :enclosing => "\"{cell}\""
+        :opening => "\"{cell}"
+        :closing => "{cell}\""
+      }
+    }
+  }
+
+  expect has_every_row_or_is_refused(rows, "\n")
 }
