@@ -237,3 +237,15 @@ test "a note of two lines loads" {
   load(tab, with_notes(["", "\"gate, latch\nand hinge\"", "", ""]))
   expect scope(tab) == ["All 4 jobs"] and verdict(tab) == ["$56.54", "$26"]
 }
+
+test "stored jobs with a name that looks like swallowed rows still open, but their file is refused" {
+  tab = open_five_jobs()
+  stored = json.encode(five_jobs()).replace("Main St Diner", `Main St\n,,,,,,,,,,,,Diner`)
+  tab.store(:local, "season", stored)
+  tab.reload()
+  expect scope(tab) == ["All 5 jobs"] and verdict(tab) == ["$51.74", "$26"]
+  tab.click("Save jobs")
+  load(tab, tab.downloads()[0].text())
+  expect bad_rows(tab).size == 1 and bad_rows(tab)[0].starts_with("Row 4: A cell that starts here")
+  expect tab.stored(:local, "season") == stored
+}

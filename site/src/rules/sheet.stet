@@ -11,8 +11,12 @@ part proofs/sheet
 
 pub const most_rows_listed = 10
 
+// A row that has every column has at least this many commas.
+pub const commas_in_a_row = 12
+
 pub type Flaw =
   | not_csv(csv.ErrorKind)
+  | swallowed_rows
   | missing_columns(List<Column>)
   | repeated_column(Column)
   | wrong_length(cells: Int, headings: Int)
@@ -81,6 +85,14 @@ fn lines_in(text: Str) -> List<Line> {
 
     if not has_row { return lines }
     number = reader.row_number
+
+    // This comes before trimming, since the line break may be at either end of the cell.
+    if reader.row.any(cell => may_hold_rows(cell)) {
+      lines.push(:bad(BadRow { number, flaw: :swallowed_rows }))
+      if layout is none { return lines }
+      continue
+    }
+
     cells: List<Text> = reader.row.map(cell => Text(unicode.trim(cell)))
     if cells.all(cell => cell.is_empty()) { continue }
     if layout is some(known) {
@@ -89,6 +101,11 @@ fn lines_in(text: Str) -> List<Line> {
       layout = Layout.named_by(cells) catch flaw { return [Line.bad(BadRow { number, flaw })] }
     }
   }
+}
+
+// To CSV, two ditto marks are the quotes around one cell, which takes in all that's between them.
+fn may_hold_rows(cell: Str) -> Bool {
+  (cell.has('\n') or cell.has('\r')) and cell.bytes.count(byte => byte == ',') >= commas_in_a_row
 }
 
 // Where each column is in the file, and how many there are with those that are ignored.

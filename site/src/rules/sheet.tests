@@ -320,3 +320,36 @@ test "no row is dropped, whatever quotes are strewn down some columns" (
 
   expect has_every_row_or_is_refused(rows, "\n")
 }
+
+test "a cell with a line break may have eleven commas but not twelve, in any row or column" {
+  row = each(0..6)
+  column = each(0, 14)
+  line_break = each("\n", "\r\n", "\r")
+  commas = each(11, 12)
+  note = each("{line_break}{",".repeat(commas)}", "a{",".repeat(commas)}{line_break}")
+
+  // The last row has nothing but the note.
+  var rows = typed_cells() + [List.filled(15, Text(""))]
+  rows[row][column] = "\"{note}\""
+  file = rows.map(cells => cells.join(",")).join("\n")
+  if commas == 12 {
+    expect flaws(file) == [(row + 1, Flaw.swallowed_rows)]
+  } else {
+    expect load(file) == load(file_of(four_rows))
+  }
+}
+
+test "a cell with no line break may have any number of commas" {
+  name = "a{",".repeat(39)}"
+  expect load(file_of([`2026-06-09,"` + name + `",0,0,Gates,30,,,,,,,`])).jobs[0].customer.name
+    == name
+}
+
+test "the rows after a swallowing quote are still checked" {
+  dittos = List.filled(2, Text(`2026-06-08,",12,5,Augers,50,,,,,,,`))
+  expect flaws(file_of(dittos + walk_ins(1, "soon") + dittos[..1])) == [
+    (2, Flaw.swallowed_rows),
+    (3, :slip(:bad_cell(:date, "soon"))),
+    (4, :not_csv(:unclosed_quote)),
+  ]
+}

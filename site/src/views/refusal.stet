@@ -4,7 +4,7 @@ import ../editor { Refused }
 import ../rules/names { Misfit, max_name_length }
 import ../rules/row as rows { Column, Slip }
 import ../rules/season { max_minutes }
-import ../rules/sheet { Flaw }
+import ../rules/sheet { Flaw, commas_in_a_row }
 import ../words
 
 pub view RefusedFile(refused: Refused) {
@@ -32,6 +32,7 @@ pub view RefusedFile(refused: Refused) {
 fn explain(flaw: Flaw) -> Text {
   match flaw {
     :not_csv(problem) => "It can't be read as CSV, since {problem.message()}."
+    :swallowed_rows => "A cell that starts here holds a line break and {commas_in_a_row} or more commas. A quote there, such as a ditto mark, may have swallowed the rows below."
     :missing_columns(missing) =>
       "The first row has to name every column, and lacks {missing.map(it => it.name).join(", ")}."
     :repeated_column(column) => "The first row names {column.name} more than once."
