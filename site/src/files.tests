@@ -4,7 +4,7 @@ import test_tabs { BrowserTab, css, open_tab, wait }
 import ./rules/diaries { five_jobs }
 import ./rules/row { Column }
 import ./rules/spreadsheets { file_of, four_rows, headings, june_rows, three_bad_rows, walk_ins }
-import ./tabs { enter, lines, load, open_five_jobs, open_june, scope, shares, verdict }
+import ./tabs { enter, lines, load, open_five_jobs, open_june, open_rows, scope, shares, verdict }
 
 with test_tabs
 
@@ -248,4 +248,31 @@ test "stored jobs with a name that looks like swallowed rows still open, but the
   load(tab, tab.downloads()[0].text())
   expect bad_rows(tab).size == 1 and bad_rows(tab)[0].starts_with("Row 4: A cell that starts here")
   expect tab.stored(:local, "season") == stored
+}
+
+test "American dates load, even mixed with the other form, and are saved with dashes" {
+  tab = open_rows([
+    "6/5/2026,Birch Farm,4,6,Gates,60,,,,,,6/8/2026,30",
+    "06/08/2026,Cole Dairy,12,5,Augers,50,,,,,,,",
+    "2026-06-08,Dunn Quarry,17,13,Augers,90,,,,,,,",
+    "6/9/2026,Walk-in,0,0,Gates,45,,Metal Mart,5,14,20,,",
+  ])
+  expect scope(tab) == ["All 4 jobs"] and verdict(tab) == ["$56.54", "$26"]
+  tab.click("Mon, Jun 8")
+  expect tab.texts(css(".shares button")).sorted()
+    == ["Birch Farm", "Cole Dairy", "Dunn Quarry", "Metal Mart"]
+  tab.click("Save jobs")
+  expect tab.downloads()[0].text().lines() == file_of(four_rows).lines()
+}
+
+test "any other date is refused, with a reason that shows both forms" {
+  tab = open_tab("/")
+  for date in ["13/6/2026", "6/31/2026", "6/8/26", "2026/06/08"] {
+    load(tab, file_of(four_rows + walk_ins(1, date)))
+    expect bad_rows(tab) == [
+      "Row 6: date has to be a real date, like 2026-06-08 or 6/8/2026 (month first), but it's “{date}”.",
+    ]
+  }
+
+  expect scope(tab) == ["All 89 jobs"]
 }
