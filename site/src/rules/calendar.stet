@@ -48,3 +48,14 @@ test "a day is written as the date that reads back as it, and has that date's we
   expect is_weekend(day) == (date_of(day).weekday() > 5)
   expect date_of(monday_of(day)) == date_of(day).monday()
 }
+
+test "with slashes, the month is always first, and a date that isn't real isn't moved to one that is" {
+  for year in [1900, 2000, 2026, 2028] {
+    for month in 0..=32 {
+      for day in 0..=32 {
+        expect read_day("{month}/{day}/{year}")
+          == read_day("{year}-{month.zero_pad(2)}-{day.zero_pad(2)}")
+      }
+    }
+  }
+}

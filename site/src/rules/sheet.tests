@@ -1,4 +1,4 @@
-import ./calendar { date_of, made_up_monday, read_day }
+import ./calendar { Day, date_of, day_count, made_up_monday, read_day }
 import ./county { Place }
 import ./diaries { Sketch }
 import ./names { Name, Site }
@@ -352,4 +352,18 @@ test "the rows after a swallowing quote are still checked" {
     (3, :slip(:bad_cell(:date, "soon"))),
     (4, :not_csv(:unclosed_quote)),
   ]
+}
+
+test "any day is read from either form, with or without leading zeros, in both date columns" (
+  first: Day,
+) {
+  if first == day_count - 1 { return }
+  written = [first, first + 1].map(it => {
+    date = date_of(it)
+    (month, of_month) = (date.month.zero_pad(each(1, 2)), date.day.zero_pad(each(1, 2)))
+    each("{date}", "{month}/{of_month}/{date.year.zero_pad(4)}")
+  })
+
+  job = load(file_of(["{written[0]},Walk-in,0,0,Gates,30,,,,,,{written[1]},5"])).jobs[0]
+  expect job.day == first and job.return_visit?.day == first + 1
 }
