@@ -73,7 +73,7 @@ test "4. a file with bad rows is refused, and the jobs and the selection stay" {
   load(tab, file_of(june_rows + three_bad_rows))
   expect bad_rows(tab) == [
     "Row 6: It gives the customer Birch Farm a second address. An earlier row has east 20, north 15.",
-    "Row 7: date has to be a real date, like 2026-06-06, but it's “2026-06-31”.",
+    "Row 7: date has to be a real date, like 2026-06-08 or 6/8/2026 (month first), but it's “2026-06-31”.",
     "Row 8: It has a return with no return_minutes. Fill in both return cells, or neither.",
   ]
   expect not is_asking(tab) and tab.stored(:local, "season") == saved
@@ -211,6 +211,7 @@ test "the page explains every column" {
   tab.click("What goes in a file of jobs")
   named = tab.texts(css("#file-help dt")).join(", ").split_text(", ").list()
   expect named.sorted() == Column.all.map(column => column.name).sorted()
+  expect tab.texts(css("#file-help dd"))[0].contains("6/8/2026, where the month comes first")
 }
 
 fn with_notes(notes: [Text]) -> Text {

@@ -12,10 +12,16 @@ pub const made_up_monday: Day = 739_676
 
 pub fn date_of(day: Day) -> time.Date { time.Date.from_day_number(day - first_of_1970) }
 
-// Reads a date such as 2026-06-06.
+// Reads a date such as 2026-06-08, or 6/8/2026 with the month first.
 pub fn read_day(text: Str) -> Day? {
-  date = try time.Date.parse(text)
+  date = try if text.has('/') { read_american_date(text) } else { time.Date.parse(text) }
   Day.of(date.day_number() + first_of_1970)
+}
+
+fn read_american_date(text: Str) -> time.Date? {
+  [month, day, year] = text.split('/').list() else return none
+  if month.size > 2 or day.size > 2 or year.size != 4 { return none }
+  time.Date.of(try year.parse_digits(10), try month.parse_digits(10), try day.parse_digits(10))
 }
 
 pub fn is_weekend(day: Int) -> Bool { day.floor_mod(7) >= 5 }
@@ -41,7 +47,10 @@ pub fn workday(number: Workday) -> Day { made_up_monday + number / 5 * 7 + numbe
 
 expect "{date_of(workday(0))} {date_of(workday(39))}" == "2026-03-02 2026-04-24"
 expect read_day("0001-01-01") == 0 and read_day("9999-12-31") == day_count - 1
-expect read_day(each("2026-06-31", "2026-02-29", "2026-6-6", "6/6/2026", "0000-12-31", "")) is none
+expect read_day(each("2026-06-31", "2026-02-29", "2026-6-6", "0000-12-31", "")) is none
+expect read_day(each("6/8/26", "6/8/02026", "2026/06/08", "006/8/2026", "6/008/2026")) is none
+expect read_day(each("6/8", "6//2026", "6/8/2026/", "+6/8/2026", "6/ 8/2026", "6/8/-202")) is none
+expect read_day(each("6-8-2026", "6/8-2026", "6/8/2026 0:00", "12/31/0000")) is none
 
 test "a day is written as the date that reads back as it, and has that date's weekday" (day: Day) {
   expect read_day("{date_of(day)}") == day

@@ -78,7 +78,7 @@ test "each bad row is named, with its reason" {
 
 test "a cell that breaks its column's rule is refused, and one at the limit isn't" {
   (column, good, bad) = each(
-    (Column.date, "2026-06-07", "6/6/2026"),
+    (Column.date, "2026-06-07", "6/6/26"),
     (Column.customer, "é".repeat(40), "x".repeat(41)),
     (Column.customer, "x", ""),
     (Column.east, "30", "31"),

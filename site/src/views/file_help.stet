@@ -7,7 +7,7 @@ pub view FileHelp() {
     </p>
     <dl>
       <Entry columns="date">
-        "Like 2026-06-06, weekends included. A day holds five stops, and no two stops may be over 400 days apart."
+        "Like 2026-06-08, or 6/8/2026, where the month comes first and the year has four digits. Weekends are included. A day holds five stops, and no two stops may be over 400 days apart."
       </Entry>
       <Entry columns="customer, kind">
         "Your own names, of up to 40 characters, for up to 60 customers and 12 kinds of work. Names that differ only in case or outer spaces are one."
@@ -23,7 +23,7 @@ pub view FileHelp() {
         "One of up to 12 suppliers, its one address, and 1 to 720 minutes at the counter for this job. Fill in all four or none. Supplies are fetched on the last weekday before the job."
       </Entry>
       <Entry columns="return_date, return_minutes">
-        "An unpaid return visit on a later day, of 1 to 720 minutes. Fill in both or neither."
+        "An unpaid return visit on a later day, of 1 to 720 minutes. Its date can be in either form. Fill in both or neither."
       </Entry>
     </dl>
   </details>

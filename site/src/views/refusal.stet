@@ -61,7 +61,7 @@ fn explain_slip(slip: Slip) -> Text {
 
 fn wanted_in(column: Column) -> Text {
   match column {
-    :date | :return_date => "a real date, like 2026-06-06"
+    :date | :return_date => "a real date, like 2026-06-08 or 6/8/2026 (month first)"
     :customer | :kind | :supplier => "a name of up to {max_name_length} characters"
     :east | :north | :supplier_east | :supplier_north => "whole miles from -30 to 30"
     :minutes | :supplier_minutes | :return_minutes => "a whole number from 1 to {max_minutes}"
