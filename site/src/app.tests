@@ -1,8 +1,8 @@
 import test_tabs { css, open_tab, wait }
 import ./rules/calendar { workday }
-import ./rules/cast { Customer, name_of, site_of }
-import ./rules/diaries { season_of }
-import ./rules/season { Job, Season }
+import ./rules/cast { Customer }
+import ./rules/diaries { plain_job, season_of }
+import ./rules/season { Season }
 import ./tabs { enter, open_five_jobs, open_with, scope, verdict }
 
 with test_tabs
@@ -43,9 +43,7 @@ test "every figure in the verdict is for the selected jobs alone" {
 }
 
 test "a job that its fee brings exactly to the target isn't said to fall short" {
-  tab = open_with(season_of([
-    Job { id: 1, day: workday(0), customer: site_of(:marina), kind: name_of(:gates), minutes: 15 },
-  ]))
+  tab = open_with(season_of([plain_job(1, workday(0), :marina, :gates, 15)]))
   expect tab.texts(css("#fee-effect, #still-short"))
     == ["That brings in $125 more, and makes it $60.00 an hour."]
 }
@@ -160,13 +158,7 @@ test "on a phone the page fits, and the figures stay in sight while brushing" {
 test "a season with every day full can be brushed and changed" {
   set_time_limit(120s)
   tab = open_with(season_of(List.filled_by(200, id => {
-    Job {
-      id,
-      day: workday(id / 5),
-      customer: site_of(Customer.all[id % 10]),
-      kind: name_of(:gates),
-      minutes: 60,
-    }
+    plain_job(id, workday(id / 5), Customer.all[id % 10], :gates, 60)
   })))
 
   tab.type("Distance up to", "4")

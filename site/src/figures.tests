@@ -1,8 +1,8 @@
 // Reads the page's times and sums back as a person would, and adds them up.
 import test_tabs { BrowserTab, css }
 import ./rules/calendar { workday }
-import ./rules/cast { Customer, Supplier, name_of, run_to, site_of }
-import ./rules/diaries { season_of }
+import ./rules/cast { Customer, Kind, Supplier, run_to }
+import ./rules/diaries { plain_job, season_of }
 import ./rules/earnings { CentsPerMile, HourlyDollars }
 import ./rules/season { Job, ReturnVisit }
 import ./tabs { enter, open_with }
@@ -62,14 +62,14 @@ fn day_column(tab: BrowserTab, name: Str, read_cell: fn(Str) -> Int) -> (Int, In
 data Call { customer: Customer, is_gate: Bool, supplier: Supplier?, goes_back: Bool }
 type Calls = List<Call> where 3 <= it.size <= 5
 
+fn Call.kind(self) -> Kind {
+  if @is_gate { :gates } else { :trailers }
+}
+
 // The jobs are all on Tuesday, with their supply runs on Monday and their returns on Wednesday.
 fn open_busy_week(calls: [Call], truck_cost: Int, torch_rate: Int) -> BrowserTab {
   tab = open_with(season_of(List.filled_by(calls.size, id => Job {
-    id,
-    day: workday(1),
-    customer: site_of(calls[id].customer),
-    kind: name_of(if calls[id].is_gate { :gates } else { :trailers }),
-    minutes: 15 + id,
+    ..plain_job(id, workday(1), calls[id].customer, calls[id].kind(), 15 + id),
     supplies: calls[id].supplier.map(run_to),
     return_visit: if calls[id].goes_back {
       ReturnVisit { day: workday(2), minutes: 30 }
@@ -109,9 +109,7 @@ test "what's shown adds up, from the days' round trips to the jobs and the verdi
   expect column(tab, "Truck", cents_in) == miles.sum() * truck_cost
 
   // Part of a day has the verdict of just its rows.
-  tab.click(
-    css(".tile[data-kind='{if calls[0].is_gate { "Gates and rails" } else { "Trailers" }}']")
-  )
+  tab.click(css(".tile[data-kind='{calls[0].kind().label}']"))
   times =
     ["Torch", "Driving", "Supplies", "Return"].map(heading => column(tab, heading, minutes_in))
   expect tab.texts(css(".time-spent dd")).map(text => minutes_in(text)) == times

@@ -3,17 +3,16 @@ import json
 import random
 import test_tabs { BoundingBox, BrowserTab, css, open_blank_tab, open_tab }
 import ./rules/diaries
-import ./rules/earnings { Prices }
 import ./rules/season { Season }
 import ./rules/spreadsheets { file_of, four_rows, june_rows }
 
-// The prices are round, so that the figures can be checked by hand.
+// Opens the season at the round prices.
 pub fn open_with(season: Season, has_touch: Bool = false) -> BrowserTab {
   tab = open_blank_tab()
   if has_touch { tab.add_touch_screen() }
   tab.visit("/")
   tab.store(:local, "season", json.encode(season))
-  tab.store(:local, "prices", json.encode(Prices { torch_rate: 100, truck_cost: 50, target: 60 }))
+  tab.store(:local, "prices", json.encode(diaries.round_prices))
   tab
 }
 

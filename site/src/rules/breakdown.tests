@@ -1,13 +1,11 @@
 import ./cast { Kind, name_of, site_of }
-import ./diaries { Sketch, five_jobs, season_from, season_of }
+import ./diaries { Sketch, five_jobs, plain_job, round_prices, season_from, season_of }
 import ./ledger
-import ./season { Job }
-
-const prices = Prices { torch_rate: 100, truck_cost: 50, target: 60 }
 
 fn counts(filter: Filter, measure: Measure) -> List<Size> {
   axis = measure.axis_for(five_jobs().jobs)
-  bands(ledger.accounts(five_jobs()), filter, axis, prices).map(band => band.summary.totals.jobs)
+  bands(ledger.accounts(five_jobs()), filter, axis, round_prices)
+    .map(band => band.summary.totals.jobs)
 }
 
 test "a value on the edge of a band is in the lower one" {
@@ -24,26 +22,24 @@ test "a chart ignores its own brush, and heeds the other's" {
 test "every job is in just one band" (jobs: List<Sketch>, measure: Measure) {
   accounts = ledger.accounts(season_from(jobs))
   axis = measure.axis_for(accounts.map(it => it.job))
-  expect bands(accounts, Filter {}, axis, prices).sum(band => band.summary.totals.jobs)
+  expect bands(accounts, Filter {}, axis, round_prices).sum(band => band.summary.totals.jobs)
     == accounts.size
 }
 
 test "a ranking ignores its own picks, and heeds the other's" {
   accounts = ledger.accounts(five_jobs())
   picked = Filter { customers: [site_of(:dairy)], kinds: [name_of(:gates)] }
-  expect customers(cast.customers, accounts, picked, prices)
+  expect customers(cast.customers, accounts, picked, round_prices)
       .filter_map(it => (it.who, try it.summary.hourly))
     == [(site_of(:school), 9034), (site_of(:dairy), 5687)]
-  expect kinds(cast.kinds, accounts, picked, prices)
+  expect kinds(cast.kinds, accounts, picked, round_prices)
       .filter_map(it => (it.who, try it.summary.hourly))
     == [(name_of(:stainless), 7346), (name_of(:gates), 5687)]
 }
 
 test "a customer who loses him money is still ranked above one with no jobs" {
-  accounts = ledger.accounts(season_of([
-    Job { id: 1, day: 0, customer: site_of(:marina), kind: name_of(:gates), minutes: 15 },
-  ]))
-  first = customers(cast.customers, accounts, Filter {}, prices)[0]
+  accounts = ledger.accounts(season_of([plain_job(1, 0, :marina, :gates, 15)]))
+  first = customers(cast.customers, accounts, Filter {}, round_prices)[0]
   expect first.who == site_of(:marina) and first.summary.hourly == -98
 }
 

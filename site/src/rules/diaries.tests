@@ -1,7 +1,16 @@
-// Seasons for the tests to share.
-import ./calendar { made_up_monday, workday }
+// Jobs, seasons and prices for the tests to share.
+import ./calendar { Day, made_up_monday, workday }
 import ./cast { Customer, Kind, Supplier, name_of, run_to, site_of }
+import ./earnings { Prices }
 import ./season { Bill, Job, Minutes, ReturnVisit, Season }
+
+// With these, figures can be checked by hand.
+pub const round_prices = Prices { torch_rate: 100, truck_cost: 50, target: 60 }
+
+// A job in the made-up county, with no recorded bill, supply run or return visit.
+pub fn plain_job(id: Int, day: Day, customer: Customer, kind: Kind, minutes: Minutes) -> Job {
+  Job { id, day, customer: site_of(customer), kind: name_of(kind), minutes }
+}
 
 // Leaves out any job that wouldn't fit its day.
 pub fn season_of(jobs: [Job]) -> Season {
@@ -31,11 +40,7 @@ pub data Sketch {
 pub fn Sketch.job(self) -> Job {
   day = made_up_monday + @day
   Job {
-    id: @id,
-    day,
-    customer: site_of(@customer),
-    kind: name_of(@kind),
-    minutes: @minutes,
+    ..plain_job(@id, day, @customer, @kind, @minutes),
     bill: @bill,
     supplies: @supplier.map(run_to),
     return_visit: @goes_back.map(((later, minutes)) => ReturnVisit {
@@ -55,30 +60,14 @@ pub fn season_from(sketches: [Sketch]) -> Season { season_of(sketches.map(it => 
 //     Day 3  Back to the marina, alone.                      54
 pub fn five_jobs() -> Season {
   season_of([
+    plain_job(1, workday(0), :dairy, :stainless, 120),
+    plain_job(2, workday(0), :dairy, :gates, 60),
+    plain_job(3, workday(1), :diner, :stainless, 30),
     Job {
-      id: 1,
-      day: workday(0),
-      customer: site_of(:dairy),
-      kind: name_of(:stainless),
-      minutes: 120,
-    },
-    Job { id: 2, day: workday(0), customer: site_of(:dairy), kind: name_of(:gates), minutes: 60 },
-    Job {
-      id: 3,
-      day: workday(1),
-      customer: site_of(:diner),
-      kind: name_of(:stainless),
-      minutes: 30,
-    },
-    Job {
-      id: 4,
-      day: workday(2),
-      customer: site_of(:marina),
-      kind: name_of(:aluminum),
-      minutes: 90,
+      ..plain_job(4, workday(2), :marina, :aluminum, 90),
       supplies: run_to(:gas),
       return_visit: ReturnVisit { day: workday(3), minutes: 45 },
     },
-    Job { id: 5, day: workday(2), customer: site_of(:school), kind: name_of(:gates), minutes: 240 },
+    plain_job(5, workday(2), :school, :gates, 240),
   ])
 }

@@ -1,11 +1,9 @@
 import ./calendar { Workday, workday }
 import ./cast { name_of, run_to, site_of }
 import ./county { Place }
-import ./diaries { Sketch, five_jobs, season_from, season_of }
+import ./diaries { Sketch, five_jobs, plain_job, round_prices, season_from, season_of }
 import ./orders
 import ./sample
-
-const prices = Prices { torch_rate: 100, truck_cost: 50, target: 60 }
 
 test "a job that's opened and booked again is unchanged" (sketch: Sketch) {
   job = sketch.job()
@@ -16,14 +14,14 @@ test "a job that's opened and booked again is unchanged" (sketch: Sketch) {
 
 test "an hour at the dairy pays more on a day when he's going there anyway" {
   // Alone, it bears 36 miles and keeps $82 over 132 minutes. With two others it bears 12.
-  expect Draft { day: workday(9) }.forecast(five_jobs(), prices) == :pays(3727, 50)
-  expect Draft { day: workday(0) }.forecast(five_jobs(), prices) == :pays(6714, 0)
+  expect Draft { day: workday(9) }.forecast(five_jobs(), round_prices) == :pays(3727, 50)
+  expect Draft { day: workday(0) }.forecast(five_jobs(), round_prices) == :pays(6714, 0)
 }
 
 test "a draft whose days don't fit together is refused" {
-  expect Draft { day: 0, supplies: run_to(:gas) }.forecast(Season(cast.names()), prices)
+  expect Draft { day: 0, supplies: run_to(:gas) }.forecast(Season(cast.names()), round_prices)
     == :refused(:no_day_for_supplies)
-  expect Draft { day: 5, return_day: each(4, 5) }.forecast(Season(cast.names()), prices)
+  expect Draft { day: 5, return_day: each(4, 5) }.forecast(Season(cast.names()), round_prices)
     == :refused(:return_too_soon)
 }
 
@@ -44,8 +42,7 @@ test "a new job joins any season, and leaves its jobs as they were" (
   before = copy season.jobs
   if stop_count(before, day) == max_stops { return }
   id = Draft { day }.book(edit season)
-  expect season.jobs
-    == before + [Job { id, day, customer: site_of(:dairy), kind: name_of(:machinery), minutes: 60 }]
+  expect season.jobs == before + [plain_job(id, day, :dairy, :machinery, 60)]
 }
 
 test "a job that's been changed since it was opened is refused, though its id is still there" {
@@ -57,7 +54,7 @@ test "a job that's been changed since it was opened is refused, though its id is
 
 test "a forecast is for the job itself, whichever one is being changed" {
   season = five_jobs()
-  expect season.jobs.map(job => Draft.from_job(job).forecast(season, prices))
+  expect season.jobs.map(job => Draft.from_job(job).forecast(season, round_prices))
     == [:pays(7346, 0), :pays(5687, 5), :pays(7578, 0), :pays(1381, 303), :pays(9034, 0)]
 }
 
@@ -104,11 +101,11 @@ test "a form that has outlasted the names in it is refused" {
   var others = Names.empty()
   _ = (others.learn_customer(site_of(:diner)), others.learn_kind(name_of(:gates)))
   fresh = Draft.on_day(9, others) else panic("there's a customer")
-  expect fresh.forecast(Season(others), prices) is :pays(_, _)
+  expect fresh.forecast(Season(others), round_prices) is :pays(_, _)
   stale = each(
     Draft { ..fresh, customer: Site { ..fresh.customer, place: county.shop } },
     Draft { ..fresh, kind: name_of(:heavy) },
     Draft { ..fresh, supplies: run_to(:gas) },
   )
-  expect stale.forecast(Season(others), prices) == :refused(:clashes(:unknown_name))
+  expect stale.forecast(Season(others), round_prices) == :refused(:clashes(:unknown_name))
 }

@@ -1,5 +1,5 @@
-import ./cast { name_of, run_to, site_of }
-import ./diaries { Sketch, five_jobs, season_from, season_of }
+import ./cast { run_to }
+import ./diaries { Sketch, five_jobs, plain_job, season_from, season_of }
 
 fn miles_borne(account: Account) -> (Int, Int, Int) {
   (account.travel / 120, account.supply_run / 120, account.return_trip / 120)
@@ -15,30 +15,16 @@ test "each job bears its own travel, supply run and return trip" {
 test "a return visit counts against the old job, and not the one that he's paid for that day" {
   visit = ReturnVisit { day: 7, minutes: 30 }
   found = accounts(season_of([
-    Job {
-      id: 1,
-      day: 0,
-      customer: site_of(:dairy),
-      kind: name_of(:gates),
-      minutes: 60,
-      return_visit: visit,
-    },
-    Job { id: 2, day: 7, customer: site_of(:dairy), kind: name_of(:gates), minutes: 60 },
+    Job { ..plain_job(1, 0, :dairy, :gates, 60), return_visit: visit },
+    plain_job(2, 7, :dairy, :gates, 60),
   ]))
   expect found.map(miles_borne) == [(36, 0, 18), (18, 0, 0)]
 }
 
 test "a supply run for one of two jobs at an address leaves their travel equal" {
   found = accounts(season_of([
-    Job {
-      id: 1,
-      day: 1,
-      customer: site_of(:dairy),
-      kind: name_of(:gates),
-      minutes: 240,
-      supplies: run_to(:steel),
-    },
-    Job { id: 2, day: 1, customer: site_of(:dairy), kind: name_of(:heavy), minutes: 15 },
+    Job { ..plain_job(1, 1, :dairy, :gates, 240), supplies: run_to(:steel) },
+    plain_job(2, 1, :dairy, :heavy, 15),
   ]))
   expect found.map(miles_borne) == [(18, 22, 0), (18, 0, 0)]
 }

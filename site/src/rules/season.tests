@@ -1,11 +1,10 @@
 import json
-import ./cast { Customer, Supplier, name_of, run_to, site_of }
+import ./cast { Customer, Supplier, run_to }
+import ./diaries { plain_job }
 
 fn read_saved(text: Str) -> Season? { json.try_decode<Season>(text) }
 
-fn job_on(id: Int, day: Day) -> Job {
-  Job { id, day, customer: site_of(:dairy), kind: name_of(:gates), minutes: 60 }
-}
+fn job_on(id: Int, day: Day) -> Job { plain_job(id, day, :dairy, :gates, 60) }
 
 fn with_full_day(day: Day) -> Season {
   var season = Season(cast.names())

@@ -1,6 +1,6 @@
 import ./calendar { workday, workday_count }
-import ./cast { Customer, name_of, site_of }
-import ./diaries { five_jobs, season_of }
+import ./cast { Customer }
+import ./diaries { five_jobs, plain_job, season_of }
 import ./ledger
 import ./sample
 
@@ -14,9 +14,7 @@ test "a supply run is listed on the day before its job, under that job" {
 test "two jobs at an address that he passes twice are listed together" {
   // The school is on the way to the marina, so it'd be as short to do one of its jobs coming back.
   customers = [Customer.school, :marina, :school]
-  season = season_of(List.filled_by(3, id => {
-    Job { id, day: 0, customer: site_of(customers[id]), kind: name_of(:gates), minutes: 60 }
-  }))
+  season = season_of(List.filled_by(3, id => { plain_job(id, 0, customers[id], :gates, 60) }))
 
   trip = trip_on(ledger.accounts(season), 0)
   expect trip.charges.map(charge => charge.job.id) == [0, 2, 1] and trip.miles == 54

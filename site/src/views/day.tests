@@ -1,8 +1,6 @@
 import test_tabs { BrowserTab, css, wait }
 import ../rules/calendar { workday }
-import ../rules/cast { name_of, site_of }
-import ../rules/diaries { season_of }
-import ../rules/season { Job }
+import ../rules/diaries { plain_job, season_of }
 import ../tabs { enter, open_five_jobs, open_with, scope, shares }
 
 with test_tabs
@@ -37,14 +35,8 @@ test "a supply run and a return visit name the job that they count against" {
 }
 
 test "jobs at one address bear the same even when the cents don't divide" {
-  tab = open_with(season_of([1, 2, 3].map(id => Job {
-    id,
-    day: workday(0),
-    customer: site_of(:diner),
-    kind: name_of(:gates),
-    minutes: 15 * id,
-  })))
-
+  jobs = [1, 2, 3].map(id => plain_job(id, workday(0), :diner, :gates, 15 * id))
+  tab = open_with(season_of(jobs))
   enter(tab, "Truck cost", "70")
   tab.click("Mon, Mar 2")
   expect tab.texts(css(".shares .share")) == ["5 min", "5 min", "5 min", "+1 min", "16 min"]

@@ -2,8 +2,8 @@ import json
 import random
 import test_tabs { BrowserTab, css, open_tab }
 import ../rules/calendar { workday }
-import ../rules/cast { name_of, run_to, site_of }
-import ../rules/diaries { five_jobs }
+import ../rules/cast { run_to }
+import ../rules/diaries { five_jobs, plain_job }
 import ../rules/season { Job, Supplies }
 import ../tabs { job_rows, one_of, open_five_jobs, open_rows, open_with, scope, shares, verdict }
 
@@ -170,13 +170,7 @@ test "a form in a tab that hasn't heard of a change can't remove or overwrite an
 
   // Elsewhere, the school's job has been changed into one at the quarry.
   var season = five_jobs()
-  season.put(Job {
-    id: 5,
-    day: workday(9),
-    customer: site_of(:quarry),
-    kind: name_of(:heavy),
-    minutes: 60,
-  })
+  season.put(plain_job(5, workday(9), :quarry, :heavy, 60))
 
   tab.store(:local, "season", json.encode(season), is_heard: false)
   tab.click(each("Save", "Remove"))

@@ -1,8 +1,6 @@
 import test_tabs { css, open_tab }
 import ../rules/calendar { workday }
-import ../rules/cast { name_of, site_of }
-import ../rules/diaries { season_of }
-import ../rules/season { Job }
+import ../rules/diaries { plain_job, season_of }
 import ../tabs { enter, job_rows, open_five_jobs, open_with, shares }
 
 with test_tabs
@@ -47,10 +45,7 @@ test "a new selection starts at its first page" {
 }
 
 test "three jobs' rows and their rounding add up to their day's 16 minutes and $5.60" {
-  tab = open_with(season_of([1, 2, 3].map(id => {
-    Job { id, day: workday(0), customer: site_of(:diner), kind: name_of(:gates), minutes: 15 }
-  })))
-
+  tab = open_with(season_of([1, 2, 3].map(id => plain_job(id, workday(0), :diner, :gates, 15))))
   enter(tab, "Truck cost", "70")
   row = "Main St Diner | $68.26 | Mar 2 | 15 min | 5 min | – | – | $25.00 | $1.87"
   expect job_rows(tab) == [row, row, row]

@@ -1,8 +1,7 @@
 import test_tabs { BrowserTab, css }
 import ../rules/calendar { workday }
-import ../rules/cast { Customer, name_of, site_of }
-import ../rules/diaries { season_of }
-import ../rules/season { Job }
+import ../rules/cast { Customer }
+import ../rules/diaries { plain_job, season_of }
 import ../tabs { lines, open_five_jobs, open_with }
 
 with test_tabs
@@ -34,13 +33,7 @@ test "the columns are drawn from the orders, and the last from their average" {
 
 test "the last of a full day's 120 orders isn't carried over to a quieter day" {
   tab = open_with(season_of(List.filled_by(7, id => {
-    Job {
-      id,
-      day: workday(id / 5),
-      customer: site_of(Customer.all[id]),
-      kind: name_of(:gates),
-      minutes: 30,
-    }
+    plain_job(id, workday(id / 5), Customer.all[id], :gates, 30)
   })))
 
   tab.click("Mon, Mar 2")
