@@ -1,5 +1,5 @@
 import test_tabs { BrowserTab, css, open_tab }
-import ./tabs { job_rows, open_five_jobs, scope, verdict }
+import ./tabs { job_rows, open_five_jobs, saved, scope, verdict }
 
 with test_tabs
 
@@ -7,8 +7,6 @@ const jobs_warning = "The jobs that were saved in this browser couldn't be read,
 const prices_warning = "The prices that were saved in this browser couldn't be read, so these are sample ones. Changing any will replace what was saved."
 
 fn warnings(tab: BrowserTab) -> List<Text> { tab.texts(css("[role=alert]")) }
-
-fn saved(tab: BrowserTab, key: Str) -> Text { tab.stored(:local, key) else panic("it's saved") }
 
 test "he's told when the sample is shown in place of his own jobs" {
   tab = open_five_jobs()

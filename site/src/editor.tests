@@ -1,6 +1,6 @@
 import test_tabs { BrowserTab, css, open_tab, wait }
 import ./rules/calendar { date_of, workday, workday_count }
-import ./tabs { open_five_jobs, scope, verdict }
+import ./tabs { open_five_jobs, saved, scope, verdict }
 
 with test_tabs
 
@@ -36,10 +36,6 @@ fn take_step(tab: BrowserTab, step: Step) {
   }
 }
 
-fn saved(tab: BrowserTab) -> Text {
-  tab.stored(:local, "season") else panic("the jobs are saved")
-}
-
 // The newest toast is the first in the list.
 fn undo_button(is_oldest: Bool) -> Text {
   css(".toast:{if is_oldest { "last" } else { "first" }}-child button", text: "Undo")
@@ -65,13 +61,13 @@ test "whichever Undo he presses goes back by one change, until they're all undon
   tab = open_five_jobs()
   var seasons = List<Text>()
   for step in [first, second, first] {
-    seasons.push(saved(tab))
+    seasons.push(saved(tab, "season"))
     take_step(tab, step)
   }
 
   for season in reverse seasons {
     tab.click(undo_button(picks_oldest))
-    expect saved(tab) == season
+    expect saved(tab, "season") == season
     wait(1s)
   }
 
@@ -127,10 +123,10 @@ test "a job that couldn't be saved is only said to have been added" {
 
 test "a change that can't be saved is reported, and is kept by the next save that works" {
   tab = open_five_jobs()
-  before = saved(tab)
+  before = saved(tab, "season")
   tab.set_storage_full(true)
   take_step(tab, each(Step.all))
-  expect saved(tab) == before
+  expect saved(tab, "season") == before
 
   // Just one message speaks of saving.
   expect tab.texts(css(".toast, [role=alert]")).filter(text => text.lower_ascii().contains("saved"))

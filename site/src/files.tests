@@ -4,7 +4,9 @@ import test_tabs { BrowserTab, css, open_tab, wait }
 import ./rules/diaries { five_jobs }
 import ./rules/row { Column }
 import ./rules/spreadsheets { file_of, four_rows, headings, june_rows, three_bad_rows, walk_ins }
-import ./tabs { enter, lines, load, open_five_jobs, open_june, open_rows, scope, shares, verdict }
+import ./tabs {
+  enter, lines, load, open_five_jobs, open_june, open_rows, saved, scope, shares, verdict,
+}
 
 with test_tabs
 
@@ -69,14 +71,14 @@ test "3. the torch rate moves only the job with no bill, and a bill can be blank
 test "4. a file with bad rows is refused, and the jobs and the selection stay" {
   tab = open_june()
   tab.click(css(".rank[data-customer='Walk-in']"))
-  saved = tab.stored(:local, "season")
+  before = saved(tab, "season")
   load(tab, file_of(june_rows + three_bad_rows))
   expect bad_rows(tab) == [
     "Row 6: It gives the customer Birch Farm a second address. An earlier row has east 20, north 15.",
     "Row 7: date has to be a real date, like 2026-06-08 or 6/8/2026 (month first), but it's “2026-06-31”.",
     "Row 8: It has a return with no return_minutes. Fill in both return cells, or neither.",
   ]
-  expect not is_asking(tab) and tab.stored(:local, "season") == saved
+  expect not is_asking(tab) and saved(tab, "season") == before
   expect scope(tab) == ["1 of 4 jobs", "Walk-in"]
   tab.click("Close")
   expect bad_rows(tab) == []
@@ -152,7 +154,7 @@ test "a tab that hasn't heard of his jobs still asks before replacing them" {
   tab = open_tab("/")
   tab.store(:local, "season", json.encode(five_jobs()), is_heard: false)
   if each(true, false) { tab.click("Make up new weeks") } else { load(tab, file_of(june_rows)) }
-  expect is_asking(tab) and tab.stored(:local, "season") == json.encode(five_jobs())
+  expect is_asking(tab) and saved(tab, "season") == json.encode(five_jobs())
 }
 
 test "another tab follows a load, and lets go of picks and a form that no longer fit" {
@@ -222,14 +224,14 @@ fn with_notes(notes: [Text]) -> Text {
 test "ditto marks that would swallow a row have the file refused, and change nothing" {
   tab = open_june()
   tab.click(css(".rank[data-customer='Walk-in']"))
-  saved = tab.stored(:local, "season")
+  before = saved(tab, "season")
   in_notes = with_notes(["cash", `"`, `"`, "card"])
   in_names = file_of(four_rows).replace("Cole Dairy", `"`).replace("Dunn Quarry", `"`)
   load(tab, each(in_notes, in_names))
   expect bad_rows(tab) == [
     "Row 3: A cell that starts here holds a line break and 12 or more commas. A quote there, such as a ditto mark, may have swallowed the rows below.",
   ]
-  expect not is_asking(tab) and tab.stored(:local, "season") == saved
+  expect not is_asking(tab) and saved(tab, "season") == before
   expect scope(tab) == ["1 of 4 jobs", "Walk-in"]
 }
 
@@ -248,7 +250,7 @@ test "stored jobs with a name that looks like swallowed rows still open, but the
   tab.click("Save jobs")
   load(tab, tab.downloads()[0].text())
   expect bad_rows(tab).size == 1 and bad_rows(tab)[0].starts_with("Row 4: A cell that starts here")
-  expect tab.stored(:local, "season") == stored
+  expect saved(tab, "season") == stored
 }
 
 test "American dates load, even mixed with the other form, and are saved with dashes" {

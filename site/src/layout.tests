@@ -3,7 +3,7 @@ import test_tabs { BrowserTab, css, wait }
 import ./rules/cast { Customer, Kind }
 import ./rules/diaries { five_jobs }
 import ./rules/spreadsheets { file_of, june_rows, three_bad_rows }
-import ./tabs { enter, load, open_five_jobs, open_with, scope }
+import ./tabs { enter, load, open_five_jobs, open_with, plot, scope }
 
 with test_tabs
 
@@ -15,21 +15,19 @@ test "on a phone, the chart stays under a finger that taps an empty band" {
   tab.resize(390, 800)
   tab.scroll_by(css("h1"), 0.0, 500.0)
   wait(1s)
-  plot = css("#by-distance .plot")
-  before = tab.bounding_box(plot)
+  before = tab.bounding_box(plot(:distance))
   tab.tap(css("#by-distance .column:nth-child(2)"))
   wait(1s)
   expect scope(tab)[0] == "0 of 5 jobs"
-  expect (tab.bounding_box(plot).y - before.y).abs() <= 1.0
+  expect (tab.bounding_box(plot(:distance)).y - before.y).abs() <= 1.0
 }
 
 // Takes the step, and says how far that moved the distance chart.
 fn shift(tab: BrowserTab, step: fn()) -> F64 {
-  plot = css("#by-distance .plot")
-  before = tab.bounding_box(plot).y
+  before = tab.bounding_box(plot(:distance)).y
   step()
   wait(1s)
-  (tab.bounding_box(plot).y - before).abs()
+  (tab.bounding_box(plot(:distance)).y - before).abs()
 }
 
 test "no selection moves the charts, at any size of window" {

@@ -5,35 +5,15 @@ import test_tabs { BrowserTab, css, open_tab }
 import ./rules/season { Season }
 import ./rules/sheet
 import ./rules/spreadsheets { file_of, four_rows }
-import ./tabs { load, one_of, open_four_jobs, open_rows, open_with, scope, set_minutes, verdict }
+import ./tabs {
+  band_x, click_band, drag_bands, load, one_of, open_four_jobs, open_rows, open_with, plot,
+  point_at_band, press_band, scope, set_minutes, verdict,
+}
 import ./words
 
 with test_tabs
 
 fn summary(tab: BrowserTab) -> Text { (scope(tab) + verdict(tab)).join(" | ") }
-
-fn plot(chart: Measure) -> Text { css("#by-{chart.name} .plot") }
-
-fn band_x(tab: BrowserTab, chart: Measure, band: Int) -> F64 {
-  tab.bounding_box(plot(chart)).width * (F64(band) + 0.5) / F64(chart.band_count)
-}
-
-fn point_at_band(tab: BrowserTab, chart: Measure, band: Int) {
-  tab.point_at(plot(chart), band_x(tab, chart, band), 20.0)
-}
-
-fn press_band(tab: BrowserTab, chart: Measure, band: Int) {
-  point_at_band(tab, chart, band)
-  tab.pointer_down()
-}
-
-fn drag_bands(tab: BrowserTab, chart: Measure, from: Int, to: Int) {
-  press_band(tab, chart, from)
-  point_at_band(tab, chart, to)
-  tab.pointer_up()
-}
-
-fn click_band(tab: BrowserTab, chart: Measure, band: Int) { drag_bands(tab, chart, band, band) }
 
 fn title(chart: Measure) -> Str {
   if chart == :distance { "Distance" } else { "Job size" }

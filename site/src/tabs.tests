@@ -3,6 +3,7 @@ import json
 import random
 import test_tabs { BoundingBox, BrowserTab, css, open_blank_tab, open_tab }
 import ./rules/diaries
+import ./rules/filter { Measure }
 import ./rules/season { Season }
 import ./rules/spreadsheets { file_of, four_rows, june_rows }
 
@@ -31,21 +32,51 @@ pub fn load(tab: BrowserTab, file: Str) {
   tab.type(css("input[type=file]"), "mine.csv")
 }
 
-// Loads the rows on a fresh page, with its usual prices.
-pub fn open_rows(rows: [Text]) -> BrowserTab {
+// Loads the file on a fresh page, with its usual prices.
+pub fn open_file(file: Str) -> BrowserTab {
   tab = open_tab("/")
-  load(tab, file_of(rows))
+  load(tab, file)
   tab
 }
 
+pub fn open_rows(rows: [Text]) -> BrowserTab { open_file(file_of(rows)) }
 pub fn open_june() -> BrowserTab { open_rows(june_rows) }
 pub fn open_four_jobs() -> BrowserTab { open_rows(four_rows) }
+
+// What the browser has stored, as "season" or as "prices".
+pub fn saved(tab: BrowserTab, key: Str) -> Text {
+  tab.stored(:local, key) else panic("nothing is saved as {key}")
+}
 
 pub fn set_minutes(tab: BrowserTab, customer: Str, minutes: Int) {
   tab.click(css(".jobs button", text: customer))
   tab.type("Minutes at the torch", "{minutes}")
   tab.click("Save")
 }
+
+pub fn plot(chart: Measure) -> Text { css("#by-{chart.name} .plot") }
+
+// Where the middle of a band is, from the left of its chart.
+pub fn band_x(tab: BrowserTab, chart: Measure, band: Int) -> F64 {
+  tab.bounding_box(plot(chart)).width * (F64(band) + 0.5) / F64(chart.band_count)
+}
+
+pub fn point_at_band(tab: BrowserTab, chart: Measure, band: Int) {
+  tab.point_at(plot(chart), band_x(tab, chart, band), 20.0)
+}
+
+pub fn press_band(tab: BrowserTab, chart: Measure, band: Int) {
+  point_at_band(tab, chart, band)
+  tab.pointer_down()
+}
+
+pub fn drag_bands(tab: BrowserTab, chart: Measure, from: Int, to: Int) {
+  press_band(tab, chart, from)
+  point_at_band(tab, chart, to)
+  tab.pointer_up()
+}
+
+pub fn click_band(tab: BrowserTab, chart: Measure, band: Int) { drag_bands(tab, chart, band, band) }
 
 // The hourly rate and the fee.
 pub fn verdict(tab: BrowserTab) -> List<Text> { tab.texts(css("#hourly, #fee")) }

@@ -1,17 +1,11 @@
 // The ticket's eighth case, a year's work, and the most that a file can hold.
-import test_tabs { BrowserTab, css, open_tab, wait }
+import test_tabs { css, wait }
 import ./rules/calendar { made_up_monday }
 import ./rules/spreadsheets { a_years_work, file_of, many_jobs }
-import ./tabs { has_overlaps, load, scope, shares, verdict }
+import ./tabs { has_overlaps, load, open_file, point_at_band, press_band, scope, shares, verdict }
 import ./words
 
 with test_tabs
-
-fn open_file(file: Str) -> BrowserTab {
-  tab = open_tab("/")
-  load(tab, file)
-  tab
-}
 
 test "a year's work can be brushed, changed and reloaded" {
   set_time_limit(120s)
@@ -25,12 +19,9 @@ test "a year's work can be brushed, changed and reloaded" {
   expect tab.is_enabled("Save")
   tab.click("Save")
   expect scope(tab) == ["All 1,000 jobs"]
-  plot = css("#by-distance .plot")
-  band = tab.bounding_box(plot).width / 7.0
-  tab.point_at(plot, band / 2.0, 20.0)
-  tab.pointer_down()
+  press_band(tab, :distance, 0)
   for reached in 1..7 {
-    tab.point_at(plot, band * (F64(reached) + 0.5), 20.0)
+    point_at_band(tab, :distance, reached)
     expect scope(tab)[0].starts_with("{tab.count(css("#by-size .dot"))} of") == (reached < 6)
   }
 

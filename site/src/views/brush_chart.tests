@@ -1,25 +1,10 @@
-import test_tabs { BrowserTab, css, wait }
-import ../tabs { enter, open_five_jobs, scope, set_minutes, verdict }
+import test_tabs { css, wait }
+import ../tabs {
+  band_x, click_band, drag_bands, enter, open_five_jobs, plot, point_at_band, press_band, scope,
+  set_minutes, verdict,
+}
 
 with test_tabs
-
-const distance_plot = "#by-distance .plot"
-
-// Where the middle of one of the distance chart's seven bands is.
-fn band_x(tab: BrowserTab, band: Int) -> F64 {
-  tab.bounding_box(css(distance_plot)).width * (F64(band) + 0.5) / 7.0
-}
-
-fn point_at_band(tab: BrowserTab, band: Int) {
-  tab.point_at(css(distance_plot), band_x(tab, band), 20.0)
-}
-
-fn drag_bands(tab: BrowserTab, from: Int, to: Int) {
-  point_at_band(tab, from)
-  tab.pointer_down()
-  point_at_band(tab, to)
-  tab.pointer_up()
-}
 
 test "each band shows what its jobs earn together" {
   tab = open_five_jobs()
@@ -32,15 +17,15 @@ test "each band shows what its jobs earn together" {
 test "bars, dots and the target are drawn to one scale" {
   tab = open_five_jobs()
   wait(1s)
-  plot = tab.bounding_box(css(distance_plot))
-  floor = plot.y + plot.height - 1.0
-  per_dollar = (plot.height - 1.0) / 100.0
+  area = tab.bounding_box(plot(:distance))
+  floor = area.y + area.height - 1.0
+  per_dollar = (area.height - 1.0) / 100.0
   bars = tab.bounding_boxes(css("#by-distance .bar"))
   dots = tab.bounding_boxes(css("#by-distance .dot"))
   expect bars.map(bar => (bar.height / per_dollar).round()) == [76.0, 90.0, 67.0, 14.0]
   expect dots.map(dot => ((floor - dot.y - 3.0) / per_dollar).round())
     == [73.0, 57.0, 76.0, 14.0, 90.0]
-  expect dots.map(dot => ((dot.x + 3.0 - plot.x) / plot.width * 28.0).ceil())
+  expect dots.map(dot => ((dot.x + 3.0 - area.x) / area.width * 28.0).ceil())
     == [18.0, 18.0, 4.0, 27.0, 11.0]
   target = tab.bounding_box(css("#by-distance .target"))
   expect ((floor - target.y - 1.0) / per_dollar).round() == 60.0
@@ -81,7 +66,7 @@ test "a dot says which job it is" {
 test "dragging either way selects the far jobs, and redraws the other chart" {
   tab = open_five_jobs()
   (from, to) = each((4, 6), (6, 4))
-  drag_bands(tab, from, to)
+  drag_bands(tab, :distance, from, to)
   expect scope(tab) == ["3 of 5 jobs", "Over 16, up to 28 mi"]
   expect verdict(tab) == ["$34.65", "$91"]
   expect tab.texts(css("#by-size .figure")) == ["–", "$56", "$13", "$73", "–", "–", "–", "–"]
@@ -113,47 +98,45 @@ test "a job keeps its share when the one that it shared a trip with is filtered 
 
 test "a click selects one band, and a second lets it go" {
   tab = open_five_jobs()
-  drag_bands(tab, 0, 0)
+  click_band(tab, :distance, 0)
   expect scope(tab) == ["1 of 5 jobs", "Up to 4 mi"]
-  drag_bands(tab, 0, 0)
+  click_band(tab, :distance, 0)
   expect scope(tab) == ["All 5 jobs"]
 }
 
 test "a drag that leaves the chart stops at its edge" {
   tab = open_five_jobs()
-  drag_bands(tab, 2, -2)
+  drag_bands(tab, :distance, 2, -2)
   expect scope(tab) == ["2 of 5 jobs", "Up to 12 mi"]
 }
 
 test "Escape calls a drag off" {
   tab = open_five_jobs()
-  drag_bands(tab, 0, 2)
-  point_at_band(tab, 4)
-  tab.pointer_down()
-  point_at_band(tab, 5)
+  drag_bands(tab, :distance, 0, 2)
+  press_band(tab, :distance, 4)
+  point_at_band(tab, :distance, 5)
   tab.press("escape")
-  point_at_band(tab, 6)
+  point_at_band(tab, :distance, 6)
   tab.pointer_up()
   expect scope(tab) == ["2 of 5 jobs", "Up to 12 mi"]
 }
 
 test "a drag that the browser takes over is called off, and the next one works" {
   tab = open_five_jobs()
-  point_at_band(tab, 4)
-  tab.pointer_down()
-  point_at_band(tab, 5)
-  tab.fire_event(css(distance_plot), "pointercancel")
+  press_band(tab, :distance, 4)
+  point_at_band(tab, :distance, 5)
+  tab.fire_event(plot(:distance), "pointercancel")
   expect scope(tab) == ["All 5 jobs"]
   tab.pointer_up()
-  drag_bands(tab, 0, 2)
+  drag_bands(tab, :distance, 0, 2)
   expect scope(tab) == ["2 of 5 jobs", "Up to 12 mi"]
 }
 
 test "a finger selects by dragging across" {
   tab = open_five_jobs()
-  tab.finger_down(css(distance_plot), band_x(tab, 4), 20.0)
+  tab.finger_down(plot(:distance), band_x(tab, :distance, 4), 20.0)
   expect scope(tab) == ["All 5 jobs"]
-  tab.finger_move(css(distance_plot), band_x(tab, 6), 20.0)
+  tab.finger_move(plot(:distance), band_x(tab, :distance, 6), 20.0)
   tab.finger_up()
   expect scope(tab) == ["3 of 5 jobs", "Over 16, up to 28 mi"]
 }
@@ -176,9 +159,9 @@ test "the size chart reaches a twelve-hour job, and keeps each dot in its band" 
   set_minutes(tab, "St. Anne School", 720)
   expect tab.texts(css("#by-size .marks span"))
     == ["0", "1½", "3", "4½", "6", "7½", "9", "10½", "12"]
-  plot = tab.bounding_box(css("#by-size .plot"))
+  area = tab.bounding_box(plot(:size))
   dots = tab.bounding_boxes(css("#by-size .dot"))
-  expect dots.map(dot => ((dot.x + 3.0 - plot.x) / plot.width * 8.0).ceil())
+  expect dots.map(dot => ((dot.x + 3.0 - area.x) / area.width * 8.0).ceil())
     == [2.0, 1.0, 1.0, 2.0, 8.0]
   tab.type("Job size over", "630")
   expect scope(tab) == ["1 of 5 jobs", "Over 10½, up to 12 h"]

@@ -5,7 +5,10 @@ import ../rules/calendar { workday }
 import ../rules/cast { run_to }
 import ../rules/diaries { five_jobs, plain_job }
 import ../rules/season { Job, Supplies }
-import ../tabs { job_rows, one_of, open_five_jobs, open_rows, open_with, scope, shares, verdict }
+import ../tabs {
+  job_rows, one_of, open_five_jobs, open_rows, open_with, saved, scope, set_minutes, shares,
+  verdict,
+}
 
 with test_tabs
 
@@ -13,12 +16,6 @@ fn forecast(tab: BrowserTab) -> Text { tab.texts(css("#forecast")).join("") }
 
 fn add_an_hour_at_the_dairy(tab: BrowserTab) {
   tab.click("Try a job on this day")
-  tab.click("Save")
-}
-
-fn lengthen(tab: BrowserTab, customer: Str) {
-  tab.click(css(".jobs button", text: customer))
-  tab.type("Minutes at the torch", "180")
   tab.click("Save")
 }
 
@@ -84,7 +81,12 @@ test "removing a job takes its errands too, and can be undone" {
 test "trying a job and changing one can each be undone" {
   tab = open_five_jobs()
   before = job_rows(tab)
-  if each(true, false) { add_an_hour_at_the_dairy(tab) } else { lengthen(tab, "Main St Diner") }
+  if each(true, false) {
+    add_an_hour_at_the_dairy(tab)
+  } else {
+    set_minutes(tab, "Main St Diner", 180)
+  }
+
   expect job_rows(tab) != before
   tab.click("Undo")
   expect job_rows(tab) == before
@@ -92,8 +94,8 @@ test "trying a job and changing one can each be undone" {
 
 test "Undo doesn't erase a later change that left as many jobs as before" {
   tab = open_five_jobs()
-  lengthen(tab, "Main St Diner")
-  lengthen(open_tab("/"), "Loon Lake Marina")
+  set_minutes(tab, "Main St Diner", 180)
+  set_minutes(open_tab("/"), "Loon Lake Marina", 180)
   both = job_rows(tab)
   tab.click("Undo")
   expect tab.is_visible("That can't be undone, since the jobs have changed again.")
@@ -174,7 +176,7 @@ test "a form in a tab that hasn't heard of a change can't remove or overwrite an
 
   tab.store(:local, "season", json.encode(season), is_heard: false)
   tab.click(each("Save", "Remove"))
-  expect tab.stored(:local, "season") == json.encode(season)
+  expect saved(tab, "season") == json.encode(season)
   expect forecast(tab) == "This job has been changed or removed since you opened it."
 }
 
