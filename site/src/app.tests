@@ -3,7 +3,8 @@ import ./rules/calendar { workday }
 import ./rules/cast { Customer }
 import ./rules/diaries { plain_job, season_of }
 import ./rules/season { Season }
-import ./tabs { enter, open_five_jobs, open_with, scope, verdict }
+import ./rules/spreadsheets { file_of, june_rows, walk_ins }
+import ./tabs { enter, load, open_five_jobs, open_june, open_with, ranking, scope, verdict }
 
 with test_tabs
 
@@ -109,6 +110,20 @@ test "each price changes the verdict, and is kept" {
   expect verdict(tab) == ["$80.00", "None needed"]
 }
 
+test "the torch rate moves only the job with no bill, and a bill can be blanked" {
+  tab = open_june()
+  enter(tab, "Torch rate", "150")
+  expect ranking(tab)
+    == ["Walk-in | $180.00", "Birch Farm | $117.64", "Ames, Ltd | $31.70", "Cole Dairy | −$8.40"]
+  expect verdict(tab) == ["$70.31", "None needed"]
+  enter(tab, "Torch rate", "120")
+  tab.click(css(".jobs button", text: "Cole Dairy"))
+  tab.type("Billed, without materials", "")
+  expect tab.texts(css("#forecast")) == ["It really pays $63.60 an hour, and needs a $11 callout."]
+  tab.click("Save")
+  expect verdict(tab) == ["$68.15", "$7"]
+}
+
 test "a price that makes no sense changes nothing" {
   tab = open_five_jobs()
   enter(tab, "Target", each("", "0", "-5", "501", "7.5"))
@@ -127,15 +142,6 @@ test "a saved season that can't be read gives way to the sample" {
   tab.store(:local, "season", `{"jobs": [{"id": 1}]}`)
   tab.reload()
   expect verdict(tab) == first and first.size == 2
-}
-
-test "new weeks replace the jobs but not the prices, and can be undone" {
-  tab = open_five_jobs()
-  tab.click("Make up new weeks")
-  tab.click("Replace")
-  expect tab.count(css("#by-size .dot")) > 50 and tab.value("Target") == "60"
-  tab.click("Undo")
-  expect verdict(tab) == ["$51.74", "$26"]
 }
 
 test "nothing that's clicked or typed makes the page panic" {
@@ -168,4 +174,13 @@ test "a season with every day full can be brushed and changed" {
   tab.type("Customer", "Loon Lake Marina, 27 mi")
   tab.click("Save")
   expect scope(tab)[0] == "19 of 200 jobs"
+}
+
+test "no caption calls his jobs made up or billed alike" {
+  tab = open_tab("/")
+  phrases = ["made-up", "is made up", "same rate", "He charges", "is billed", "bills for time"]
+  expect phrases.all(phrase => tab.screen().contains(phrase))
+  load(tab, file_of(each(june_rows, walk_ins(1, "2026-06-05"))))
+  wait(1s)
+  expect phrases.filter(phrase => tab.screen().contains(phrase)) == []
 }

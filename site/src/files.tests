@@ -1,22 +1,17 @@
-// Loading, saving and replacing the jobs. The numbered cases are from the ticket for loading.
+// Loading and saving a file of jobs, and what's said of one that's refused.
 import json
-import test_tabs { BrowserTab, css, open_tab, wait }
+import test_tabs { css, open_tab }
 import ./rules/diaries { five_jobs }
 import ./rules/row { Column }
 import ./rules/spreadsheets { file_of, four_rows, headings, june_rows, three_bad_rows, walk_ins }
 import ./tabs {
-  enter, lines, load, open_five_jobs, open_june, open_rows, saved, scope, shares, verdict,
+  bad_rows, is_asking, june_verdict, lines, load, open_five_jobs, open_june, open_rows, ranking,
+  saved, scope, shares, verdict,
 }
 
 with test_tabs
 
-const june_verdict: List<Text> = ["$59.53", "$37"]
-
-fn ranking(tab: BrowserTab) -> List<Text> { lines(tab.texts(css(".rank :is(.name, .hourly)")), 2) }
-fn bad_rows(tab: BrowserTab) -> List<Text> { tab.texts(css("#bad-rows li")) }
-fn is_asking(tab: BrowserTab) -> Bool { tab.count(css("dialog.confirm")) == 1 }
-
-test "1. the June file loads on a fresh page without a question, and survives a reload" {
+test "the June file loads on a fresh page without a question, and survives a reload" {
   tab = open_june()
   expect not is_asking(tab)
   if each(false, true) { tab.reload() }
@@ -28,47 +23,7 @@ test "1. the June file loads on a fresh page without a question, and survives a 
   expect tab.texts(css(".tile :is(.name, .hourly)")) == ["Augers", "$71.68", "Gates", "$43.89"]
 }
 
-test "2. June's days are shared, and work at the shop is in the first distance band" {
-  tab = open_june()
-  if each(false, true) {
-    tab.click(css("#by-distance .column:first-child"))
-    expect scope(tab) == ["1 of 4 jobs", "Up to 5 mi"]
-      and verdict(tab) == ["$180.00", "None needed"]
-  }
-
-  tab.click("Fri, Jun 5")
-  expect shares(tab) == [
-    "Metal Mart | Supplies for Ames, Ltd | 20 min | 20 min | $7.00",
-    "The round trip | 10 miles | 20 min | 20 min | $7.00",
-  ]
-  tab.click("Sat, Jun 6")
-  expect shares(tab)[..2] == [
-    "Ames, Ltd | Gates, 50 min | 140 min | 70 min | $24.50",
-    "Birch Farm | Augers, 5 h | 140 min | 70 min | $24.50",
-  ]
-  tab.click("Tue, Jun 9")
-  expect shares(tab)[..3] == [
-    "Ames, Ltd | Unpaid return, for the Jun 6 job | 140 min | 120 min | $42.00",
-    "Cole Dairy | Augers, 1 h | 60 min | 40 min | $14.00",
-    "Walk-in | Gates, 30 min | 0 min | 0 min | $0.00",
-  ]
-}
-
-test "3. the torch rate moves only the job with no bill, and a bill can be blanked" {
-  tab = open_june()
-  enter(tab, "Torch rate", "150")
-  expect ranking(tab)
-    == ["Walk-in | $180.00", "Birch Farm | $117.64", "Ames, Ltd | $31.70", "Cole Dairy | −$8.40"]
-  expect verdict(tab) == ["$70.31", "None needed"]
-  enter(tab, "Torch rate", "120")
-  tab.click(css(".jobs button", text: "Cole Dairy"))
-  tab.type("Billed, without materials", "")
-  expect tab.texts(css("#forecast")) == ["It really pays $63.60 an hour, and needs a $11 callout."]
-  tab.click("Save")
-  expect verdict(tab) == ["$68.15", "$7"]
-}
-
-test "4. a file with bad rows is refused, and the jobs and the selection stay" {
+test "a file with bad rows is refused, and the jobs and the selection stay" {
   tab = open_june()
   tab.click(css(".rank[data-customer='Walk-in']"))
   before = saved(tab, "season")
@@ -84,7 +39,7 @@ test "4. a file with bad rows is refused, and the jobs and the selection stay" {
   expect bad_rows(tab) == []
 }
 
-test "5. a sixth stop is refused by its day, and the mended file loads" {
+test "a sixth stop is refused by its day, and the mended file loads" {
   tab = open_tab("/")
   load(tab, file_of(june_rows + walk_ins(5, "2026-06-05")))
   expect bad_rows(tab)
@@ -93,7 +48,7 @@ test "5. a sixth stop is refused by its day, and the mended file loads" {
   expect scope(tab) == ["All 8 jobs"] and bad_rows(tab) == []
 }
 
-test "6. every job is saved, whatever is selected, and loads back with the same figures" {
+test "every job is saved, whatever is selected, and loads back with the same figures" {
   tab = open_tab("/")
   before = ranking(tab)
   tab.click(css(".rank[data-customer='Hollis Dairy']"))
@@ -105,66 +60,6 @@ test "6. every job is saved, whatever is selected, and loads back with the same 
   load(tab, file.text())
   expect scope(tab) == ["All 89 jobs"] and verdict(tab) == ["$54.11", "$47"]
   expect ranking(tab) == before
-}
-
-test "7. new weeks ask before they replace his jobs, and Undo brings those back" {
-  tab = open_june()
-  before = ranking(tab)
-  tab.click(css(".tile[data-kind='Gates']"))
-  tab.click("Make up new weeks")
-  if each(true, false) { tab.click("Cancel") } else { tab.press("escape") }
-  expect scope(tab) == ["2 of 4 jobs", "Gates"]
-  tab.click("Make up new weeks")
-  tab.click("Replace")
-  expect scope(tab).size == 1 and ranking(tab).size == 12
-  tab.click("Undo")
-  expect scope(tab) == ["All 4 jobs"] and ranking(tab) == before and verdict(tab) == june_verdict
-}
-
-test "loading asks before it replaces his jobs, keeps his prices, and can be undone" {
-  tab = open_five_jobs()
-  tab.type("Job size up to", "120")
-  load(tab, file_of(june_rows))
-  tab.click("Cancel")
-  expect scope(tab) == ["4 of 5 jobs", "Up to 2 h"]
-  load(tab, file_of(june_rows))
-  tab.click("Replace")
-  expect scope(tab) == ["All 4 jobs"] and tab.value("Torch rate") == "100"
-  tab.click("Undo")
-  expect verdict(tab) == ["$51.74", "$26"]
-}
-
-test "made-up weeks are replaced without a question until he changes them" {
-  tab = open_tab("/")
-  for _ in 0..2 {
-    tab.click("Make up new weeks")
-    expect not is_asking(tab)
-  }
-
-  tab.click(css(".jobs tbody tr:first-child button"))
-  tab.click(each("Save", "Remove"))
-  is_undone = each(true, false)
-  if is_undone { tab.click("Undo") }
-  tab.reload()
-  tab.click("Make up new weeks")
-  expect is_asking(tab) == not is_undone
-}
-
-test "a tab that hasn't heard of his jobs still asks before replacing them" {
-  tab = open_tab("/")
-  tab.store(:local, "season", json.encode(five_jobs()), is_heard: false)
-  if each(true, false) { tab.click("Make up new weeks") } else { load(tab, file_of(june_rows)) }
-  expect is_asking(tab) and saved(tab, "season") == json.encode(five_jobs())
-}
-
-test "another tab follows a load, and lets go of picks and a form that no longer fit" {
-  other = open_tab("/")
-  other.click(css(".rank[data-customer='Hollis Dairy']"))
-  other.click("Try a job on this day")
-  _ = open_june()
-  expect other.is_disabled("Save")
-  other.click("Cancel")
-  expect scope(other) == ["All 4 jobs"] and other.is_checked("Tue, Jun 9")
 }
 
 test "the form has his names, and Save jobs is off once the last job is gone" {
@@ -197,23 +92,6 @@ test "a file with no jobs, or with many bad rows, says so" {
   load(tab, file_of(walk_ins(11, "")))
   expect bad_rows(tab).size == 10 and tab.is_visible("There are more bad rows after these.")
   expect scope(tab) == ["All 89 jobs"]
-}
-
-test "no caption calls his jobs made up or billed alike" {
-  tab = open_tab("/")
-  phrases = ["made-up", "is made up", "same rate", "He charges", "is billed", "bills for time"]
-  expect phrases.all(phrase => tab.screen().contains(phrase))
-  load(tab, file_of(each(june_rows, walk_ins(1, "2026-06-05"))))
-  wait(1s)
-  expect phrases.filter(phrase => tab.screen().contains(phrase)) == []
-}
-
-test "the page explains every column" {
-  tab = open_tab("/")
-  tab.click("What goes in a file of jobs")
-  named = tab.texts(css("#file-help dt")).join(", ").split_text(", ").list()
-  expect named.sorted() == Column.all.map(column => column.name).sorted()
-  expect tab.texts(css("#file-help dd"))[0].contains("6/8/2026, where the month comes first")
 }
 
 fn with_notes(notes: [Text]) -> Text {

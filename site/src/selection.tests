@@ -137,7 +137,7 @@ table Outlier | row: Str | band_width: Int {
   camp        | "2026-06-10,Lake Camp,30,26,Docks,200,,,,,,," | 8
 }
 
-// What he has chosen and hasn't been let go, kept by the ticket's words.
+// What he has chosen and hasn't been let go, kept by the words of README.md.
 data Model {
   length: Length = :short,
   outlier: Outlier = :nobody,

@@ -40,8 +40,10 @@ pub fn open_file(file: Str) -> BrowserTab {
 }
 
 pub fn open_rows(rows: [Text]) -> BrowserTab { open_file(file_of(rows)) }
-pub fn open_june() -> BrowserTab { open_rows(june_rows) }
 pub fn open_four_jobs() -> BrowserTab { open_rows(four_rows) }
+pub fn open_june() -> BrowserTab { open_rows(june_rows) }
+
+pub const june_verdict: List<Text> = ["$59.53", "$37"]
 
 // What the browser has stored, as "season" or as "prices".
 pub fn saved(tab: BrowserTab, key: Str) -> Text {
@@ -89,6 +91,16 @@ pub fn scope(tab: BrowserTab) -> List<Text> { tab.texts(css("#scope, .pill")) }
 pub fn shares(tab: BrowserTab) -> List<Text> {
   lines(tab.texts(css(".shares :is(.name, small, .alone, .share, .cost)")), 5)
 }
+
+// Each customer, with their hourly rate.
+pub fn ranking(tab: BrowserTab) -> List<Text> {
+  lines(tab.texts(css(".rank :is(.name, .hourly)")), 2)
+}
+
+pub fn bad_rows(tab: BrowserTab) -> List<Text> { tab.texts(css("#bad-rows li")) }
+
+// Whether he's being asked before his jobs are replaced.
+pub fn is_asking(tab: BrowserTab) -> Bool { tab.count(css("dialog.confirm")) == 1 }
 
 pub fn job_rows(tab: BrowserTab) -> List<Text> { lines(tab.texts(css(".jobs .figure")), 9) }
 

@@ -4,7 +4,8 @@ import ./calendar { date_of, made_up_monday }
 
 pub const headings = "date,customer,east,north,kind,minutes,billed,supplier,supplier_east,supplier_north,supplier_minutes,return_date,return_minutes"
 
-// The ticket's June file.
+// These have a quoted name, a weekend, two jobs at one address, recorded bills and work at the
+// shop.
 pub const june_rows: List<Text> = [
   `2026-06-06,"Ames, Ltd",20,15,Gates,50,$250.50,Metal Mart,5,0,30,2026-06-09,45`,
   "2026-06-06,Birch Farm,20,15,Augers,300,,,,,,,",

@@ -1,7 +1,7 @@
 import test_tabs { BrowserTab, css, wait }
 import ../rules/calendar { workday }
 import ../rules/diaries { plain_job, season_of }
-import ../tabs { enter, open_five_jobs, open_with, scope, shares }
+import ../tabs { enter, open_five_jobs, open_june, open_with, scope, shares, verdict }
 
 with test_tabs
 
@@ -117,4 +117,30 @@ test "a job on a Sunday next year can be opened, and its supplies are fetched on
   tab.type("Weeks", "Feb 1, 2027 to Mar 28, 2027")
   tab.click("Undo")
   expect tab.is_checked("Mon, Mar 2")
+}
+
+test "June's days are shared, and work at the shop is in the first distance band" {
+  tab = open_june()
+  if each(false, true) {
+    tab.click(css("#by-distance .column:first-child"))
+    expect scope(tab) == ["1 of 4 jobs", "Up to 5 mi"]
+      and verdict(tab) == ["$180.00", "None needed"]
+  }
+
+  tab.click("Fri, Jun 5")
+  expect shares(tab) == [
+    "Metal Mart | Supplies for Ames, Ltd | 20 min | 20 min | $7.00",
+    "The round trip | 10 miles | 20 min | 20 min | $7.00",
+  ]
+  tab.click("Sat, Jun 6")
+  expect shares(tab)[..2] == [
+    "Ames, Ltd | Gates, 50 min | 140 min | 70 min | $24.50",
+    "Birch Farm | Augers, 5 h | 140 min | 70 min | $24.50",
+  ]
+  tab.click("Tue, Jun 9")
+  expect shares(tab)[..3] == [
+    "Ames, Ltd | Unpaid return, for the Jun 6 job | 140 min | 120 min | $42.00",
+    "Cole Dairy | Augers, 1 h | 60 min | 40 min | $14.00",
+    "Walk-in | Gates, 30 min | 0 min | 0 min | $0.00",
+  ]
 }

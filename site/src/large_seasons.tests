@@ -1,4 +1,4 @@
-// The ticket's eighth case, a year's work, and the most that a file can hold.
+// The page with a year's work, and with the most that a file can hold.
 import test_tabs { css, wait }
 import ./rules/calendar { made_up_monday }
 import ./rules/spreadsheets { a_years_work, file_of, many_jobs }

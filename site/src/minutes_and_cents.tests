@@ -1,4 +1,5 @@
-// Whole minutes and whole cents, as the page shows them. The numbered cases are the ticket's.
+// Each time is shown to the nearest minute, and each sum to the nearest cent. adding_up.tests
+// checks that those figures make their totals.
 import test_tabs { BrowserTab, css, open_tab }
 import ./tabs { enter, job_rows, open_four_jobs, open_rows, shares, verdict }
 
@@ -7,13 +8,13 @@ with test_tabs
 fn workings(tab: BrowserTab) -> Text { tab.texts(css("#workings"))[0] }
 fn four_times(tab: BrowserTab) -> List<Text> { tab.texts(css(".time-spent dd")) }
 
-test "1. a fresh page has the same rate and fee, over whole minutes" {
+test "a fresh page's verdict is in whole minutes" {
   tab = open_tab("/")
   expect verdict(tab) == ["$54.11", "$47"] and workings(tab).ends_with("over 259 h 42 min.")
   expect four_times(tab) == ["133 h 15 min", "61 h 38 min", "33 h 28 min", "31 h 21 min"]
 }
 
-test "2. the file's verdict is in whole minutes and cents" {
+test "a loaded file's verdict is in whole minutes and cents" {
   tab = open_four_jobs()
   expect verdict(tab) == ["$56.54", "$26"]
   expect workings(tab) == "$490.00 billed, less $57.40 for the truck, over 7 h 39 min."
@@ -23,7 +24,7 @@ test "2. the file's verdict is in whole minutes and cents" {
   expect tab.count(css(".rounding")) == 0
 }
 
-test "3. the day's table is in minutes alone" {
+test "the day's table is in minutes alone" {
   tab = open_four_jobs()
   tab.click("Mon, Jun 8")
   expect shares(tab) == [
@@ -35,7 +36,7 @@ test "3. the day's table is in minutes alone" {
   ]
 }
 
-test "4. in the table of jobs, 59 min 40 s of driving reads as an hour" {
+test "in the table of jobs, 59 min 40 s of driving reads as an hour" {
   expect job_rows(open_four_jobs()) == [
     "Birch Farm | $43.77 | Jun 5 | 1 h | 40 min | – | 40 min | $120.00 | $17.62",
     "Walk-in | $50.46 | Jun 9 | 45 min | 0 min | 50 min | – | $90.00 | $10.38",
@@ -44,7 +45,7 @@ test "4. in the table of jobs, 59 min 40 s of driving reads as an hour" {
   ]
 }
 
-test "5. one job's rate and fee come from its exact share" {
+test "one job's rate and fee come from its exact share" {
   tab = open_four_jobs()
   tab.click(css(".rank[data-customer='Dunn Quarry']"))
   expect workings(tab) == "$180.00 billed, less $20.88 for the truck, over 2 h 30 min."
@@ -53,7 +54,7 @@ test "5. one job's rate and fee come from its exact share" {
   expect verdict(tab) == ["$63.78", "$16"]
 }
 
-test "6. a bill at the torch rate is shown to the nearest cent" {
+test "a bill at the torch rate is shown to the nearest cent" {
   tab = open_four_jobs()
   enter(tab, "Torch rate", "125")
   expect job_rows(tab)[3]

@@ -1,4 +1,4 @@
-// Reads the page's times and sums back as a person would, and adds them up.
+// Reads the page's times and sums back as a person would, and checks that they make their totals.
 import test_tabs { BrowserTab, css }
 import ./rules/calendar { workday }
 import ./rules/cast { Customer, Kind, Supplier, run_to }
