@@ -1,4 +1,5 @@
 import test_tabs { BrowserTab, css, open_tab }
+import ./changes { Step, take_step }
 import ./tabs { job_rows, open_five_jobs, saved, scope, verdict }
 
 with test_tabs
@@ -46,4 +47,29 @@ test "the first made-up weeks keep their figures" {
   expect scope(tab) == ["All 89 jobs"] and verdict(tab) == ["$54.11", "$47"]
   expect tab.texts(css("#workings"))
     == ["$15,990.00 billed, less $1,936.20 for the truck, over 259 h 42 min."]
+}
+
+test "a job that couldn't be saved is only said to have been added" {
+  tab = open_five_jobs()
+  tab.click("Mon, Mar 9")
+  tab.set_storage_full(true)
+  take_step(tab, :add)
+  expect tab.is_visible("Added a job at Hollis Dairy on Mar 9.")
+}
+
+test "a change that can't be saved is reported, and is kept by the next save that works" {
+  tab = open_five_jobs()
+  before = saved(tab, "season")
+  tab.set_storage_full(true)
+  take_step(tab, each(Step.all))
+  expect saved(tab, "season") == before
+
+  // Just one message speaks of saving.
+  expect tab.texts(css(".toast, [role=alert]")).filter(text => text.lower_ascii().contains("saved"))
+    == ["Your changes couldn't be saved on this device. Dismiss"]
+  tab.set_storage_full(false)
+  take_step(tab, :remove)
+  shown = verdict(tab)
+  tab.reload()
+  expect verdict(tab) == shown
 }

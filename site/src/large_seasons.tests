@@ -1,8 +1,8 @@
 // The page with a year's work, and with the most that a file can hold.
-import test_tabs { css, wait }
+import test_tabs { css }
 import ./rules/calendar { made_up_monday }
-import ./rules/spreadsheets { a_years_work, file_of, many_jobs }
-import ./tabs { has_overlaps, load, open_file, point_at_band, press_band, scope, shares, verdict }
+import ./rules/spreadsheets { a_years_work, many_jobs }
+import ./tabs { load, open_file, point_at_band, press_band, scope, shares, verdict }
 import ./words
 
 with test_tabs
@@ -59,34 +59,4 @@ test "a file with five jobs on each of 401 days is loaded, kept and saved" {
   load(tab, tab.downloads()[0].text())
   tab.click("Replace")
   expect tab.is_visible("Loaded 2,005 jobs.") and verdict(tab) == loaded
-}
-
-// The longest names, with the best-paid job and the worst that there can be.
-fn extremes() -> Text {
-  wide = "W".repeat(39)
-  file_of([
-    "2026-12-31,{wide}1,0,0,{wide}1,1,99999.99,,,,,,",
-    "2027-01-04,{wide}2,30,30,{wide}2,720,0,{wide},-30,-30,720,2027-01-10,720",
-    "2027-01-04,Ed,-30,30,Gates,1,0,,,,,,",
-    "2027-01-04,Flo,-30,29,Tanks,700,99999.99,,,,,,",
-  ])
-}
-
-// Where a name or a figure is written.
-const writing = ".column .figure, .guide span, .rank :is(.name, .count, .hourly, .fee), .county text, .tile :is(.name, .hourly, .detail), .week small, .orders li :is(.name, strong), .orders .every"
-
-// What has to hold all that's written in it.
-const holders = "html, header, .panel, .column .figure, .rank, .rank > :not(.track), .tile, .tile > :not(.dial), .shares table, .orders li, .job, .phone-bar"
-
-test "no name or figure is written over another or cut off, on a desk or a phone" {
-  set_time_limit(120s)
-  is_year = each(true, false)
-  tab = open_file(if is_year { a_years_work() } else { extremes() })
-  if not is_year { tab.click(css(".tile:first-child")) }
-  for width in [320, 390, 840, 1280] {
-    tab.resize(width, 800)
-    wait(1s)
-    expect not has_overlaps(tab, writing)
-    expect not tab.overflows_horizontally(css(holders))
-  }
 }

@@ -2,8 +2,8 @@
 import test_tabs { BrowserTab, css, wait }
 import ./rules/cast { Customer, Kind }
 import ./rules/diaries { five_jobs }
-import ./rules/spreadsheets { file_of, june_rows, three_bad_rows }
-import ./tabs { enter, load, open_five_jobs, open_with, plot, scope }
+import ./rules/spreadsheets { a_years_work, file_of, june_rows, three_bad_rows }
+import ./tabs { enter, has_overlaps, load, open_file, open_five_jobs, open_with, plot, scope }
 
 with test_tabs
 
@@ -130,4 +130,34 @@ test "on a phone, a refused file's reasons are brought into sight" {
   wait(1s)
   reasons = tab.bounding_box(css("#bad-rows"))
   expect reasons.y >= 0.0 and reasons.y + reasons.height <= tab.bounding_box(css(".phone-bar")).y
+}
+
+// The longest names, with the best-paid job and the worst that there can be.
+fn extremes() -> Text {
+  wide = "W".repeat(39)
+  file_of([
+    "2026-12-31,{wide}1,0,0,{wide}1,1,99999.99,,,,,,",
+    "2027-01-04,{wide}2,30,30,{wide}2,720,0,{wide},-30,-30,720,2027-01-10,720",
+    "2027-01-04,Ed,-30,30,Gates,1,0,,,,,,",
+    "2027-01-04,Flo,-30,29,Tanks,700,99999.99,,,,,,",
+  ])
+}
+
+// Where a name or a figure is written.
+const writing = ".column .figure, .guide span, .rank :is(.name, .count, .hourly, .fee), .county text, .tile :is(.name, .hourly, .detail), .week small, .orders li :is(.name, strong), .orders .every"
+
+// What has to hold all that's written in it.
+const holders = "html, header, .panel, .column .figure, .rank, .rank > :not(.track), .tile, .tile > :not(.dial), .shares table, .orders li, .job, .phone-bar"
+
+test "no name or figure is written over another or cut off, on a desk or a phone" {
+  set_time_limit(120s)
+  is_year = each(true, false)
+  tab = open_file(if is_year { a_years_work() } else { extremes() })
+  if not is_year { tab.click(css(".tile:first-child")) }
+  for width in [320, 390, 840, 1280] {
+    tab.resize(width, 800)
+    wait(1s)
+    expect not has_overlaps(tab, writing)
+    expect not tab.overflows_horizontally(css(holders))
+  }
 }

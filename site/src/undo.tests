@@ -1,40 +1,8 @@
-import test_tabs { BrowserTab, css, open_tab, wait }
-import ./rules/calendar { date_of, workday, workday_count }
-import ./tabs { open_five_jobs, saved, scope, verdict }
+import test_tabs { css, open_tab, wait }
+import ./changes { Step, take_step }
+import ./tabs { open_five_jobs, saved, scope }
 
 with test_tabs
-
-type Step = add | lengthen | remove | make_up
-
-fn take_step(tab: BrowserTab, step: Step) {
-  first_job = css(".jobs tbody tr:first-child button")
-  match step {
-    :add => {
-      tab.press_in("Try a job on this day", "enter")
-
-      // Made-up weeks may have no room on a day.
-      for day in 0..workday_count {
-        if tab.is_enabled("Save") { break }
-        tab.type("Done on", "{date_of(workday(day))}")
-      }
-
-      tab.press_in("Save", "enter")
-    }
-    :lengthen => {
-      tab.press_in(first_job, "enter")
-      tab.type("Minutes at the torch", "225")
-      tab.press_in("Save", "enter")
-    }
-    :remove => {
-      tab.press_in(first_job, "enter")
-      tab.press_in("Remove", "enter")
-    }
-    :make_up => {
-      tab.press_in("Make up new weeks", "enter")
-      if tab.is_visible("Replace") { tab.press_in("Replace", "enter") }
-    }
-  }
-}
 
 // The newest toast is the first in the list.
 fn undo_button(is_oldest: Bool) -> Text {
@@ -111,29 +79,4 @@ test "going back through changes stops at one that another tab made" {
 
   expect scope(tab) == ["All 3 jobs"] and not tab.is_visible("Undo")
   expect tab.is_visible("That can't be undone, since the jobs have changed again.")
-}
-
-test "a job that couldn't be saved is only said to have been added" {
-  tab = open_five_jobs()
-  tab.click("Mon, Mar 9")
-  tab.set_storage_full(true)
-  take_step(tab, :add)
-  expect tab.is_visible("Added a job at Hollis Dairy on Mar 9.")
-}
-
-test "a change that can't be saved is reported, and is kept by the next save that works" {
-  tab = open_five_jobs()
-  before = saved(tab, "season")
-  tab.set_storage_full(true)
-  take_step(tab, each(Step.all))
-  expect saved(tab, "season") == before
-
-  // Just one message speaks of saving.
-  expect tab.texts(css(".toast, [role=alert]")).filter(text => text.lower_ascii().contains("saved"))
-    == ["Your changes couldn't be saved on this device. Dismiss"]
-  tab.set_storage_full(false)
-  take_step(tab, :remove)
-  shown = verdict(tab)
-  tab.reload()
-  expect verdict(tab) == shown
 }
