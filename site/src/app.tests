@@ -130,6 +130,13 @@ test "a price that makes no sense changes nothing" {
   expect verdict(tab) == ["$51.74", "$26"]
 }
 
+test "the prices' fields have their limits" {
+  tab = open_five_jobs()
+  fields = ["Torch rate", "Truck cost", "Target"]
+  expect fields.filter_map(field => tab.attribute(field, "min")) == ["1", "0", "1"]
+  expect fields.filter_map(field => tab.attribute(field, "max")) == ["500", "500", "500"]
+}
+
 test "a season with no jobs has no rate and no fee" {
   tab = open_with(Season(cast.names()))
   expect verdict(tab) == []

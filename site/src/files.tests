@@ -6,7 +6,7 @@ import ./rules/row { Column }
 import ./rules/spreadsheets { file_of, four_rows, headings, june_rows, three_bad_rows, walk_ins }
 import ./tabs {
   bad_rows, is_asking, june_verdict, lines, load, open_five_jobs, open_june, open_rows, ranking,
-  saved, scope, shares, verdict,
+  saved, saved_file, scope, shares, verdict,
 }
 
 with test_tabs
@@ -37,6 +37,37 @@ test "a file with bad rows is refused, and the jobs and the selection stay" {
   expect scope(tab) == ["1 of 4 jobs", "Walk-in"]
   tab.click("Close")
   expect bad_rows(tab) == []
+}
+
+test "a cell that's past a limit is refused with that limit" {
+  tab = open_rows(
+    four_rows + [
+      "2026-06-10,Walk-in,0,0,Gates,30,,,,,,2026-06-10,15",
+      "2026-06-10,Walk-in,0,0,Gates,30,,,,,,2026-06-10,0",
+      "2026-06-10,Walk-in,0,0,Gates,30,100000,,,,,,",
+      "2026-06-10,Walk-in,31,0,Gates,30,,,,,,,",
+    ]
+  )
+  expect bad_rows(tab) == [
+    "Row 6: return_date has to be later than the job's date.",
+    "Row 7: return_minutes has to be a whole number from 1 to 720, but it's “0”.",
+    "Row 8: billed has to be blank, or from $0 to $99,999.99, but it's “100000”.",
+    "Row 9: east has to be whole miles from -30 to 30, but it's “31”.",
+  ]
+}
+
+test "a customer and a supplier may have one name, each with its own address and spelling" {
+  rows: List<Text> = [
+    "2026-06-09,Metal Mart,4,6,Gates,60,,metal mart,5,14,20,,",
+    "2026-06-11,METAL MART,4,6,gates,30,,Metal Mart,5,14,10,,",
+  ]
+  tab = open_rows(rows)
+  expect scope(tab) == ["All 2 jobs"] and verdict(tab) == ["$16.84", "$156"]
+  expect saved_file(tab).lines()[2] == "2026-06-11,Metal Mart,4,6,Gates,30,,metal mart,5,14,10,,"
+  load(tab, file_of(rows + ["2026-06-12,Metal Mart,4,6,Gates,30,,Metal Mart,4,6,10,,"]))
+  expect bad_rows(tab) == [
+    "Row 4: It gives the supplier metal mart a second address. An earlier row has east 5, north 14.",
+  ]
 }
 
 test "a sixth stop is refused by its day, and the mended file loads" {
@@ -80,8 +111,7 @@ test "a name with no jobs stays in the ranking, but isn't saved in the file" {
   tab.click(css(".jobs button", text: "Cole Dairy"))
   tab.click("Remove")
   expect ranking(tab).has("Cole Dairy | –")
-  tab.click("Save jobs")
-  file = tab.downloads()[0].text()
+  file = saved_file(tab)
   expect file.lines().size == 4 and not file.contains("Cole Dairy")
 }
 
@@ -125,8 +155,7 @@ test "stored jobs with a name that looks like swallowed rows still open, but the
   tab.store(:local, "season", stored)
   tab.reload()
   expect scope(tab) == ["All 5 jobs"] and verdict(tab) == ["$51.74", "$26"]
-  tab.click("Save jobs")
-  load(tab, tab.downloads()[0].text())
+  load(tab, saved_file(tab))
   expect bad_rows(tab).size == 1 and bad_rows(tab)[0].starts_with("Row 4: A cell that starts here")
   expect saved(tab, "season") == stored
 }
@@ -142,8 +171,7 @@ test "American dates load, even mixed with the other form, and are saved with da
   tab.click("Mon, Jun 8")
   expect tab.texts(css(".shares button")).sorted()
     == ["Birch Farm", "Cole Dairy", "Dunn Quarry", "Metal Mart"]
-  tab.click("Save jobs")
-  expect tab.downloads()[0].text().lines() == file_of(four_rows).lines()
+  expect saved_file(tab).lines() == file_of(four_rows).lines()
 }
 
 test "any other date is refused, with a reason that shows both forms" {

@@ -2,7 +2,7 @@
 import test_tabs { css }
 import ./rules/calendar { made_up_monday }
 import ./rules/spreadsheets { a_years_work, many_jobs }
-import ./tabs { load, open_file, point_at_band, press_band, scope, shares, verdict }
+import ./tabs { load, open_file, point_at_band, press_band, saved_file, scope, shares, verdict }
 import ./words
 
 with test_tabs
@@ -55,8 +55,7 @@ test "a file with five jobs on each of 401 days is loaded, kept and saved" {
   expect scope(tab) == ["All 2,005 jobs"]
   loaded = verdict(tab)
   tab.reload()
-  tab.click("Save jobs")
-  load(tab, tab.downloads()[0].text())
+  load(tab, saved_file(tab))
   tab.click("Replace")
   expect tab.is_visible("Loaded 2,005 jobs.") and verdict(tab) == loaded
 }

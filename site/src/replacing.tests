@@ -4,7 +4,8 @@ import test_tabs { css, open_tab }
 import ./rules/diaries { five_jobs }
 import ./rules/spreadsheets { file_of, june_rows }
 import ./tabs {
-  is_asking, june_verdict, load, open_five_jobs, open_june, ranking, saved, scope, verdict,
+  bad_rows, is_asking, june_verdict, load, open_five_jobs, open_four_jobs, open_june, ranking,
+  saved, scope, verdict,
 }
 
 with test_tabs
@@ -76,4 +77,21 @@ test "another tab follows a load, and lets go of picks and a form that no longer
   expect other.is_disabled("Save")
   other.click("Cancel")
   expect scope(other) == ["All 4 jobs"] and other.is_checked("Tue, Jun 9")
+}
+
+test "a refusal stays until the jobs are replaced, and Undo brings back neither it nor a pick" {
+  tab = open_four_jobs()
+  tab.click(css(".rank[data-customer='Birch Farm']"))
+  load(tab, file_of(["x"]))
+  refusal = "Row 2: It has 1 cell, and the first row has 13."
+  expect bad_rows(tab) == [refusal]
+  tab.click("Make up new weeks")
+  tab.click("Cancel")
+  expect bad_rows(tab) == [refusal]
+  expect scope(tab) == ["1 of 4 jobs", "Birch Farm"] and verdict(tab) == ["$43.77", "$62"]
+  tab.click("Make up new weeks")
+  tab.click("Replace")
+  expect bad_rows(tab) == []
+  tab.click("Undo")
+  expect scope(tab) == ["All 4 jobs"] and verdict(tab) == ["$56.54", "$26"] and bad_rows(tab) == []
 }

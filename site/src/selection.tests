@@ -1,4 +1,4 @@
-// What becomes of brushes and picks when the jobs change.
+// What becomes of brushes and picks when the jobs change, or a drag is called off.
 import json
 import random
 import test_tabs { BrowserTab, css, open_tab }
@@ -121,6 +121,50 @@ test "calling a drag off doesn't bring back a brush that was let go during it" {
 
   tab.fire_event(plot(:size), "pointercancel")
   expect summary(tab) == "All 4 jobs | $56.54 | $26"
+}
+
+test "Escape brings back the brush that a drag replaced, and a click on it still lets it go" {
+  tab = open_four_jobs()
+  drag_bands(tab, :distance, 0, 3)
+  click_band(tab, :size, 1)
+  both = "3 of 4 jobs | Up to 20 mi | Over ½, up to 1 h | $53.04 | $30"
+  expect summary(tab) == both
+  press_band(tab, :size, 2)
+  point_at_band(tab, :size, 3)
+  expect scope(tab)[0] == "0 of 4 jobs"
+  tab.press("escape")
+  tab.pointer_up()
+  expect summary(tab) == both
+  click_band(tab, :size, 1)
+  expect scope(tab) == ["3 of 4 jobs", "Up to 20 mi"]
+}
+
+test "calling a drag off keeps what he chose from the keyboard during it" {
+  tab = open_four_jobs()
+  click_band(tab, :size, 1)
+  press_band(tab, :size, 2)
+  (control, key, kept) = each(
+    (Text("Job size up to"), "right", "1 of 4 jobs, Over 1, up to 2 h"),
+    (Text("Drop Over 1, up to 1½ h"), "enter", "All 4 jobs"),
+    (Text("Distance up to"), "left", "3 of 4 jobs, Up to 30 mi, Over ½, up to 1 h"),
+    (css(".tile[data-kind='Gates']"), "enter", "2 of 4 jobs, Over ½, up to 1 h, Gates"),
+  )
+  tab.press_in(control, key)
+  tab.fire_event(plot(:size), "pointercancel")
+  expect scope(tab).join(", ") == kept
+}
+
+test "a finger and the mouse can each drag a chart, and one drag is called off alone" {
+  tab = open_four_jobs()
+  click_band(tab, :size, 1)
+  press_band(tab, :size, 2)
+  tab.finger_down(plot(:distance), band_x(tab, :distance, 0), 20.0)
+  tab.finger_move(plot(:distance), band_x(tab, :distance, 2), 20.0)
+  expect scope(tab) == ["0 of 4 jobs", "Up to 15 mi", "Over 1, up to 1½ h"]
+  tab.fire_event(plot(:size), "pointercancel")
+  tab.finger_move(plot(:distance), band_x(tab, :distance, 3), 20.0)
+  tab.finger_up()
+  expect scope(tab) == ["3 of 4 jobs", "Up to 20 mi", "Over ½, up to 1 h"]
 }
 
 // Each length of Cole Dairy's job gives Job size other bands, and each outlier gives Distance other

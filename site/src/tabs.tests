@@ -50,6 +50,12 @@ pub fn saved(tab: BrowserTab, key: Str) -> Text {
   tab.stored(:local, key) else panic("nothing is saved as {key}")
 }
 
+// Presses Save jobs, and returns the file.
+pub fn saved_file(tab: BrowserTab) -> Text {
+  tab.click("Save jobs")
+  tab.downloads().last()?.text() else panic("a file is saved")
+}
+
 pub fn set_minutes(tab: BrowserTab, customer: Str, minutes: Int) {
   tab.click(css(".jobs button", text: customer))
   tab.type("Minutes at the torch", "{minutes}")

@@ -6,8 +6,8 @@ import ../rules/cast { run_to }
 import ../rules/diaries { five_jobs, plain_job }
 import ../rules/season { Job, Supplies }
 import ../tabs {
-  job_rows, one_of, open_five_jobs, open_rows, open_with, saved, scope, set_minutes, shares,
-  verdict,
+  job_rows, one_of, open_five_jobs, open_four_jobs, open_rows, open_with, saved, saved_file, scope,
+  set_minutes, shares, verdict,
 }
 
 with test_tabs
@@ -247,8 +247,7 @@ test "a job's own time at the counter stays when its supplier is taken off and p
   expect forecast(tab) == "It really pays $25.61 an hour, and needs a $138 callout."
   tab.click("Save")
   expect verdict(tab) == ["$18.62", "$206"]
-  tab.click("Save jobs")
-  expect tab.downloads()[0].text().lines().has(birch)
+  expect saved_file(tab).lines().has(birch)
 }
 
 test "the time at the counter is suggested until he types one, even the one that was suggested" {
@@ -262,6 +261,65 @@ test "the time at the counter is suggested until he types one, even the one that
   tab.type(counter_field, minutes)
   tab.type(supplier_field, "Steel yard")
   expect tab.value(counter_field) == minutes
+}
+
+test "a new job starts with his first names, and erasing its time at the counter brings suggestions back" {
+  tab = open_four_jobs()
+  tab.click("Wed, Jun 10")
+  tab.click("Try a job on this day")
+  expect ["Customer", "Kind of work", "Minutes at the torch", "Done on"].map(it => tab.value(it))
+    == ["Birch Farm", "Gates", "60", "2026-06-10"]
+  expect forecast(tab) == "It really pays $63.60 an hour, and needs a $11 callout."
+  tab.type(supplier_field, "Metal Mart")
+  expect tab.value(counter_field) == "20"
+  expect forecast(tab) == "It really pays $24.30 an hour, and needs a $150 callout."
+  for typed in ["5", ""] { tab.type(counter_field, typed) }
+  tab.type(supplier_field, "None")
+  expect tab.value(counter_field) == ""
+  tab.type(supplier_field, "Metal Mart")
+  expect tab.value(counter_field) == "20"
+}
+
+test "a digit typed in the middle of a suggested time stays where it's typed" {
+  tab = open_four_jobs()
+  tab.click("Try a job on this day")
+  tab.type(supplier_field, "Metal Mart")
+  for key in ["end", "left", "1", "3"] { tab.press_in(counter_field, key) }
+  expect tab.value(counter_field) == "2130"
+}
+
+test "what's picked and what's typed are saved as one job" {
+  tab = open_four_jobs()
+  tab.click(css(".jobs button", text: "Walk-in"))
+  tab.type("Customer", "Cole Dairy, 17 mi")
+  tab.type("Kind of work", "Augers")
+  tab.type("Done on", "2026-06-10")
+  tab.type("Billed, without materials", "$1,250.5")
+  tab.type("Unpaid return visit", "2026-06-11")
+  expect tab.value("Minutes on the return") == "30"
+  expect forecast(tab) == "It really pays $229.89 an hour, which meets the target."
+  tab.click("Save")
+  expect scope(tab) == ["All 4 jobs"] and verdict(tab) == ["$130.87", "None needed"]
+  expect saved_file(tab).lines().last()
+    == "2026-06-10,Cole Dairy,12,5,Augers,45,1250.50,Metal Mart,5,14,20,2026-06-11,30"
+}
+
+test "the form asks about its first mistake, and ignores the counter when there's no supplier" {
+  tab = open_four_jobs()
+  tab.click(css(".jobs button", text: "Walk-in"))
+  tab.type("Minutes at the torch", "0")
+  tab.type("Billed, without materials", "1,00")
+  tab.type(counter_field, "x")
+  expect forecast(tab) == "Enter the minutes at the torch, as a whole number from 1 to 720."
+  tab.type("Minutes at the torch", "45")
+  expect forecast(tab)
+    == "Enter a bill from $0 to $99,999.99, or leave it blank for the torch rate."
+  tab.type("Billed, without materials", "")
+  expect forecast(tab) == "Enter the minutes at the counter, as a whole number from 1 to 720."
+  tab.type(supplier_field, "None")
+  expect forecast(tab) == "It really pays $120.00 an hour, which meets the target."
+  tab.click("Save")
+  expect verdict(tab) == ["$59.86", "$19"]
 }
 
 // The form's figures, with what the marina's job has in each, and something else to type there.
