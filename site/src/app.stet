@@ -52,7 +52,7 @@ view Page() {
       </p>
     </main>
     <PhoneBar/>
-    if editor.opened is some(draft) { <JobForm first={draft}/> }
+    if editor.opened is some(entries) { <JobForm first={entries}/> }
     <dialog.ConfirmDialog/>
     <toasts.ToastList/>
     <tooltips.Tooltips/>

@@ -5,6 +5,7 @@ import widgets/toasts
 import ./books
 import ./rules/calendar { Day }
 import ./rules/draft as drafts { Draft }
+import ./rules/entries { Entries }
 import ./rules/sample
 import ./rules/season { Job, Season }
 import ./rules/sheet { Refusal }
@@ -12,7 +13,8 @@ import ./rules/trip
 import ./selection
 import ./words
 
-pub var opened: Draft? = none
+// What the form starts with, while it's open.
+pub var opened: Entries? = none
 
 // The last file that he chose, if it wasn't loaded. There's no reason if it couldn't be opened.
 pub data Refused { file_name: Text, reason: Refusal? }
@@ -21,8 +23,8 @@ pub var refused: Refused? = none
 // Changes that came in quick succession, oldest first, each with its notice.
 var undoable: List<(Text, books.Change)> = []
 
-pub fn open_new(day: Day) { @opened = Draft.on_day(day, books.season.names) }
-pub fn open(job: Job) { @opened = Draft.from_job(job) }
+pub fn open_new(day: Day) { @opened = Entries.for_new_job(day, books.season.names) }
+pub fn open(job: Job) { @opened = Entries.for_job(job) }
 pub fn close() { @opened = none }
 
 pub fn save(draft: Draft) {

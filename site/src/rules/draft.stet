@@ -1,6 +1,5 @@
-// A job as it's being filled in. Its fields needn't agree with each other until it's booked.
+// A job as it was read from the form. Its days needn't fit together until it's booked.
 import ./calendar { Day, day_count, weekday_before }
-import ./cast
 import ./earnings { Prices }
 import ./ledger
 import ./names as naming { Name, Names, Site }
@@ -15,30 +14,15 @@ part proofs/draft
 pub data Draft {
   original: Job? = none,
   day: Day,
-  customer: Site = cast.site_of(:dairy),
-  kind: Name = cast.name_of(:machinery),
-  minutes: Minutes = 60,
+  customer: Site,
+  kind: Name,
+  minutes: Minutes,
   bill: Bill? = none,
   supplies: Supplies? = none,
-  return_day: Day? = none,
-  return_minutes: Minutes = 30,
+  return_visit: ReturnVisit? = none,
 }
 
 pub type Problem = changed_elsewhere | no_day_for_supplies | return_too_soon | clashes(Clash)
-
-// A new job. It's none if there's nobody to do one for.
-pub fn Draft.on_day(day: Day, names: Names) -> Draft? {
-  usual = Draft { day }
-  Draft {
-    day,
-    customer: if names.customers.has(usual.customer) {
-      usual.customer
-    } else {
-      try names.customers.first()
-    },
-    kind: if names.kinds.has(usual.kind) { usual.kind } else { try names.kinds.first() },
-  }
-}
 
 pub fn Draft.from_job(job: Job) -> Draft {
   claim result.original == job and result.describes(job)
@@ -51,8 +35,7 @@ pub fn Draft.from_job(job: Job) -> Draft {
     minutes: job.minutes,
     bill: job.bill,
     supplies: job.supplies,
-    return_day: job.return_visit?.day,
-    return_minutes: job.return_visit?.minutes else 30,
+    return_visit: job.return_visit,
   }
 }
 
@@ -64,20 +47,21 @@ pub spec fn Draft.describes(self, job: Job) -> Bool {
     and job.minutes == @minutes
     and job.bill == @bill
     and job.supplies == @supplies
-    and job.return_visit?.day == @return_day
-    and (job.return_visit is not some(visit) or visit.minutes == @return_minutes)
+    and job.return_visit == @return_visit
 }
 
 // All the jobs but the one that was opened.
 pub spec fn Draft.bystanders(self, jobs: [Job]) -> [Job] { jobs.filter(job => @original != job) }
 
 pub spec fn Draft.stops_on(self, day: Int) -> Bool {
-  day == @day or (@supplies is not none and day == weekday_before(@day)) or @return_day == day
+  day == @day
+    or (@supplies is not none and day == weekday_before(@day))
+    or @return_visit?.day == day
 }
 
 pub spec fn Draft.is_in_reach(self, jobs: [Job]) -> Bool {
   first = if @supplies is none { @day } else { weekday_before(@day) }
-  last = @return_day else @day
+  last = @return_visit?.day else @day
   last - first <= max_days_apart and every job in jobs {
     last - job.first_day() <= max_days_apart and job.last_day() - first <= max_days_apart
   }
@@ -89,7 +73,7 @@ pub spec fn Draft.fits(self, names: Names, jobs: [Job]) -> Bool {
     and names.kinds.has(@kind)
     and (@supplies is not some(run) or names.suppliers.has(run.supplier))
     and (@supplies is none or @day > 0)
-    and (@return_day is not some(return_day) or return_day > @day)
+    and (@return_visit is not some(visit) or visit.day > @day)
     and @is_in_reach(@bystanders(jobs))
     and every day in 0..day_count {
       if @stops_on(day) { stop_count(@bystanders(jobs), day) < max_stops }
@@ -120,7 +104,7 @@ pub fn Draft.book(self, edit season: Season) -> Int {
   // By now the original's id may belong to quite another job, which mustn't be overwritten.
   if @original is some(opened) and not season.jobs.has(opened) { fail Problem.changed_elsewhere }
   if @supplies is not none and @day == 0 { fail Problem.no_day_for_supplies }
-  if @return_day is some(day) and day <= @day { fail Problem.return_too_soon }
+  if @return_visit is some(visit) and visit.day <= @day { fail Problem.return_too_soon }
   job = Job {
     id: @original?.id else season.free_id(),
     day: @day,
@@ -129,7 +113,7 @@ pub fn Draft.book(self, edit season: Season) -> Int {
     minutes: @minutes,
     bill: @bill,
     supplies: @supplies,
-    return_visit: @return_day.map(day => ReturnVisit { day, minutes: @return_minutes }),
+    return_visit: @return_visit,
   }
 
   proof room_for(self, season, job)

@@ -2,8 +2,13 @@ import ./calendar { Workday, workday }
 import ./cast { name_of, run_to, site_of }
 import ./county { Place }
 import ./diaries { Sketch, five_jobs, plain_job, round_prices, season_from, season_of }
+import ./entries { Entries }
 import ./orders
 import ./sample
+
+fn hour_at_the_dairy(day: Day) -> Draft {
+  Draft { day, customer: site_of(:dairy), kind: name_of(:machinery), minutes: 60 }
+}
 
 test "a job that's opened and booked again is unchanged" (sketch: Sketch) {
   job = sketch.job()
@@ -14,22 +19,24 @@ test "a job that's opened and booked again is unchanged" (sketch: Sketch) {
 
 test "an hour at the dairy pays more on a day when he's going there anyway" {
   // Alone, it bears 36 miles and keeps $82 over 132 minutes. With two others it bears 12.
-  expect Draft { day: workday(9) }.forecast(five_jobs(), round_prices) == :pays(3727, 50)
-  expect Draft { day: workday(0) }.forecast(five_jobs(), round_prices) == :pays(6714, 0)
+  expect hour_at_the_dairy(workday(9)).forecast(five_jobs(), round_prices) == :pays(3727, 50)
+  expect hour_at_the_dairy(workday(0)).forecast(five_jobs(), round_prices) == :pays(6714, 0)
 }
 
 test "a draft whose days don't fit together is refused" {
-  expect Draft { day: 0, supplies: run_to(:gas) }.forecast(Season(cast.names()), round_prices)
-    == :refused(:no_day_for_supplies)
-  expect Draft { day: 5, return_day: each(4, 5) }.forecast(Season(cast.names()), round_prices)
-    == :refused(:return_too_soon)
+  season = Season(cast.names())
+  first_day = Draft { ..hour_at_the_dairy(0), supplies: run_to(:gas) }
+  expect first_day.forecast(season, round_prices) == :refused(:no_day_for_supplies)
+  visit = ReturnVisit { day: each(4, 5), minutes: 30 }
+  too_soon = Draft { ..hour_at_the_dairy(5), return_visit: visit }
+  expect too_soon.forecast(season, round_prices) == :refused(:return_too_soon)
 }
 
 test "a job that's tried after an early one was changed replaces nothing" {
   var season = five_jobs()
   _ = Draft { ..Draft.from_job(season.jobs[0]), minutes: 15 }.book(edit season)
   before = copy season.jobs
-  expect Draft { day: workday(9) }.book(edit season) == 6
+  expect hour_at_the_dairy(workday(9)).book(edit season) == 6
   expect season.jobs[..5] == before and season.jobs.size == 6
 }
 
@@ -41,7 +48,7 @@ test "a new job joins any season, and leaves its jobs as they were" (
   var season = season_from(sketches)
   before = copy season.jobs
   if stop_count(before, day) == max_stops { return }
-  id = Draft { day }.book(edit season)
+  id = hour_at_the_dairy(day).book(edit season)
   expect season.jobs == before + [plain_job(id, day, :dairy, :machinery, 60)]
 }
 
@@ -100,7 +107,7 @@ test "a forecast counts the job's work, supply run and return, in any made-up se
 test "a form that has outlasted the names in it is refused" {
   var others = Names.empty()
   _ = (others.learn_customer(site_of(:diner)), others.learn_kind(name_of(:gates)))
-  fresh = Draft.on_day(9, others) else panic("there's a customer")
+  fresh = (Entries.for_new_job(9, others) else panic("there's a customer")).read()
   expect fresh.forecast(Season(others), round_prices) is :pays(_, _)
   stale = each(
     Draft { ..fresh, customer: Site { ..fresh.customer, place: county.shop } },

@@ -15,26 +15,25 @@ pub view JobLink(job: Job, children: view(), ...button) {
 
 type Reading = mistyped(Mistake) | complete(Draft, Forecast)
 
-fn read_form(entries: Entries, picked: Draft) -> Reading {
-  draft = entries.read(picked) catch mistake { return :mistyped(mistake) }
+fn read_form(entries: Entries) -> Reading {
+  draft = entries.read() catch mistake { return :mistyped(mistake) }
   :complete(draft, draft.forecast(books.season, books.prices))
 }
 
-pub view JobForm(first: Draft) {
-  var picked = first
-  var entries = Entries.for_draft(first)
-  live reading = read_form(@entries, @picked)
+pub view JobForm(first: Entries) {
+  var entries = first
+  live reading = read_form(@entries)
 
   // A stray click outside an AlertDialog doesn't throw the form away.
   <dialog.AlertDialog role="dialog" aria-labelledby="job-heading" on.close={editor.close()}>
     <form on.submit={if @reading is :complete(draft, _) { editor.save(draft) }}>
       <h2 id="job-heading">
-        if first.original is none { "Try a job" } else { "Change this job" }
+        if @entries.original is none { "Try a job" } else { "Change this job" }
       </h2>
-      <Fields draft={edit @picked} entries={edit @entries}/>
+      <Fields entries={edit @entries}/>
       <Outlook reading={@reading}/>
       <footer>
-        if first.original is some(job)
+        if @entries.original is some(job)
             and @reading is not :complete(_, :refused(:changed_elsewhere)) {
           <button type="button" class="ghost danger remove" on.click={editor.remove(job)}>
             "Remove"
@@ -47,11 +46,11 @@ pub view JobForm(first: Draft) {
   </dialog.AlertDialog>
 }
 
-view Fields(edit draft: Draft, edit entries: Entries) {
+view Fields(edit entries: Entries) {
   live names = books.season.names
 
   fn pick_customer(name: Str) {
-    @draft.customer = @names.customers.first_where(it => it.name == name) else return
+    @entries.customer = @names.customers.first_where(it => it.name == name) else return
   }
 
   fn pick_supplier(name: Str) {
@@ -62,7 +61,7 @@ view Fields(edit draft: Draft, edit entries: Entries) {
   <div class="fields">
     <label>
       "Customer"
-      <select value="{@draft.customer.name}" on.change={pick_customer(value)}>
+      <select value="{@entries.customer.name}" on.change={pick_customer(value)}>
         for customer in @names.customers key customer.name {
           <option value={customer.name}>"{customer.name}, {customer.miles_out()} mi"</option>
         }
@@ -70,7 +69,7 @@ view Fields(edit draft: Draft, edit entries: Entries) {
     </label>
     <label>
       "Kind of work"
-      <select value={edit @draft.kind}>
+      <select value={edit @entries.kind}>
         for kind in @names.kinds { <option value={kind}>{kind}</option> }
       </select>
     </label>
@@ -94,8 +93,8 @@ view Fields(edit draft: Draft, edit entries: Entries) {
       <input
         inputmode="numeric"
         disabled={@entries.supplier is none}
-        value={edit @entries.supplier_minutes}
-        on.input={@entries.is_suggested = false}
+        value={@entries.supplier_minutes}
+        on.input={@entries.type_supplier_minutes(value)}
       />
     </label>
     <label>
