@@ -10,10 +10,7 @@ import ../selection
 import ../words
 import ./panel { Panel }
 
-data Drag { pointer: Int, anchor: Int, has_spread: Bool = false }
-
 pub view BrushChart(measure: Measure, title: Str, unit: Str) {
-  var drag: Drag? = none
   live axis = selection.axis(measure)
   live span = selection.filter.span(measure) else @axis.whole()
   live bands = breakdown.bands(books.accounts, selection.filter, @axis, books.prices)
@@ -24,43 +21,9 @@ pub view BrushChart(measure: Measure, title: Str, unit: Str) {
     position.floor().to_int_clamped(0, measure.band_count - 1)
   }
 
-  fn start(pointer: PointerEvent) {
-    if pointer.button != 0 or @drag is not none { return }
-    anchor = band_under(pointer)
-    @drag = Drag { pointer: pointer.id, anchor }
-
-    // A finger may only be scrolling the page, so it selects nothing until it moves across or
-    // lifts.
-    if not pointer.touch { selection.try_brush(measure, @axis.bands(anchor, anchor)) }
-  }
-
-  fn follow(pointer: PointerEvent) {
-    held = @drag else return
-    band = band_under(pointer)
-    if pointer.id != held.pointer or (band == held.anchor and not held.has_spread) { return }
-    @drag = Drag { ..held, has_spread: true }
-    selection.try_brush(measure, @axis.bands(held.anchor, band))
-  }
-
-  // A click on the one band that's selected lets it go.
-  fn finish(pointer: PointerEvent) {
-    held = @drag else return
-    if pointer.id != held.pointer { return }
-    @drag = none
-    clicked = @axis.bands(held.anchor, held.anchor)
-    if held.has_spread {
-      selection.brush(measure, @span)
-    } else if selection.before_drag.span(measure) == clicked {
-      selection.brush(measure, none)
-    } else {
-      selection.brush(measure, clicked)
-    }
-  }
-
-  fn call_off() {
-    if @drag is none { return }
-    @drag = none
-    selection.brush(measure, selection.before_drag.span(measure))
+  fn press(pointer: PointerEvent) {
+    if pointer.button != 0 { return }
+    selection.start_drag(measure, pointer.id, band_under(pointer), pointer.touch)
   }
 
   <Panel
@@ -73,11 +36,11 @@ pub view BrushChart(measure: Measure, title: Str, unit: Str) {
         class="plot"
         class.crowded={books.accounts.size > 200}
         tabindex="-1"
-        on.pointerdown={start(event)}
-        on.pointermove={follow(event)}
-        on.pointerup={finish(event)}
-        on.pointercancel={call_off()}
-        on.keydown.escape={call_off()}
+        on.pointerdown={press(event)}
+        on.pointermove={selection.move_drag(measure, event.id, band_under(event))}
+        on.pointerup={selection.finish_drag(measure, event.id)}
+        on.pointercancel={selection.call_off_drag(measure)}
+        on.keydown.escape={selection.call_off_drag(measure)}
       >
         for i, band in @bands key i {
           <Column
