@@ -59,77 +59,51 @@ pub spec fn Names.is_within(self, all: Names) -> Bool {
     and every it in @suppliers { all.suppliers.has(it) }
 }
 
-// Each of these adds a name that's new, and returns it as it was first spelled. Names that all come
-// from one season are never refused or respelled.
-pub fn Names.learn_kind(edit self, kind: Name) -> Name {
-  claim every all: Names {
-    if (old self).is_within(all) and all.kinds.has(kind) {
-      succeeds and result == kind and @is_within(all)
-    }
-  }
-
-  prove every all: Names {
-    if @is_within(all) and all.kinds.has(kind) { is_welcome(:kind, @kinds, kind) }
-  } by {
-    if @is_within(all) and all.kinds.has(kind) { welcomed(:kind, @kinds, all.kinds, kind) }
-  }
-
-  key = fold_full(kind)
-  if @kinds.first_where(it => fold_full(it) == key) is some(first) { return first }
-  if @kinds.size == Role.kind.most { fail Misfit.too_many(:kind) }
-  @kinds.push(kind)
-  kind
-}
+// Each of these adds a name that's new, and returns it as it was first spelled.
+pub fn Names.learn_kind(edit self, kind: Name) -> Name { learn(:kind, edit @kinds, kind, it => it) }
 
 pub fn Names.learn_customer(edit self, customer: Site) -> Site {
-  claim every all: Names {
-    if (old self).is_within(all) and all.customers.has(customer) {
-      succeeds and result == customer and @is_within(all)
-    }
-  }
-
-  prove every all: Names {
-    if @is_within(all) and all.customers.has(customer) {
-      is_site_welcome(:customer, @customers, customer)
-    }
-  } by {
-    if @is_within(all) and all.customers.has(customer) {
-      site_welcomed(:customer, @customers, all.customers, customer)
-    }
-  }
-
-  if first_met(:customer, @customers, customer) is some(first) { return first }
-  @customers.push(customer)
-  customer
+  learn_site(:customer, edit @customers, customer)
 }
 
 pub fn Names.learn_supplier(edit self, supplier: Site) -> Site {
-  claim every all: Names {
-    if (old self).is_within(all) and all.suppliers.has(supplier) {
-      succeeds and result == supplier and @is_within(all)
-    }
-  }
-
-  prove every all: Names {
-    if @is_within(all) and all.suppliers.has(supplier) {
-      is_site_welcome(:supplier, @suppliers, supplier)
-    }
-  } by {
-    if @is_within(all) and all.suppliers.has(supplier) {
-      site_welcomed(:supplier, @suppliers, all.suppliers, supplier)
-    }
-  }
-
-  if first_met(:supplier, @suppliers, supplier) is some(first) { return first }
-  @suppliers.push(supplier)
-  supplier
+  learn_site(:supplier, edit @suppliers, supplier)
 }
 
-// It's none if the site is new, and there's room for it.
-fn first_met(role: Role, known: [Site], site: Site) -> Site? {
-  key = fold_full(site.name)
-  found = known.first_where(it => fold_full(it.name) == key)
-  if found is some(first) and first.place != site.place { fail Misfit.second_address(role, first) }
-  if found is none and known.size == role.most { fail Misfit.too_many(role) }
-  found
+fn learn_site(role: Role, edit known: List<Site>, site: Site) -> Site {
+  proved require are_allowed(role, known.map(it => it.name))
+
+  first = learn(role, edit known, site, it => it.name)
+  if first.place != site.place { fail Misfit.second_address(role, first) }
+  first
+}
+
+// Returns the item that was first met with this one's name, and adds this one if there's none.
+fn learn<T: Equal + Copy + Owned>(
+  role: Role,
+  edit known: List<T>,
+  item: T,
+  name_of: fn(T) -> Name,
+) -> T {
+  proved require are_allowed(role, known.map(name_of))
+  claim are_allowed(role, known.map(name_of))
+
+  // Names that all come from one season are never refused or respelled.
+  claim every all: List<T> {
+    if are_among(role, old known + [item], all, name_of) {
+      succeeds and result == item and are_among(role, known, all, name_of)
+    }
+  }
+
+  prove every all: List<T> {
+    if are_among(role, known + [item], all, name_of) { is_welcome(role, known, item, name_of) }
+  } by {
+    if are_among(role, known + [item], all, name_of) { welcomed(role, known, all, item, name_of) }
+  }
+
+  key = fold_full(name_of(item))
+  if known.first_where(it => fold_full(name_of(it)) == key) is some(first) { return first }
+  if known.size == role.most { fail Misfit.too_many(role) }
+  known.push(item)
+  item
 }
