@@ -6,9 +6,10 @@ import ./books
 import ./rules/calendar { Day }
 import ./rules/draft as drafts { Draft }
 import ./rules/entries { Entries }
+import ./rules/flaws { Refusal }
 import ./rules/sample
 import ./rules/season { Job, Season }
-import ./rules/sheet { Refusal }
+import ./rules/sheet
 import ./rules/trip
 import ./selection
 import ./words

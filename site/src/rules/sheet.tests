@@ -1,7 +1,8 @@
 import ./calendar { Day, date_of, day_count, made_up_monday, read_day }
 import ./county { Place }
 import ./diaries { Sketch }
-import ./names { Name, Site }
+import ./flaws as reasons { Refusal }
+import ./names { Name, Names, Site }
 import ./sample
 import ./season { Supplies }
 import ./spreadsheets { file_of, four_rows, headings, june_rows, three_bad_rows, walk_ins }

@@ -1,10 +1,11 @@
 // Says why a file wasn't loaded, row by row.
 import unicode
 import ../editor { Refused }
+import ../rules/flaws { Flaw }
 import ../rules/names { Misfit, max_name_length }
 import ../rules/row as rows { Column, Slip }
 import ../rules/season { max_minutes }
-import ../rules/sheet { Flaw, commas_in_a_row }
+import ../rules/sheet { commas_in_a_row }
 import ../words
 
 pub view RefusedFile(refused: Refused) {

@@ -1,4 +1,4 @@
-part of sheet
+part of gathering
 
 // The season has the first `count` of the saved jobs, and no name that the saved season lacks.
 spec fn is_start_of(season: Season, saved: Season, count: Int) -> Bool {
