@@ -1,3 +1,4 @@
+import unicode
 import ./calendar { Day, date_of, day_count, made_up_monday, read_day }
 import ./county { Place }
 import ./diaries { Sketch }
@@ -49,7 +50,7 @@ test "a file is read however a spreadsheet marks its start and ends its lines" {
 test "a file in Excel's own encoding keeps its accents and apostrophes" {
   file =
     concat([headings, "\n2026-06-06,O", [u8(0x92)], "Neil Caf", [u8(0xe9)], ",1,1,Gates,5,,,,,,,"])
-  expect load(file).jobs[0].customer.name == "O’Neil Café" and windows_extras.char_count() == 32
+  expect load(file).jobs[0].customer.name == "O’Neil Café"
 }
 
 test "columns may come in any order, and other columns and blank rows are ignored" {

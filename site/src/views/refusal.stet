@@ -5,7 +5,7 @@ import ../rules/flaws { Flaw }
 import ../rules/names { Misfit, max_name_length }
 import ../rules/row as rows { Column, Slip }
 import ../rules/season { max_minutes }
-import ../rules/sheet { commas_in_a_row }
+import ../rules/splitting { commas_in_a_row }
 import ../words
 
 pub view RefusedFile(refused: Refused) {
