@@ -4,6 +4,7 @@ import widgets/toasts
 import widgets/tooltips
 import ./books
 import ./editor
+import ./files
 import ./selection
 import ./views/brush_chart { BrushChart }
 import ./views/customers { Customers }
@@ -38,7 +39,7 @@ view Page() {
       if books.is_season_unreadable { <Unreadable what="jobs"/> }
       if books.are_prices_unreadable { <Unreadable what="prices"/> }
       <Toolbar/>
-      if editor.refused is some(refused) { <RefusedFile refused={refused}/> }
+      if files.refused is some(refused) { <RefusedFile refused={refused}/> }
       <FileHelp/>
       <BrushChart measure={:distance} title="Distance" unit="Miles from the shop"/>
       <BrushChart measure={:size} title="Job size" unit="Hours at the torch"/>

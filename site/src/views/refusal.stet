@@ -1,6 +1,6 @@
 // Says why a file wasn't loaded, row by row.
 import unicode
-import ../editor { Refused }
+import ../files { Refused }
 import ../rules/flaws { Flaw }
 import ../rules/names { Misfit, max_name_length }
 import ../rules/row as rows { Column, Slip }
@@ -25,7 +25,7 @@ pub view RefusedFile(refused: Refused) {
           if has_more { <p>"There are more bad rows after these."</p> }
         }
       }
-      <button class="small" on.click={editor.dismiss_refusal()}>"Close"</button>
+      <button class="small" on.click={files.dismiss_refusal()}>"Close"</button>
     </div>
   </div>
 }

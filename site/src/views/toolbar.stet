@@ -2,7 +2,8 @@
 import icons { Icon }
 import uploads { FileButton }
 import ../books
-import ../editor
+import ../files
+import ../replacing
 
 pub view Toolbar() {
   prices = books.prices
@@ -56,14 +57,14 @@ pub view Toolbar() {
       <FileButton
         accept=".csv,text/csv"
         multiple={false}
-        on.files={for file in value { editor.load(file) }}
+        on.files={for file in value { replacing.load(file) }}
       >
         <Icon name={icons.upload}/>"Load jobs"
       </FileButton>
-      <button class="ghost" disabled={books.season.jobs.is_empty()} on.click={editor.download()}>
+      <button class="ghost" disabled={books.season.jobs.is_empty()} on.click={files.download()}>
         <Icon name={icons.download}/>"Save jobs"
       </button>
-      <button class="ghost" on.click={editor.make_up_season()}>
+      <button class="ghost" on.click={replacing.make_up_season()}>
         <Icon name={icons.dices}/>"Make up new weeks"
       </button>
     </div>
