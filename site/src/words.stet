@@ -1,9 +1,10 @@
-// How money, time and days are written.
+// How money, time, days and limits are written.
 import time as dates
 import ./rules/calendar { Day, date_of }
+import ./rules/county { max_offset }
 import ./rules/filter { Measure, Span }
 import ./rules/rounding { Unit }
-import ./rules/season { Clash, max_days_apart }
+import ./rules/season { Clash, max_bill, max_days_apart, max_minutes }
 import ./rules/shares { max_stops }
 import ./rules/trip { Charge }
 
@@ -58,6 +59,17 @@ pub fn date(day: Day, with_year: Bool) -> Text {
 pub fn weekday_and_date(day: Day, with_year: Bool) -> Text {
   weekdays = ["Mon", "Tue", "Wed", "Thu", "Fri", "Sat", "Sun"]
   "{weekdays[day % 7]}, {date(day, with_year)}"
+}
+
+// The limits that the help, the form and a refusal all give.
+pub const minutes_range = "1 to {max_minutes}"
+pub const offset_range = "{-max_offset} to {max_offset}"
+pub const largest_bill = cents(max_bill)
+
+// A count in running text, where a small one is a word.
+pub fn spelled(count: Int) -> Text {
+  small = ["no", "one", "two", "three", "four", "five", "six", "seven", "eight", "nine"]
+  if 0 <= count < small.size { small[count] } else { "{count}" }
 }
 
 pub fn clash(problem: Clash, with_year: Bool) -> Text {
@@ -124,5 +136,6 @@ expect left_over(:cent, [80; 3]) == "−$0.01" and left_over(:cent, [40, 80]) is
 expect weekday_and_date(calendar.workday(21), false) == "Tue, Mar 31"
 expect weekday_and_date(calendar.workday(22), false) == "Wed, Apr 1"
 expect weekday_and_date(calendar.workday(39), true) == "Fri, Apr 24, 2026"
+expect spelled(5) == "five" and spelled(10) == "10"
 expect time(5400) == "1 h 30 min"
 expect span(:size, Span { low: 30, high: 150 }) == "Over ½, up to 2½ h"

@@ -1,7 +1,8 @@
 // The county that the welder works in. Its roads run along the mile lines of the survey
 // grid, as they do across much of the Midwest, so every distance is a whole number of miles.
 
-pub type Offset = Int where -30 <= it <= 30
+pub const max_offset = 30
+pub type Offset = Int where -max_offset <= it <= max_offset
 
 // An address, in miles from the welder's shop.
 pub data Place { east: Offset, north: Offset }

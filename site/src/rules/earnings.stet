@@ -9,8 +9,10 @@ import ./shares { ticks_per_mile }
 pub const bits_per_cent = ticks_per_mile
 pub const bits_per_dollar = 100 * bits_per_cent
 
-pub type HourlyDollars = Int where 1 <= it <= 500, "Use whole dollars, from 1 to 500."
-pub type CentsPerMile = Int where 0 <= it <= 500, "Use whole cents, from 0 to 500."
+// A condition's message can't name a constant, so the two below have to be changed with this one.
+pub const max_price = 500
+pub type HourlyDollars = Int where 1 <= it <= max_price, "Use whole dollars, from 1 to 500."
+pub type CentsPerMile = Int where 0 <= it <= max_price, "Use whole cents, from 0 to 500."
 
 pub data Prices {
   torch_rate: HourlyDollars = 120,

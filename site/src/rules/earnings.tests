@@ -66,3 +66,13 @@ test "a bill of nothing isn't a blank one" {
   free = Account { ..quick_job(1), job: Job { ..quick_job(1).job, bill: 0 } }
   expect tally([free, quick_job(1)], round_prices).billed == 25 * bits_per_dollar
 }
+
+test "a price that's too high is refused with the limit that it has passed" {
+  text = json.encode(round_prices).replace(each(":100", ":50"), ":{max_price + 1}")
+  _ = json.decode<Prices>(text) catch problem {
+    expect "{problem}".contains("to {max_price}.")
+    return
+  }
+
+  panic("it should be refused")
+}

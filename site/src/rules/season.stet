@@ -9,12 +9,13 @@ import ./old_season { OldSeason }
 import ./shares { max_stops }
 
 pub const max_minutes = 720
+pub const max_bill = 9_999_999
 pub const max_days_apart = 400
 
 pub type Minutes = Int where 1 <= it <= max_minutes
 
 // What he charged for a job, without materials, in cents.
-pub type Bill = Int where 0 <= it <= 9_999_999
+pub type Bill = Int where 0 <= it <= max_bill
 
 // `minutes` are spent at the counter.
 pub data Supplies { supplier: Site, minutes: Minutes }

@@ -105,3 +105,10 @@ test "stops may be 400 days apart and no more, whatever they're for" {
   season.put(job_on(1, 1300))
   expect read_saved(json.encode(season)) == season
 }
+
+// As the page has stored it, with the farthest addresses, the most minutes and the largest bill.
+const stored_at_the_limits = `{"stet_version":2,"customers":[{"name":"Far Farm","place":{"east":30,"north":-30}}],"kinds":["Gates"],"suppliers":[{"name":"Yard","place":{"east":-30,"north":30}}],"jobs":[{"id":1,"day":739775,"customer":{"name":"Far Farm","place":{"east":30,"north":-30}},"kind":"Gates","minutes":720,"bill":9999999,"supplies":{"supplier":{"name":"Yard","place":{"east":-30,"north":30}},"minutes":720},"return_visit":{"day":739776,"minutes":720}}],"is_made_up":false}`
+
+test "a job that's stored at every limit still opens, and is stored again as it was" {
+  expect json.encode(json.decode_saved<Season>(stored_at_the_limits)) == stored_at_the_limits
+}

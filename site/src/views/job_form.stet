@@ -4,7 +4,7 @@ import ../books
 import ../editor
 import ../rules/draft as drafts { Draft, Forecast, Problem }
 import ../rules/entries as typed { Entries, Mistake }
-import ../rules/season { Job, max_minutes }
+import ../rules/season { Job }
 import ../words
 
 pub view JobLink(job: Job, children: view(), ...button) {
@@ -141,11 +141,11 @@ fn explain(problem: Problem) -> Text {
 }
 
 fn advice_for(mistake: Mistake) -> Text {
-  in_range = "as a whole number from 1 to {max_minutes}."
+  in_range = "as a whole number from {words.minutes_range}."
   match mistake {
     :date => "Enter the date on which the job was done."
     :minutes => "Enter the minutes at the torch, {in_range}"
-    :bill => "Enter a bill from $0 to $99,999.99, or leave it blank for the torch rate."
+    :bill => "Enter a bill from $0 to {words.largest_bill}, or leave it blank for the torch rate."
     :supplier_minutes => "Enter the minutes at the counter, {in_range}"
     :return_date => "Enter the date of the return visit, or leave it blank."
     :return_minutes => "Enter the minutes on the return, {in_range}"

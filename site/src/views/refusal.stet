@@ -4,7 +4,6 @@ import ../files { Refused }
 import ../rules/flaws { Flaw }
 import ../rules/names { Misfit, max_name_length }
 import ../rules/row as rows { Column, Slip }
-import ../rules/season { max_minutes }
 import ../rules/splitting { commas_in_a_row }
 import ../words
 
@@ -64,9 +63,9 @@ fn wanted_in(column: Column) -> Text {
   match column {
     :date | :return_date => "a real date, like 2026-06-08 or 6/8/2026 (month first)"
     :customer | :kind | :supplier => "a name of up to {max_name_length} characters"
-    :east | :north | :supplier_east | :supplier_north => "whole miles from -30 to 30"
-    :minutes | :supplier_minutes | :return_minutes => "a whole number from 1 to {max_minutes}"
-    :billed => "blank, or from $0 to $99,999.99"
+    :east | :north | :supplier_east | :supplier_north => "whole miles from {words.offset_range}"
+    :minutes | :supplier_minutes | :return_minutes => "a whole number from {words.minutes_range}"
+    :billed => "blank, or from $0 to {words.largest_bill}"
   }
 }
 

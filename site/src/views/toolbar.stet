@@ -4,6 +4,7 @@ import uploads { FileButton }
 import ../books
 import ../files
 import ../replacing
+import ../rules/earnings { max_price }
 
 pub view Toolbar() {
   prices = books.prices
@@ -17,7 +18,7 @@ pub view Toolbar() {
           type="number"
           aria-label="Torch rate"
           min="1"
-          max="500"
+          max={max_price}
           value={prices.torch_rate}
           on.change={books.set_torch_rate(value)}
         />
@@ -31,7 +32,7 @@ pub view Toolbar() {
           type="number"
           aria-label="Truck cost"
           min="0"
-          max="500"
+          max={max_price}
           value={prices.truck_cost}
           on.change={books.set_truck_cost(value)}
         />
@@ -46,7 +47,7 @@ pub view Toolbar() {
           type="number"
           aria-label="Target"
           min="1"
-          max="500"
+          max={max_price}
           value={prices.target}
           on.change={books.set_target(value)}
         />
