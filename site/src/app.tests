@@ -4,9 +4,26 @@ import ./rules/cast { Customer }
 import ./rules/diaries { plain_job, season_of }
 import ./rules/season { Season }
 import ./rules/spreadsheets { file_of, june_rows, walk_ins }
-import ./tabs { enter, load, open_five_jobs, open_june, open_with, ranking, scope, verdict }
+import ./tabs {
+  enter, load, open_file, open_five_jobs, open_june, open_with, ranking, scope, shares, verdict,
+}
 
 with test_tabs
+
+const example: [u8] = embed "../../example.csv"
+
+test "the example in README.md runs as it's shown" {
+  tab = open_file(example.utf8() else panic("it's text"))
+  expect scope(tab) == ["All 4 jobs"] and verdict(tab) == ["$56.54", "$26"]
+  tab.click(css(".rank[data-customer='Birch Farm']"))
+  expect verdict(tab) == ["$43.77", "$62"]
+  tab.click("Show all")
+  tab.click("Mon, Jun 8")
+  stops = shares(tab)
+  expect stops[0] == "Birch Farm | Unpaid return, for the Jun 5 job | 40 min | 10 min | $3.62"
+  expect stops[4] == "The round trip | 62 miles | 304 min | 124 min | $43.40"
+  expect tab.is_visible("Why these shares?")
+}
 
 test "the verdict shows the real rate, where the time went, and the fee" {
   tab = open_five_jobs()
